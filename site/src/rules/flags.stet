@@ -1,0 +1,163 @@
+// Works out how fast each seated part runs, and what's responsible when it's held back.
+import ../catalog/parts { Cooler, Processor }
+import ../catalog/sockets { Socket, Spot }
+import ../catalog/speed { Speed }
+import ./machine { Item, Machine, Seated }
+
+pub type Cause =
+  | wiring           // The board gives the socket no more than this.
+  | processor(Item)  // The socket's lanes come from this processor, which has no more.
+  | sharing(by: Item, filled: Socket)
+  | heat(cooler: Item)
+
+// Something that keeps `item`, in `socket`, from going faster than `cap`. A limit that a part would
+// feel is called a flag.
+pub data Limit { item: Item, socket: Socket, cap: Speed, cause: Cause }
+
+fn is_felt(item: Item, cap: Speed) -> Bool {
+  cap.width < item.part.full_speed().width or cap.rate < item.part.full_speed().rate
+}
+
+pub fn speed_of(machine: Machine, one: Seated) -> Speed {
+  claim (result == one.item.part.full_speed()) == flags_on(machine, one).is_empty()
+  claim result.is_off() == (any flag in flags_on(machine, one) { flag.cap.is_off() })
+  claim every flag in flags_on(machine, one) { result.held_to(flag.cap) == result }
+
+  var speed = one.item.part.full_speed()
+  for flag in flags_on(machine, one) { speed = speed.held_to(flag.cap) }
+  speed
+}
+
+pub fn flags_on(machine: Machine, one: Seated) -> List<Limit> {
+  spec item = one.item
+  spec shares = machine.chassis.board.shares()
+
+  // A part that loses lanes to another is flagged, with that other.
+  claim every share in shares, other in machine.seated {
+    if other.uses(share.filled) and one.uses(share.affected) and is_felt(item, share.cap) {
+      result.has(Limit {
+        item,
+        socket: share.affected,
+        cap: share.cap,
+        cause: :sharing(other.item, share.filled),
+      })
+    }
+  }
+
+  // So is a part whose socket is too slow for it, or is fed by a processor that's too slow.
+  claim every spot in one.spots() {
+    if spot.wiring is some(cap) and is_felt(item, cap) {
+      result.has(Limit { item, socket: spot.socket, cap, cause: :wiring })
+    }
+  }
+
+  claim every other in machine.seated {
+    if other.item.part is :processor(chip) and one.seat.is_direct and is_felt(item, chip.lanes) {
+      result.has(Limit {
+        item,
+        socket: one.seat.socket,
+        cap: chip.lanes,
+        cause: :processor(other.item),
+      })
+    }
+  }
+
+  // And so is a processor that makes more heat than its cooler takes away.
+  claim every other in machine.seated {
+    if item.part is :processor(chip)
+        and other.item.part is :cooler(cooler)
+        and cooler.cools < chip.watts {
+      any flag in result { flag.cause == :heat(other.item) }
+    }
+  }
+
+  // There are no false alarms, and no part is blamed unless it's there and has done it.
+  claim every flag in result { flag.item == item and is_felt(item, flag.cap) }
+  claim every flag in result { one.uses(flag.socket) and is_guilty(machine, one, flag) }
+
+  limits = wiring_limits(one) + neighbor_limits(machine, one) + sharing_limits(machine, one)
+  limits.filter(limit => is_felt(limit.item, limit.cap))
+}
+
+spec fn is_guilty(machine: Machine, one: Seated, flag: Limit) -> Bool {
+  match flag.cause {
+    :wiring => any spot in one.spots() { spot.socket == flag.socket and spot.wiring == flag.cap }
+    :processor(by) => machine.find(by) is not none
+      and one.seat.is_direct
+      and by.part is :processor(chip)
+      and chip.lanes == flag.cap
+    :sharing(by, filled) => (any other in machine.seated {
+      other.item == by and other.uses(filled)
+    })
+      and machine.chassis.board.shares()
+        .any(share => (share.filled, share.affected, share.cap) == (filled, flag.socket, flag.cap))
+    :heat(by) => machine.find(by) is not none
+      and by.part is :cooler(cooler)
+      and one.item.part is :processor(chip)
+      and cooler.cools < chip.watts
+  }
+}
+
+fn wiring_limits(one: Seated) -> List<Limit> {
+  one.spots().filter_map(spot => Limit {
+    item: one.item,
+    socket: spot.socket,
+    cap: try spot.wiring,
+    cause: :wiring,
+  })
+}
+
+// A processor limits the sockets that it feeds, and a cooler limits the processor.
+fn neighbor_limits(machine: Machine, one: Seated) -> List<Limit> {
+  machine.seated.filter_map(other => neighbor_limit(one, other.item))
+}
+
+fn neighbor_limit(one: Seated, other: Item) -> Limit? {
+  (item, socket) = (one.item, one.seat.socket)
+  match (item.part, other.part) {
+    (_, :processor(chip)) if one.seat.is_direct => Limit {
+      item,
+      socket,
+      cap: chip.lanes,
+      cause: :processor(other),
+    }
+    (:processor(chip), :cooler(cooler)) if cooler.cools < chip.watts => Limit {
+      item,
+      socket,
+      cap: throttled(chip, cooler),
+      cause: :heat(other),
+    }
+    else => none
+  }
+}
+
+// A processor gives up 10 MHz for each watt that its cooler can't take away.
+fn throttled(chip: Processor, cooler: Cooler) -> Speed {
+  Speed { width: chip.cores, rate: chip.mhz - 10 * (chip.watts - cooler.cools) }
+}
+
+// It's filling a socket that counts, even if the part in it has been switched off itself.
+fn sharing_limits(machine: Machine, one: Seated) -> List<Limit> {
+  machine.chassis.board.shares().filter_map(share => {
+    if not one.uses(share.affected) { return none }
+    other = try machine.holder_of(share.filled)
+    Limit {
+      item: one.item,
+      socket: share.affected,
+      cap: share.cap,
+      cause: :sharing(other.item, share.filled),
+    }
+  })
+}
+
+// What the board and the case's own fans draw.
+pub const base_watts = 40
+
+pub fn watts_drawn(machine: Machine) -> Int {
+  base_watts + machine.seated.sum(one => one.item.part.facts().watts)
+}
+
+// An overloaded supply switches off the whole computer.
+pub fn is_overloaded(machine: Machine) -> Bool {
+  watts_drawn(machine) > machine.chassis.supply.watts
+}

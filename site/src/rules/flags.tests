@@ -1,0 +1,76 @@
+import ../catalog/speed { channel, off, pcie, sata }
+import ./chassis { Chassis }
+import ./helpers { continent, harbor, mainland, seat }
+
+fn speeds(machine: Machine) -> List<Speed> { machine.seated.map(one => speed_of(machine, one)) }
+
+fn causes(machine: Machine, position: Int) -> List<Cause> {
+  flags_on(machine, machine.seated[position]).map(flag => flag.cause)
+}
+
+test "an M.2 drive switches off the SATA ports that it shares with, and no others" {
+  var machine = Machine(mainland)
+  seat(edit machine, :drive(:granary), [:bay3, :sata2, :power1])
+  seat(edit machine, :drive(:satchel), [:bay1, :sata3, :power2])
+  expect speeds(machine) == [sata, sata]
+  seat(edit machine, :drive(:gazelle), [:m2b])
+  expect speeds(machine) == [off, sata, pcie(:gen4, 4)]
+  expect causes(machine, 0) == [:sharing(Item { part: :drive(:gazelle) }, :m2b)]
+}
+
+test "when two parts each take a card's lanes, both are named" {
+  var machine = Machine(continent)
+  seat(edit machine, :card(:marlin), [:slot1, :eight1])
+  seat(edit machine, :card(:courier), [:slot3])
+  seat(edit machine, :drive(:hare), [:m2b])
+  expect speeds(machine) == [pcie(:gen4, 8), pcie(:gen3, 4), pcie(:gen3, 4)]
+  expect causes(machine, 0) == [
+    :sharing(Item { part: :card(:courier) }, :slot3),
+    :sharing(Item { part: :drive(:hare) }, :m2b),
+  ]
+}
+
+test "a card that only uses eight lanes doesn't miss the other eight" {
+  var machine = Machine(continent)
+  seat(edit machine, :card(:minnow), [:slot1])
+  seat(edit machine, :card(:courier), [:slot3])
+  expect causes(machine, 0) == []
+}
+
+test "a slow socket is the board's doing, and a processor limits only the sockets that it feeds" {
+  var machine = Machine(mainland)
+  seat(edit machine, :drive(:cheetah), [:m2a])
+  seat(edit machine, :drive(:cheetah), [:m2b])
+  expect speeds(machine) == [pcie(:gen5, 4), pcie(:gen4, 4)]
+  seat(edit machine, :processor(:ember), [:cpu])
+  expect causes(machine, 0) == [:processor(Item { part: :processor(:ember) })]
+  expect causes(machine, 1) == [:wiring]
+}
+
+test "two sticks on one channel slow each other" {
+  var machine = Machine(harbor)
+  for socket in [Socket.a1, :a2, :b1] { seat(edit machine, :memory(:ledger), [socket]) }
+  expect speeds(machine) == [channel(4800), channel(4800), channel(6000)]
+}
+
+test "a processor slows down under a cooler that's too weak, but not one that's just enough" {
+  var machine = Machine(mainland)
+  seat(edit machine, :processor(:furnace), [:cpu])
+  seat(edit machine, :cooler(:breeze), [:mount, :fan1])
+  expect speeds(machine)[0] == Speed { width: 16, rate: 4900 }
+  expect causes(machine, 0) == [:heat(Item { part: :cooler(:breeze) })]
+  machine.unseat(Item { part: :cooler(:breeze) })
+  seat(edit machine, :cooler(:brook), [:roof, :mount, :fan1, :fan2])
+  expect causes(machine, 0) == []
+}
+
+test "a supply is overloaded past its rating, and not at it" {
+  var machine = Machine(Chassis { ..mainland, supply: :spark })
+  seat(edit machine, :processor(:blaze), [:cpu])
+  seat(edit machine, :card(:marlin), [:slot1, :eight1])
+  seat(edit machine, :card(:minnow), [:slot3])
+  for socket in [Socket.a1, :a2, :b1, :b2] { seat(edit machine, :memory(:jotter), [socket]) }
+  expect watts_drawn(machine) == 450 and not is_overloaded(machine)
+  seat(edit machine, :drive(:hare), [:m2a])
+  expect is_overloaded(machine)
+}

@@ -1,0 +1,115 @@
+// A machine is a chassis with parts seated in it. Other files can read one, but can only change it
+// through the functions here, so its claims hold of everything that the page ever shows.
+import ../catalog/geometry { Rect }
+import ../catalog/parts { Part }
+import ../catalog/sockets { Socket, Spot }
+import ./chassis { Chassis, board_plugs, body, covers, misfit }
+
+// One part that someone has chosen. `number` tells it from others of the same model.
+pub data Item { part: Part, number: Int = 1 }
+
+pub fn Item.title(self) -> Text {
+  title = @part.facts().title
+  if @number == 1 { "{title}" } else { "{title} #{@number}" }
+}
+
+// `hookups` are the ports, headers and plugs that it has besides its seat.
+pub data Seated { item: Item, seat: Spot, hookups: List<Spot> }
+
+pub fn Seated.spots(self) -> List<Spot> { [@seat] + @hookups }
+pub fn Seated.body(self) -> Rect { body(@item.part, @seat) }
+pub fn Seated.covers(self, spot: Spot) -> Bool { covers(@item.part, @seat, spot) }
+
+pub fn Seated.uses(self, socket: Socket) -> Bool {
+  claim result == (any spot in @spots() { spot.socket == socket })
+
+  @seat.socket == socket or @hookups.any(spot => spot.socket == socket)
+}
+
+pub fn Seated.lies_over(self, other: Seated) -> Bool {
+  claim result == (any spot in other.spots() { @covers(spot) })
+
+  @covers(other.seat) or other.hookups.any(spot => @covers(spot))
+}
+
+pub type Machine {
+  pub readonly chassis: Chassis,
+  pub readonly spots: List<Spot>,
+  pub readonly seated: List<Seated>,
+}
+  claim @spots == @chassis.spots()
+  // No socket or plug is given to two parts, or to a part and the board.
+  claim every i, one in @seated {
+    every j, other in @seated {
+      i == j or (every socket: Socket { not (one.uses(socket) and other.uses(socket)) })
+    }
+  }
+  claim every one in @seated {
+    every plug in board_plugs { not one.uses(plug) }
+  }
+  // Nothing is seated in a covered socket, or hooked up to one.
+  claim every one in @seated {
+    every other in @seated { not one.lies_over(other) }
+  }
+  // Every part fits, and has all of its cables.
+  claim every one in @seated { is_installed(one, @chassis, @spots) }
+
+// Whether a part would be properly installed, if it were the only one.
+fn is_installed(one: Seated, chassis: Chassis, spots: [Spot]) -> Bool {
+  misfit(chassis.case, one.item.part, one.seat) is none
+    and one.hookups.map(spot => spot.socket.kind) == one.item.part.hookup_kinds()
+    and one.spots().all(spot => spots.has(spot))
+    and Set.of(one.spots().map(spot => spot.socket)).size == one.spots().size
+}
+
+pub fn Machine.new(chassis: Chassis) -> Machine {
+  claim result.chassis == chassis and result.seated.is_empty()
+
+  Machine { chassis, spots: chassis.spots(), seated: [] }
+}
+
+pub fn Machine.spot(self, socket: Socket) -> Spot? {
+  @spots.first_where(spot => spot.socket == socket)
+}
+
+pub fn Machine.find(self, item: Item) -> read Seated? {
+  @seated.first_where(one => one.item == item)
+}
+
+pub fn Machine.holder_of(self, socket: Socket) -> read Seated? {
+  @seated.first_where(one => one.uses(socket))
+}
+
+pub fn Machine.cover_of(self, spot: Spot) -> read Seated? {
+  @seated.first_where(one => one.covers(spot))
+}
+
+pub fn Machine.is_free(self, spot: Spot) -> Bool {
+  not board_plugs.has(spot.socket)
+    and @seated.all(one => not one.uses(spot.socket) and not one.covers(spot))
+}
+
+// Seats a part just as it's proposed, or returns false if that would break a rule.
+pub fn Machine.seat(edit self, new: Seated) -> Bool {
+  claim @chassis == old @chassis
+  claim @seated == if result { old @seated + [new] } else { old @seated }
+
+  // Nothing is refused without cause.
+  spec is_sound = is_installed(new, old @chassis, old @spots) and not new.lies_over(new)
+  spec has_room = every spot in new.spots() { old @is_free(spot) }
+  spec is_harmless = every one in old @seated { one.item != new.item and not new.lies_over(one) }
+  claim result == (is_sound and has_room and is_harmless)
+
+  if not is_installed(new, @chassis, @spots) or new.lies_over(new) { return false }
+  if not new.spots().all(spot => @is_free(spot)) { return false }
+  if @seated.any(one => one.item == new.item or new.lies_over(one)) { return false }
+  @seated.push(new)
+  true
+}
+
+pub fn Machine.unseat(edit self, item: Item) {
+  claim @chassis == old @chassis
+  claim @seated == (old @seated).filter(one => one.item != item)
+
+  @seated.retain(one => one.item != item)
+}
