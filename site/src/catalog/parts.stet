@@ -96,6 +96,8 @@ pub fn Part.facts(self) -> Facts {
   Facts { code, title, noun, price, watts }
 }
 
+pub fn Part.is_graphics(self) -> Bool { self is :card(card) and card.job == :graphics }
+
 // How fast it runs when nothing holds it back.
 pub table Part.full_speed(self) -> Speed {
   :processor(it) => Speed { width: it.cores, rate: it.mhz }

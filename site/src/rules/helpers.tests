@@ -1,3 +1,7 @@
+import ../catalog/boards { Board }
+import ../catalog/cases { Case }
+import ../catalog/supplies { Supply }
+import ./build { Build }
 import ../catalog/parts { Part }
 import ../catalog/sockets { Socket }
 import ./chassis { Chassis }
@@ -16,4 +20,50 @@ pub fn try_seat(edit machine: Machine, part: Part, sockets: [Socket]) -> Bool {
 
 pub fn seat(edit machine: Machine, part: Part, sockets: [Socket]) {
   expect try_seat(edit machine, part, sockets)
+}
+
+pub fn built(chassis: Chassis, parts: [Part]) -> Build {
+  var build = Build(chassis)
+  for part in parts { build.add(part) }
+  build
+}
+
+pub fn move(edit build: Build, part: Part, socket: Socket) {
+  build.move(Item { part }, build.machine.spot(socket) else panic("no such socket"))
+}
+
+// What someone can do to a build. The numbers choose among its parts, and the places for one.
+pub type Step = add(Part) | remove(u8) | move(u8, u8) | board(Board) | case(Case) | supply(Supply)
+
+pub fn pick(build: Build, number: u8) -> Item? {
+  build.items().get(number % max(1, build.items().size))
+}
+
+pub fn take_step(edit build: Build, step: Step) {
+  chassis = build.machine.chassis
+  match step {
+    :add(part) => build.add(part)
+    :remove(number) => build.remove(pick(build, number) else return)
+    :move(number, place) => {
+      item = pick(build, number) else return
+      spots = build.machine.spots.filter(
+        it => it.socket.kind == item.part.seat_kind() or it.socket.kind == :sata
+      )
+      build.move(item, spots[place % spots.size]) catch _ { return }
+    }
+    :board(board) => build.refit(chassis.with_board(board))
+    :case(case) => build.refit(chassis.with_case(case))
+    :supply(supply) => build.refit(Chassis { ..chassis, supply })
+  }
+}
+
+// Generated lists are short, so this starts from a build that's already crowded.
+pub fn crowded_then(steps: [Step]) -> Build {
+  var build = built(mainland, [
+    :processor(:blaze), :cooler(:gale), :memory(:ledger), :memory(:ledger), :card(:orca),
+    :card(:courier), :card(:pigeon), :drive(:cheetah), :drive(:gazelle), :drive(:granary),
+    :drive(:satchel),
+  ])
+  for step in steps { take_step(edit build, step) }
+  build
 }

@@ -17,6 +17,7 @@ pub fn Item.title(self) -> Text {
 pub data Seated { item: Item, seat: Spot, hookups: List<Spot> }
 
 pub fn Seated.spots(self) -> List<Spot> { [@seat] + @hookups }
+pub fn Seated.sockets(self) -> List<Socket> { @spots().map(spot => spot.socket) }
 pub fn Seated.body(self) -> Rect { body(@item.part, @seat) }
 pub fn Seated.covers(self, spot: Spot) -> Bool { covers(@item.part, @seat, spot) }
 
@@ -59,7 +60,7 @@ fn is_installed(one: Seated, chassis: Chassis, spots: [Spot]) -> Bool {
   misfit(chassis.case, one.item.part, one.seat) is none
     and one.hookups.map(spot => spot.socket.kind) == one.item.part.hookup_kinds()
     and one.spots().all(spot => spots.has(spot))
-    and Set.of(one.spots().map(spot => spot.socket)).size == one.spots().size
+    and Set.of(one.sockets()).size == one.spots().size
 }
 
 pub fn Machine.new(chassis: Chassis) -> Machine {

@@ -1,0 +1,96 @@
+// Chooses sockets for a part. This only proposes, and `Machine.seat` decides.
+import ../catalog/parts { Part }
+import ../catalog/sockets { Kind, Socket, Spot }
+import ./chassis { Misfit, covers, misfit }
+import ./flags { speed_of }
+import ./machine { Item, Machine, Seated }
+
+pub type Obstacle =
+  | misfit(Misfit)
+  | taken(by: Item)
+  | covered(by: Item)
+  | would_cover(Item)
+  | short_of(Kind)
+
+pub fn spots_of(machine: Machine, kind: Kind) -> List<Spot> {
+  machine.spots.filter(spot => spot.socket.kind == kind)
+}
+
+pub fn free_spots(machine: Machine, kind: Kind) -> List<Spot> {
+  machine.spots.filter(spot => spot.socket.kind == kind and machine.is_free(spot))
+}
+
+// A free socket for each of a part's cables, with those that are `liked` chosen first, in order.
+pub fn pick_hookups(machine: Machine, part: Part, liked: [Socket]) -> List<Spot> {
+  var picked = List<Spot>()
+  for kind in part.hookup_kinds() {
+    left = free_spots(machine, kind).filter(spot => not picked.has(spot))
+    best =
+      left.min_by(spot => liked.find(spot.socket) else liked.size) else fail Obstacle.short_of(kind)
+    picked.push(best)
+  }
+
+  picked
+}
+
+// Why a part can't go straight into this seat, if it can't.
+pub fn obstacle_at(machine: Machine, part: Part, seat: Spot) -> Obstacle? {
+  if misfit(machine.chassis.case, part, seat) is some(why) { return :misfit(why) }
+  if machine.holder_of(seat.socket) is some(one) { return :taken(one.item) }
+  if machine.cover_of(seat) is some(one) { return :covered(one.item) }
+  under = try machine.seated.first_where(one => one.spots().any(spot => covers(part, seat, spot)))
+  :would_cover(under.item)
+}
+
+// How much speed the machine's parts lose between them, in percent. One that's switched off counts
+// for more than any that's slowed, and a graphics card for more than other parts.
+pub fn loss(machine: Machine) -> Int {
+  machine.seated.sum(one => {
+    (part, speed) = (one.item.part, speed_of(machine, one))
+    lost = if speed.is_off() { 1000 } else { 100 - 100 * speed.total() / part.full_speed().total() }
+    if part.is_graphics() { 3 * lost } else { lost }
+  })
+}
+
+// Seats a part where the least speed is lost, without moving any other. Among equals it keeps the
+// sockets that it `had`, and then leaves the better sockets for later parts.
+pub fn seat_best(edit machine: Machine, item: Item, had: [Socket] = []) -> Bool {
+  outcomes = proposals(machine, item, had).filter_map(proposal => {
+    var trial = copy machine
+    if not trial.seat(proposal) { return none }
+    changes = proposal.spots().count(spot => not had.has(spot.socket))
+    ((loss(trial), changes, worth(machine, proposal)), trial)
+  })
+
+  best = outcomes.min_by(outcome => outcome.0) else return false
+  machine = best.1
+  true
+}
+
+// Plugs and fan headers are all alike, so only the seat and the SATA port are worth varying.
+fn proposals(machine: Machine, item: Item, had: [Socket]) -> List<Seated> {
+  usual = pick_hookups(machine, item.part, had) catch _ { return [] }
+  choices = match usual {
+    [port, ..] if port.socket.kind == :sata =>
+      free_spots(machine, :sata).map(it => [it] + usual[1..])
+    else => [usual]
+  }
+
+  free_spots(machine, item.part.seat_kind())
+    .flat_map(seat => { choices.map(hookups => Seated { item, seat, hookups }) })
+}
+
+// How much a later part might miss these sockets. The first slot is for graphics, and the rows
+// under it are the likeliest to be covered.
+fn worth(machine: Machine, proposal: Seated) -> (Int, Int, Int) {
+  seat = proposal.seat
+  shares = machine.chassis.board.shares()
+    .count(it => proposal.uses(it.filled) or proposal.uses(it.affected))
+  match proposal.item.part {
+    :card(card) if card.job == :graphics => (0, 0, seat.rect.y)
+    :card(_) => (seat.size, 0, -seat.rect.y)
+    // A wide cooler reaches the memory slots that are nearest to it.
+    :memory(_) => (0, 0, -seat.rect.x)
+    else => (seat.size, shares, 0)
+  }
+}
