@@ -26,6 +26,11 @@
 .socket[data-kind$=plug].free rect { fill: #0b1016 }
 .socket[data-kind$=plug].free text { fill: var(--wire) }
 
+.cable { fill: none; stroke: var(--wire); stroke-width: 1.8; pointer-events: none }
+.cable .sleeve { stroke: var(--ink); stroke-width: 3 }
+.cable[data-kind=fan] { stroke-width: 1 }
+.power-inlet { fill: var(--wire); stroke: var(--ink); stroke-width: .8 }
+
 .cutaway .covered { pointer-events: none }
 .cutaway .covered rect { fill: url(#hatch); fill-opacity: .85; stroke: #e6ebf3; stroke-width: .6; stroke-dasharray: 2 1.5 }
 .cutaway .covered text { fill: #fff; stroke: #12161f; stroke-width: 2; paint-order: stroke }

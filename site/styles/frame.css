@@ -1,5 +1,5 @@
 /* The header, and where each panel goes. */
-body { background: var(--ink) }
+body, .app { background: var(--ink) }
 main { padding: 0; max-width: none }
 
 .top {

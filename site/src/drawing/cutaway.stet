@@ -1,12 +1,14 @@
 // The cutaway drawing of the whole computer.
 import ../catalog/parts { Part }
 import ../workshop
+import ./cables { Cable, route }
 import ./chassis_art { BoardArt, CaseArt, SocketArt, SupplyArt }
 import ./part_art { PartArt }
 import ./shapes { Patterns }
 
 pub view Cutaway() {
   live machine = workshop.machine
+  live cables = route(@machine)
   live frame = @machine.chassis.case.inside.grown(16)
 
   chassis = @machine.chassis
@@ -22,6 +24,7 @@ pub view Cutaway() {
     <CaseArt case={chassis.case}/>
     <BoardArt board={chassis.board}/>
     <SupplyArt chassis={chassis}/>
+    for cable in @cables if not is_in_front(cable) { <CableArt cable={cable}/> }
     for spot in @machine.spots {
       <SocketArt class="socket" class.free={@machine.is_free(spot)} spot={spot}/>
     }
@@ -30,6 +33,7 @@ pub view Cutaway() {
         <PartArt one={one} processor={chassis.board.processor_center()}/>
       </g>
     }
+    for cable in @cables if is_in_front(cable) { <CableArt cable={cable}/> }
     // A covered socket shows through whatever lies over it.
     for spot in @machine.spots {
       if @machine.cover_of(spot) is not none { <SocketArt class="covered" spot={spot}/> }
@@ -40,4 +44,14 @@ pub view Cutaway() {
 // The processor is drawn last, as if its cooler had been cut open.
 fn layer(part: Part) -> Int {
   if part is :processor(_) { 1 } else { 0 }
+}
+
+// A card's cables plug into the edge that faces us. The others pass behind the cards.
+fn is_in_front(cable: Cable) -> Bool { cable.owner?.part is some(:card(_)) }
+
+view CableArt(cable: Cable) {
+  <g class="cable" data-kind={cable.socket.kind.name} data-from={cable.socket.name}>
+    <path class="sleeve" d={cable.path()}/>
+    <path d={cable.path()}/>
+  </g>
 }

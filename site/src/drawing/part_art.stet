@@ -2,6 +2,7 @@
 import ../catalog/geometry { Point, Rect }
 import ../catalog/parts { Cooler }
 import ../rules/machine { Seated }
+import ./cables
 import ./shapes { Caption, Fan, Plate }
 
 // `processor` is the middle of the processor's socket, where a pump goes.
@@ -14,7 +15,16 @@ pub view PartArt(one: Seated, processor: Point) {
     :cooler(cooler) if cooler.is_liquid => <LiquidArt at={at} title={title} pump={processor}/>
     :cooler(cooler) => <AirArt at={at} cooler={cooler}/>
     :memory(_) => <Caption class="name" at={at} words={title}/>
-    :card(card) => <CardArt at={at} title={title} is_thick={card.rows > 1}/>
+    :card(card) => {
+      <CardArt at={at} title={title} is_thick={card.rows > 1}/>
+      for plug in one.hookups {
+        <Plate
+          class="power-inlet"
+          data-kind={plug.socket.kind.name}
+          at={Rect.around(cables.inlet(one, plug), 12, 5)}
+        />
+      }
+    }
     :drive(_) => <DriveArt at={at} title={title}/>
   }
 }
