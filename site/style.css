@@ -1,6 +1,7 @@
 @import "stet/look";
 @import "./styles/frame.css";
 @import "./styles/cutaway.css";
+@import "./styles/panels.css";
 
 @palette { color: #4fd1b5; gray: cool }
 
@@ -29,3 +30,8 @@
 [data-kind=drive_plug] { --wire: #ee92cf }
 [data-kind=sata] { --wire: #7ab4ff }
 [data-kind=fan] { --wire: #7cd6e8 }
+
+[data-tone] { --tone: var(--soft) }
+[data-tone=good] { --tone: var(--good) }
+[data-tone=slow] { --tone: var(--slow) }
+[data-tone=off] { --tone: var(--off) }

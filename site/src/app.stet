@@ -1,4 +1,6 @@
 import ./drawing/cutaway { Cutaway }
+import ./panels/checkup { Checkup }
+import ./panels/power { Power }
 
 view Page() {
   <div class="app dark">
@@ -11,6 +13,10 @@ view Page() {
     <main>
       <div class="workspace">
         <section class="stage" aria-label="Your computer"><Cutaway/></section>
+        <div class="verdicts">
+          <Checkup/>
+          <Power/>
+        </div>
       </div>
     </main>
   </div>

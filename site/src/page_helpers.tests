@@ -1,4 +1,6 @@
 import test_tabs { BrowserTab, open_blank_tab }
+import ./rules/build_code
+import ./rules/examples { Example }
 
 // Opens the page with this build saved in the browser.
 pub fn open_build(code: Str) -> BrowserTab {
@@ -6,4 +8,8 @@ pub fn open_build(code: Str) -> BrowserTab {
   tab.store(:local, "build", code)
   tab.visit("/")
   tab
+}
+
+pub fn open_example(example: Example) -> BrowserTab {
+  open_build(build_code.write(example.build()))
 }

@@ -28,3 +28,17 @@ main { padding: 0; max-width: none }
     radial-gradient(closest-side, #1b2c4066, transparent),
     radial-gradient(#ffffff12 1px, transparent 1px) 0 0 / 20px 20px;
 }
+
+.workspace {
+  display: grid;
+  grid-template: "shelf stage verdicts" / minmax(290px, 23%) minmax(0, 1fr) minmax(300px, 25%);
+  min-height: calc(100dvh - 60px);
+  border-bottom: 1px solid var(--line);
+}
+
+.stage { grid-area: stage }
+
+/* The side columns take their height from the drawing, and scroll by themselves. */
+.shelf, .verdicts { contain: size; overflow-y: auto; padding: 1rem; background: var(--panel); scrollbar-width: thin }
+.shelf { grid-area: shelf; border-right: 1px solid var(--line) }
+.verdicts { grid-area: verdicts; display: flex; flex-direction: column; gap: 1.6rem; border-left: 1px solid var(--line) }

@@ -10,6 +10,12 @@ pub type Cause =
   | sharing(by: Item, filled: Socket)
   | heat(cooler: Item)
 
+// The part that's responsible, or none if that's the board.
+pub table Cause.item(self) -> Item? {
+  :wiring                                        => none
+  :processor(by) or :sharing(by, _) or :heat(by) => by
+}
+
 // Something that keeps `item`, in `socket`, from going faster than `cap`. A limit that a part would
 // feel is called a flag.
 pub data Limit { item: Item, socket: Socket, cap: Speed, cause: Cause }

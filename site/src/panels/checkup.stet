@@ -1,0 +1,61 @@
+// The flags, each with the part that's responsible.
+import icons { Icon }
+import ../reports/findings { Finding, condition, findings, missing, tone_of }
+import ../reports/words { Tone, culprit, deed, listed }
+import ../rules/flags { is_overloaded, watts_drawn }
+import ../workshop
+
+pub view Checkup() {
+  live found = findings(workshop.machine)
+  live needs = missing(workshop.machine)
+
+  machine = workshop.machine
+
+  <section class="checkup" aria-label="Checkup" tabindex="-1">
+    <h2>"Checkup"</h2>
+    if is_overloaded(machine) {
+      supply = machine.chassis.supply
+      <Notice tone={:off} headline="The whole computer would switch off under load">
+        <p>
+          <b>{supply.title}</b>
+          " gives {supply.watts} W, and the parts draw {watts_drawn(machine)} W."
+        </p>
+      </Notice>
+    }
+    for finding in @found { <Flagged finding={finding}/> }
+    if not @needs.is_empty() {
+      <Notice tone={:plain} headline="Not finished yet">
+        <p>"It still needs {listed(@needs)}."</p>
+      </Notice>
+    } else if @found.is_empty() and workshop.build.bench.is_empty() and not is_overloaded(machine) {
+      <Notice tone={:good} headline="Ready to build">
+        <p>"Every part has room, power and its full speed."</p>
+      </Notice>
+    }
+  </section>
+}
+
+view Flagged(finding: Finding) {
+  (machine, one) = (workshop.machine, finding.seated)
+
+  <Notice tone={tone_of(machine, one)} headline="{one.item.title()} {condition(machine, one)}">
+    for i, flag in finding.flags key i {
+      <p><b>{culprit(machine, flag)}</b>" {deed(flag)}"</p>
+    }
+  </Notice>
+}
+
+view Notice(tone: Tone, headline: Str, children: view()) {
+  <article class="finding" data-tone={tone.name}>
+    <h3>
+      match tone {
+        :plain => <Icon name={icons.circle_dashed}/>
+        :good => <Icon name={icons.circle_check}/>
+        :slow => <Icon name={icons.snail}/>
+        :off => <Icon name={icons.power_off}/>
+      }
+      {headline}
+    </h3>
+    children()
+  </article>
+}

@@ -1,0 +1,47 @@
+import test_tabs { css, open_tab }
+import ../page_helpers { open_build, open_example }
+
+with test_tabs
+
+test "a part that's switched off is flagged, with the part responsible" {
+  tab = open_tab("/")
+  expect tab.texts(css(".finding h3")) == ["Granary 12 TB is switched off"]
+  expect tab.texts(css(".finding > p")) == ["Gazelle 2 TB is in M.2 B, which switches off SATA 1."]
+}
+
+test "a slowed part names each of the parts that slow it" {
+  tab = open_build(
+    "lighthouse.continent.thunder_ember.1.cpu_marlin.1.slot1.eight1_hare.1.m2b_cheetah.1.m2c"
+  )
+  expect tab.texts(css(".finding h3")) == [
+    "Marlin 70 is slowed from Gen 4 ×16 to Gen 4 ×8",
+    "Cheetah 4 TB is slowed from Gen 5 ×4 to Gen 4 ×4",
+    "Not finished yet",
+  ]
+  expect tab.texts(css(".finding > p")) == [
+    "Ember 6G feeds PCIe 1, and can only give it Gen 4 ×8.",
+    "Hare 1 TB is in M.2 B, which cuts PCIe 1 to Gen 5 ×8.",
+    "Continent Pro only wires M.2 C for Gen 4 ×4.",
+    "It still needs a cooler and memory.",
+  ]
+}
+
+test "a weak supply and a weak cooler are both blamed" {
+  tab = open_example(:small_and_hot)
+  expect tab.texts(css(".finding h3")) == [
+    "The whole computer would switch off under load",
+    "Furnace 16 is slowed from 5.6 GHz to 4.1 GHz",
+  ]
+  expect tab.texts(css(".finding > p")) == [
+    "Spark 450 gives 450 W, and the parts draw 496 W.",
+    "Puff 80 can't take away all of its heat.",
+  ]
+}
+
+test "a build is only ready when it has all that it needs" {
+  expect open_example(:sensible).texts(css(".finding h3")) == ["Ready to build"]
+  rest = "cottage.harbor.dynamo_breeze.1.mount.fan1_jotter.1.a2_hare.1.m2a"
+  expect open_build("{rest}_ember.1.cpu").texts(css(".finding h3")) == ["Ready to build"]
+  expect open_build("{rest}_blaze.1.cpu").texts(css(".finding > p"))
+    == ["It still needs graphics, from a card or the processor."]
+}
