@@ -1,5 +1,6 @@
 import ./drawing/cutaway { Cutaway }
 import ./panels/checkup { Checkup }
+import ./panels/lane_map { LaneMap }
 import ./panels/power { Power }
 
 view Page() {
@@ -18,6 +19,7 @@ view Page() {
           <Power/>
         </div>
       </div>
+      <LaneMap/>
     </main>
   </div>
 }

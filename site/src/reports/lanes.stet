@@ -1,0 +1,89 @@
+// Accounts for each data socket's lanes, including those of the sockets that are still empty.
+import ../catalog/boards { Share }
+import ../catalog/sockets { Socket, Spot }
+import ../catalog/speed { Speed }
+import ../rules/flags { speed_of }
+import ../rules/machine { Item, Machine }
+import ./words { Tone, distinct, link_text, listed }
+import ./findings { tone_of }
+
+// Of the lanes in its `wiring`, a socket still has `left`, and its part has `used` of those.
+pub data Lanes {
+  key socket: Socket,
+  spot: Spot,
+  wiring: Speed,
+  left: Int,
+  used: Int,
+  takers: List<Item>,
+}
+
+pub fn all_lanes(machine: Machine) -> List<Lanes> {
+  spots = machine.spots.filter(spot => spot.socket.kind is :slot | :m2 | :sata)
+  spots.sorted_by(spot => Int(spot.socket)).map(spot => {
+    wiring = spot.wiring else panic("a data socket has no wiring")
+    cuts = caps(machine, spot).filter(cut => cut.1 < wiring.width)
+    Lanes {
+      socket: spot.socket,
+      spot,
+      wiring,
+      left: cuts.map(cut => cut.1).min() else wiring.width,
+      used: if machine.holder_of(spot.socket) is some(one) {
+        speed_of(machine, one).width
+      } else {
+        0
+      },
+      takers: cuts.map(cut => cut.0),
+    }
+  })
+}
+
+// The parts that limit this socket, each with the lanes that it leaves.
+fn caps(machine: Machine, spot: Spot) -> List<(Item, Size)> {
+  var found = List<(Item, Size)>()
+  shares = machine.chassis.board.shares().filter(share => share.affected == spot.socket)
+  for one in machine.seated {
+    if spot.is_direct and one.item.part is :processor(chip) {
+      found.push((one.item, chip.lanes.width))
+    }
+
+    for share in shares {
+      if one.uses(share.filled) { found.push((one.item, share.cap.width)) }
+    }
+  }
+
+  found
+}
+
+pub fn switched_off(machine: Machine) -> List<Socket> {
+  all_lanes(machine).filter(row => row.left == 0).map(row => row.socket)
+}
+
+// What has become of a socket.
+pub fn Lanes.status(self, machine: Machine) -> (Tone, Text) {
+  takers = listed(distinct(@takers.map(item => item.title())))
+  cut = if @left == 0 {
+    ", switched off by {takers}"
+  } else if @left < @wiring.width {
+    ", cut to ×{@left} by {takers}"
+  } else {
+    ""
+  }
+
+  if machine.holder_of(@socket) is some(one) {
+    return (tone_of(machine, one), "{one.item.title()}{cut}")
+  }
+
+  if machine.cover_of(@spot) is some(one) { return (:plain, "Covered by {one.item.title()}{cut}") }
+  (:plain, "Empty{cut}")
+}
+
+// What filling a socket does to the others, or nothing if it shares with none.
+pub fn small_print(shares: [Share], socket: Socket) -> Text {
+  own = shares.filter(share => share.filled == socket)
+  lost = own.filter(share => share.cap.is_off()).map(share => "{share.affected.label}")
+  var effects = own
+    .filter(share => not share.cap.is_off())
+    .map(share => { "cuts {share.affected.label} to {link_text(share.cap)}" })
+  if not lost.is_empty() { effects.push("switches off {listed(lost)}") }
+  if effects.is_empty() { "" } else { "Filling it {listed(effects)}." }
+}

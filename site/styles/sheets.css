@@ -1,0 +1,21 @@
+/* The wide sections under the drawing. */
+.app .sheet { max-width: 78rem; margin: 0 auto; padding: 2.8rem 1rem 1.5rem }
+.sheet > header { display: flex; flex-wrap: wrap; align-items: end; justify-content: space-between; gap: 1rem; margin-bottom: 1.4rem }
+.sheet h2 { font-size: 1.5rem }
+.sheet hgroup p { max-width: 38rem; margin: .4rem 0 0; color: var(--soft) }
+
+.legend { display: flex; flex-wrap: wrap; justify-content: center; gap: .2rem 1rem; font-size: .78rem; color: var(--soft) }
+.legend li { display: flex; align-items: center; gap: .35rem }
+
+.sources { display: grid; grid-template-columns: repeat(auto-fit, minmax(min(100%, 19rem), 1fr)); gap: 1rem }
+.sources > div { padding: 1rem 1rem .3rem; border: 1px solid var(--line); border-radius: 12px; background: var(--panel) }
+.sources h3 { margin-bottom: .7rem; font-size: 1rem }
+.sources li { display: grid; grid-template-columns: 1fr auto; align-items: center; padding: .6rem 0; border-top: 1px solid var(--line) }
+.holder, .small-print { grid-column: 1 / -1; margin: 0 }
+.holder { color: var(--tone) }
+.small-print { font-style: italic }
+
+.lanes { display: flex; gap: 2px }
+.lane { width: 7px; height: 18px; border: 1px solid #6b7a94; border-radius: 2px; transition: background .3s }
+.lane.used { border-color: var(--good); background: var(--good) }
+.lane.lost { border-color: var(--off); background: repeating-linear-gradient(-45deg, var(--off) 0 1px, transparent 1px 4px) }
