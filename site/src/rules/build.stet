@@ -16,6 +16,24 @@ pub fn Build.new(chassis: Chassis) -> Build { Build { machine: Machine(chassis) 
 
 pub fn Build.items(self) -> List<Item> { @machine.seated.map(one => one.item) + @bench }
 
+pub type Change = add(Part) | remove(Item) | move(Item, to: Socket) | refit(Chassis)
+
+// What a change would lead to. Only a move can fail. One whose part or socket has gone, as it may
+// have in another tab, does nothing.
+pub fn Build.after(self, change: Change) -> Build {
+  var next = copy self
+  match change {
+    :add(part) => next.add(part)
+    :remove(item) => next.remove(item)
+    :move(item, to) => if @items().has(item) and @machine.spot(to) is some(spot) {
+      next.move(item, spot)
+    }
+    :refit(chassis) => next.refit(chassis)
+  }
+
+  next
+}
+
 // Of two arrangements of the same parts, the one with less trouble is better.
 pub fn Build.trouble(self) -> (Int, Int, Int) {
   (@bench.size, loss(@machine), @machine.seated.sum(one => flags_on(@machine, one).size))

@@ -21,6 +21,12 @@ pub fn Seated.sockets(self) -> List<Socket> { @spots().map(spot => spot.socket) 
 pub fn Seated.body(self) -> Rect { body(@item.part, @seat) }
 pub fn Seated.covers(self, spot: Spot) -> Bool { covers(@item.part, @seat, spot) }
 
+// Its seat, and its SATA port if it has one.
+pub fn Seated.place(self) -> Text {
+  port = @hookups.first_where(spot => spot.socket.kind == :sata) else return @seat.socket.label
+  "{@seat.socket.label}, on {port.socket.label}"
+}
+
 pub fn Seated.uses(self, socket: Socket) -> Bool {
   claim result == (any spot in @spots() { spot.socket == socket })
 

@@ -1,0 +1,95 @@
+// Tells what a change does, by comparing the builds before and after it. The page uses this both to
+// warn of a change and to report it, so the two always agree.
+import ../catalog/sockets { Socket }
+import ../rules/build { Build }
+import ../rules/flags { flags_on, is_overloaded, speed_of }
+import ../rules/machine { Item, Machine, Seated }
+import ./findings { tone_of }
+import ./lanes { switched_off }
+import ./words { Remark, culprit, distinct, listed }
+
+// Sentences that begin with the `subject` call it "It".
+pub fn effects(before: Build, after: Build, subject: Item? = none) -> List<Remark> {
+  var remarks = List<Remark>()
+  for item in before.items() {
+    if not after.items().has(item) { remarks.push(plain("{item.title()} comes out.")) }
+  }
+
+  for item in after.items().sorted_by(item => (item != subject, before.items().has(item))) {
+    name = if item == subject { "It" } else { item.title() }
+    if after.machine.find(item) is some(now) {
+      remarks += seated_effects(before.machine, after.machine, now, name)
+    } else if not before.bench.has(item) {
+      remarks.push(Remark { tone: :off, text: "{name} can't be seated, and waits on the bench." })
+    }
+  }
+
+  remarks + machine_effects(before.machine, after.machine)
+}
+
+fn plain(text: Str) -> Remark { Remark { tone: :plain, text } }
+
+fn seated_effects(before: Machine, after: Machine, now: Seated, name: Str) -> List<Remark> {
+  var remarks = List<Remark>()
+  was = before.find(now.item)
+  if was?.place() != now.place() {
+    remarks.push(plain("{name} {if was is none { "goes in" } else { "moves to" }} {now.place()}."))
+  }
+
+  (speed, culprits) = (speed_of(after, now), culprits_of(after, now))
+  is_as_before = match was {
+    some(one) => speed_of(before, one) == speed and culprits_of(before, one) == culprits
+    none => culprits.is_empty()
+  }
+
+  if not is_as_before {
+    tone = tone_of(after, now)
+    remarks.push(Remark {
+      tone,
+      text: match tone {
+        :off => "{name} is switched off by {listed(culprits)}."
+        :slow => "{name} is slowed by {listed(culprits)}."
+        else => "{name} is back to full speed."
+      },
+    })
+  }
+
+  remarks
+}
+
+// For a part that's switched off, this leaves out those that would only have slowed it.
+fn culprits_of(machine: Machine, one: Seated) -> List<Text> {
+  is_off = speed_of(machine, one).is_off()
+  flags = flags_on(machine, one).filter(flag => flag.cap.is_off() == is_off)
+  distinct(flags.map(flag => culprit(machine, flag)))
+}
+
+fn machine_effects(before: Machine, after: Machine) -> List<Remark> {
+  var remarks = List<Remark>()
+  if newly(covered(before), covered(after)) is some(names) {
+    remarks.push(plain("Covers {names}."))
+  }
+
+  empty = switched_off(after).filter(socket => after.holder_of(socket) is none)
+  if newly(switched_off(before), empty) is some(names) {
+    remarks.push(plain("Switches off the empty {names}."))
+  }
+
+  if is_overloaded(after)
+      and (not is_overloaded(before) or before.chassis.supply != after.chassis.supply) {
+    remarks.push(Remark { tone: :off, text: "{after.chassis.supply.title} is overloaded." })
+  } else if is_overloaded(before) and not is_overloaded(after) {
+    remarks.push(Remark { tone: :good, text: "There's enough power again." })
+  }
+
+  remarks
+}
+
+fn covered(machine: Machine) -> List<Socket> {
+  machine.spots.filter(spot => machine.cover_of(spot) is not none).map(spot => spot.socket)
+}
+
+fn newly(before: [Socket], after: [Socket]) -> Text? {
+  added = after.filter(socket => not before.has(socket))
+  if added.is_empty() { none } else { listed(added.map(socket => "{socket.label}")) }
+}

@@ -1,0 +1,38 @@
+import ../rules/build { Change }
+import ../rules/chassis { Chassis }
+import ../rules/examples { Example }
+import ../rules/helpers { built, harbor }
+
+fn told(build: Build, change: Change) -> List<Text> {
+  effects(build, build.after(change)).map(remark => remark.text)
+}
+
+test "a new part's effects on the others are told" {
+  build = built(harbor, [:card(:marlin), :card(:courier), :drive(:gazelle)])
+  expect told(build, :add(:drive(:hare)))
+    == ["Hare 1 TB goes in M.2 B.", "Courier 10G is switched off by Hare 1 TB."]
+  expect told(build, :add(:card(:lark)))
+    == ["Lark Studio goes in PCIe 3.", "Courier 10G is slowed by Lark Studio."]
+}
+
+test "so are its effects on empty sockets" {
+  build = built(harbor, [:drive(:gazelle)])
+  expect told(build, :add(:drive(:hare)))
+    == ["Hare 1 TB goes in M.2 B.", "Switches off the empty PCIe 4."]
+  expect told(build, :add(:card(:marlin)))
+    == ["Marlin 70 goes in PCIe 1.", "Covers PCIe 2 and SATA 3."]
+}
+
+test "an old problem isn't told again, but its end is" {
+  build = Example.vanishing_drive.build()
+  expect told(build, :remove(Item { part: :card(:pigeon) })) == ["Pigeon 7 comes out."]
+  expect told(build, :remove(Item { part: :drive(:gazelle) }))
+    == ["Gazelle 2 TB comes out.", "Granary 12 TB is back to full speed."]
+}
+
+test "a change of supply tells of the power" {
+  weak = Example.small_and_hot.build()
+  upgrade = Change.refit(Chassis { ..weak.machine.chassis, supply: :dynamo })
+  expect told(weak, upgrade) == ["There's enough power again."]
+  expect told(weak.after(upgrade), :refit(weak.machine.chassis)) == ["Spark 450 is overloaded."]
+}
