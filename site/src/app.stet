@@ -1,19 +1,44 @@
+// A computer builder that shows what each part takes from the others.
+import widgets/shortcuts { Command }
+import widgets/tooltips
 import ./drawing/cutaway { Cutaway }
 import ./panels/checkup { Checkup }
 import ./panels/lane_map { LaneMap }
 import ./panels/power { Power }
+import ./panels/remarks { Remarks }
+import ./panels/shop { Shop }
+import ./panels/toolbar { Toolbar }
+import ./workshop
+
+type Shortcut = undo | redo
+
+const commands: List<Command<Shortcut>> = [
+  Command { id: :undo, label: "Undo", keys: "mod+z" },
+  Command { id: :redo, label: "Redo", keys: "mod+shift+z" },
+]
+
+fn run(shortcut: Shortcut) {
+  match shortcut {
+    :undo => workshop.step_back()
+    :redo => workshop.step_forward()
+  }
+}
 
 view Page() {
-  <div class="app dark">
+  var listener = shortcuts.Listener()
+
+  <div class="app dark" on.keydown={if @listener.press(event, commands) is some(id) { run(id) }}>
     <header class="top">
       <hgroup>
         <h1>"Cutaway"</h1>
         <p>"See what each computer part takes from the others, before you buy it."</p>
       </hgroup>
+      <Toolbar/>
     </header>
     <main>
       <div class="workspace">
-        <section class="stage" aria-label="Your computer"><Cutaway/></section>
+        <Shop/>
+        <Stage/>
         <div class="verdicts">
           <Checkup/>
           <Power/>
@@ -21,5 +46,20 @@ view Page() {
       </div>
       <LaneMap/>
     </main>
+    <tooltips.Tooltips/>
   </div>
+}
+
+view Stage() {
+  <section class="stage" aria-label="Your computer">
+    <p class="news" role="status"><Remarks remarks={workshop.news}/></p>
+    <Cutaway/>
+    <ul class="legend" aria-label="Key to the drawing">
+      <li><i class="wire" data-kind="main_plug"></i>"Board power"</li>
+      <li><i class="wire" data-kind="card_plug"></i>"Card power"</li>
+      <li><i class="wire" data-kind="drive_plug"></i>"Drive power"</li>
+      <li><i class="wire" data-kind="sata"></i>"SATA data"</li>
+      <li><i class="hatched"></i>"Covered"</li>
+    </ul>
+  </section>
 }

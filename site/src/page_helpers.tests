@@ -1,4 +1,4 @@
-import test_tabs { BrowserTab, open_blank_tab }
+import test_tabs { BrowserTab, css, open_blank_tab }
 import ./rules/build_code
 import ./rules/examples { Example }
 
@@ -12,4 +12,10 @@ pub fn open_build(code: Str) -> BrowserTab {
 
 pub fn open_example(example: Example) -> BrowserTab {
   open_build(build_code.write(example.build()))
+}
+
+pub fn news(tab: BrowserTab) -> Text { tab.texts(css(".news")).join("") }
+
+pub fn part_in(tab: BrowserTab, seat: Str) -> Text {
+  tab.texts(css("[data-seat={seat}] .name")).join(", ")
 }

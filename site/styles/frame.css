@@ -42,3 +42,11 @@ main { padding: 0; max-width: none }
 .shelf, .verdicts { contain: size; overflow-y: auto; padding: 1rem; background: var(--panel); scrollbar-width: thin }
 .shelf { grid-area: shelf; border-right: 1px solid var(--line) }
 .verdicts { grid-area: verdicts; display: flex; flex-direction: column; gap: 1.6rem; border-left: 1px solid var(--line) }
+
+.toolbar { display: flex; flex-wrap: wrap; align-items: center; gap: .25rem }
+
+/* Its height is fixed, so that the drawing holds still while a part is dragged. */
+.news { height: 2.9em; max-width: 44rem; margin: 0; overflow-y: auto; align-content: center; line-height: 1.4; text-align: center; scrollbar-width: thin }
+.news [data-tone=plain] { color: inherit }
+.wire { width: 16px; border-top: 3px solid var(--wire) }
+.hatched { width: 18px; height: 11px; border: 1px dashed #e6ebf3; background: repeating-linear-gradient(-45deg, #55637c 0 1px, transparent 1px 4px) }

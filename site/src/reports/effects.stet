@@ -2,6 +2,7 @@
 // warn of a change and to report it, so the two always agree.
 import ../catalog/sockets { Socket }
 import ../rules/build { Build }
+import ../rules/chassis { Chassis }
 import ../rules/flags { flags_on, is_overloaded, speed_of }
 import ../rules/machine { Item, Machine, Seated }
 import ./findings { tone_of }
@@ -10,7 +11,7 @@ import ./words { Remark, culprit, distinct, listed }
 
 // Sentences that begin with the `subject` call it "It".
 pub fn effects(before: Build, after: Build, subject: Item? = none) -> List<Remark> {
-  var remarks = List<Remark>()
+  var remarks = chassis_effects(before.machine.chassis, after.machine.chassis)
   for item in before.items() {
     if not after.items().has(item) { remarks.push(plain("{item.title()} comes out.")) }
   }
@@ -28,6 +29,19 @@ pub fn effects(before: Build, after: Build, subject: Item? = none) -> List<Remar
 }
 
 fn plain(text: Str) -> Remark { Remark { tone: :plain, text } }
+
+fn chassis_effects(before: Chassis, after: Chassis) -> List<Remark> {
+  swaps = [
+    ("case", before.case.title, after.case.title),
+    ("board", before.board.title, after.board.title),
+    ("supply", before.supply.title, after.supply.title),
+  ]
+  swaps.filter_map(((noun, was, now)) => if was == now {
+    none
+  } else {
+    plain("The {noun} changes to {now}.")
+  })
+}
 
 fn seated_effects(before: Machine, after: Machine, now: Seated, name: Str) -> List<Remark> {
   var remarks = List<Remark>()

@@ -33,6 +33,7 @@ test "an old problem isn't told again, but its end is" {
 test "a change of supply tells of the power" {
   weak = Example.small_and_hot.build()
   upgrade = Change.refit(Chassis { ..weak.machine.chassis, supply: :dynamo })
-  expect told(weak, upgrade) == ["There's enough power again."]
-  expect told(weak.after(upgrade), :refit(weak.machine.chassis)) == ["Spark 450 is overloaded."]
+  expect told(weak, upgrade) == ["The supply changes to Dynamo 650.", "There's enough power again."]
+  expect told(weak.after(upgrade), :refit(weak.machine.chassis))
+    == ["The supply changes to Spark 450.", "Spark 450 is overloaded."]
 }

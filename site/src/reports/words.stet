@@ -7,7 +7,7 @@ import ../rules/machine { Machine }
 // How much something matters, from least to most.
 pub type Tone = plain | good | slow | off
 
-pub data Remark { tone: Tone, key text: Text }
+pub data Remark { tone: Tone, text: Text }
 
 // Joins names as in "A, B and C".
 pub fn listed(names: [Text]) -> Text {

@@ -1,0 +1,39 @@
+import test_tabs { css, open_tab }
+import ../page_helpers { news, open_build, open_example, part_in }
+
+with test_tabs
+
+test "an offer warns of what it will do, and then does just that" {
+  tab = open_example(:sensible)
+  expect tab.texts(css(".forecast"))[0]
+    == "It goes in M.2 B. Pigeon 7 is switched off by Hare 1 TB."
+  tab.click("Add Hare 1 TB")
+  expect news(tab) == "Hare 1 TB goes in M.2 B. Pigeon 7 is switched off by Hare 1 TB."
+  expect part_in(tab, "m2b") == "Hare 1 TB"
+  expect tab.texts(css(".finding h3")) == ["Pigeon 7 is switched off"]
+}
+
+test "a second processor replaces the first, and choosing it twice is one step" {
+  tab = open_tab("/")
+  tab.click("CPUs")
+  tab.click("Choose Furnace 16")
+  expect part_in(tab, "cpu") == "Furnace 16" and tab.is_disabled("Chosen Furnace 16")
+  tab.press("enter")
+  tab.click("Undo")
+  expect part_in(tab, "cpu") == "Blaze 8" and tab.is_disabled("Undo")
+}
+
+test "a board that's too large brings a larger case" {
+  tab = open_build("thimble.islet.spark")
+  tab.click("Boards")
+  expect tab.texts(css(".specs"))[1]
+    == "medium board · 4 PCIe slots · 2 M.2 sockets · 4 SATA ports · 4 memory slots"
+  tab.click("Choose Harbor Micro")
+  expect news(tab) == "The case changes to Cottage. The board changes to Harbor Micro."
+}
+
+test "a full build says why it takes no more" {
+  tab = open_build("thimble.islet.spark" + List.filled_by(30, i => "_orca.{i + 1}").join(""))
+  expect tab.is_disabled("Add Hare 1 TB")
+  expect tab.texts(css(".forecast"))[0] == "A build holds 30 parts at most."
+}
