@@ -3,6 +3,7 @@ import widgets/shortcuts { Command }
 import widgets/tooltips
 import ./drawing/cutaway { Cutaway }
 import ./panels/checkup { Checkup }
+import ./panels/inspector { Inspector }
 import ./panels/lane_map { LaneMap }
 import ./panels/power { Power }
 import ./panels/remarks { Remarks }
@@ -10,17 +11,21 @@ import ./panels/shop { Shop }
 import ./panels/toolbar { Toolbar }
 import ./workshop
 
-type Shortcut = undo | redo
+type Shortcut = undo | redo | deselect | remove
 
 const commands: List<Command<Shortcut>> = [
   Command { id: :undo, label: "Undo", keys: "mod+z" },
   Command { id: :redo, label: "Redo", keys: "mod+shift+z" },
+  Command { id: :deselect, label: "Put the part down", keys: "escape" },
+  Command { id: :remove, label: "Remove the part", keys: "delete" },
 ]
 
 fn run(shortcut: Shortcut) {
   match shortcut {
     :undo => workshop.step_back()
     :redo => workshop.step_forward()
+    :deselect => workshop.select(none)
+    :remove => if workshop.selected is some(item) { workshop.make(:remove(item)) }
   }
 }
 
@@ -39,7 +44,8 @@ view Page() {
       <div class="workspace">
         <Shop/>
         <Stage/>
-        <div class="verdicts">
+        <div class="verdicts" id="verdicts" tabindex="-1">
+          if workshop.selected is some(item) { <Inspector item={item}/> }
           <Checkup/>
           <Power/>
         </div>

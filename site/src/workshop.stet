@@ -1,11 +1,14 @@
 // The build that's on the page, and its history. It's saved in the browser at each change.
 import storage
 import extra/undo
+import ./catalog/sockets { Socket }
 import ./reports/effects { effects }
+import ./reports/places { outcome_at }
 import ./reports/words { Remark }
 import ./rules/build { Build, Change }
 import ./rules/build_code
 import ./rules/examples { Example }
+import ./rules/machine { Item }
 
 const first_build = build_code.write(Example.vanishing_drive.build())
 
@@ -22,8 +25,11 @@ var history = undo.History<Text>.new()
 // What the last change did.
 pub var news = List<Remark>()
 
+var picked: Item? = none
+
 pub live build = build_code.read(@saved.value) else panic("an unchecked code was saved")
 pub live machine = @build.machine
+pub live selected = @build.items().first_where(item => item == @picked)
 pub live can_undo = @history.can_undo()
 pub live can_redo = @history.can_redo()
 
@@ -38,10 +44,24 @@ pub fn make(change: Change) {
   if next != @build { save(next, effects(@build, next)) }
 }
 
+pub fn move(item: Item, to: Socket) {
+  match outcome_at(@build, item, to) {
+    :current => {}
+    :blocked(reason) =>
+      @news = [Remark { tone: :off, text: "{item.title()} can't go there. {reason}" }]
+    :open(_) => make(:move(item, to))
+  }
+}
+
+pub fn select(item: Item?) { @picked = item }
+
 fn save(next: Build, take remarks: List<Remark>) {
   @history.record(@saved.value)
   @saved.set(build_code.write(next))
   @news = remarks
+
+  // A later part may get the number of one that has gone, and mustn't come up selected.
+  @picked = @selected
 }
 
 pub fn step_back() {

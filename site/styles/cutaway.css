@@ -37,6 +37,8 @@
 
 .part .body { fill: var(--tint); stroke: var(--ink); stroke-width: .8; filter: drop-shadow(0 1.5px 1.5px #0009) }
 .part text { fill: var(--ink) }
+.part { cursor: grab; outline: none }
+.part:is(:hover, :focus-visible, [aria-pressed=true]) .body { stroke: #fff; stroke-width: 1.8 }
 .name-plate { fill: var(--tint) }
 .lid { fill: #eef2f8; stroke: #8d99ad; stroke-width: .6 }
 .part[data-role=processor] .name { font-size: 6.8px }

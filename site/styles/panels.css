@@ -43,3 +43,17 @@
 .offer .specs, .offer .forecast { grid-column: 1 / -1 }
 .forecast { margin: .35rem 0 0; padding-left: .6rem; border-left: 2px solid #44536d; font-size: .82rem; line-height: 1.4 }
 .forecast [data-tone=plain] { color: inherit }
+
+.choices { display: flex; flex-wrap: wrap; gap: .4rem }
+
+.inspector { padding: .7rem .75rem; border: 1px solid var(--tint); border-radius: 10px; background: var(--raised) }
+.inspector header { display: flex; align-items: center; gap: .3rem }
+.workspace .inspector h2 { flex: 1; margin: 0; color: var(--tint) }
+.inspector > p { margin: .3rem 0 .5rem }
+.place { display: grid; grid-template-columns: 4.7rem 1fr; gap: .4rem; width: 100%; margin-top: 3px; padding: .35rem .5rem; border-radius: 6px; font-size: .8rem; line-height: 1.35; text-align: left; white-space: normal; background: var(--panel) }
+.place b { color: var(--tone) }
+.place[aria-disabled=true] { opacity: 1; color: var(--soft); background: none; cursor: default }
+.place[aria-disabled=true] b { font-weight: 400 }
+.place[aria-current=true], .place[aria-current=true] b { color: #fff; font-weight: 700 }
+.place[aria-disabled=false] { box-shadow: inset 0 0 0 1px color-mix(in srgb, var(--tone) 40%, transparent) }
+.place[aria-disabled=false]:hover { box-shadow: inset 0 0 0 1px var(--tone) }

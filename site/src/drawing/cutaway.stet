@@ -1,5 +1,7 @@
 // The cutaway drawing of the whole computer.
 import ../catalog/parts { Part }
+import ../reports/findings { condition, tone_of }
+import ../rules/machine { Seated }
 import ../workshop
 import ./cables { Cable, route }
 import ./chassis_art { BoardArt, CaseArt, SocketArt, SupplyArt }
@@ -29,9 +31,7 @@ pub view Cutaway() {
       <SocketArt class="socket" class.free={@machine.is_free(spot)} spot={spot}/>
     }
     for one in @machine.seated.sorted_by(one => layer(one.item.part)) key one.item {
-      <g class="part" data-role={one.item.part.name} data-seat={one.seat.socket.name}>
-        <PartArt one={one} processor={chassis.board.processor_center()}/>
-      </g>
+      <SeatedPart one={one}/>
     }
     for cable in @cables if is_in_front(cable) { <CableArt cable={cable}/> }
     // A covered socket shows through whatever lies over it.
@@ -39,6 +39,26 @@ pub view Cutaway() {
       if @machine.cover_of(spot) is not none { <SocketArt class="covered" spot={spot}/> }
     }
   </svg>
+}
+
+view SeatedPart(one: Seated, ...g) {
+  machine = workshop.machine
+  <g
+    class="part"
+    data-role={one.item.part.name}
+    data-seat={one.seat.socket.name}
+    data-tone={tone_of(machine, one).name}
+    role="button"
+    tabindex="0"
+    aria-label="{one.item.title()}, in {one.place()}, {condition(machine, one)}"
+    aria-pressed={workshop.selected == one.item}
+    on.click={workshop.select(one.item)}
+    on.keydown.enter={workshop.select(one.item)}
+    on.keydown.space.prevent={workshop.select(one.item)}
+    ...
+  >
+    <PartArt one={one} processor={machine.chassis.board.processor_center()}/>
+  </g>
 }
 
 // The processor is drawn last, as if its cooler had been cut open.

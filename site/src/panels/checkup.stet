@@ -1,8 +1,10 @@
 // The flags, each with the part that's responsible.
 import icons { Icon }
 import ../reports/findings { Finding, condition, findings, missing, tone_of }
+import ../reports/places { why_benched }
 import ../reports/words { Tone, culprit, deed, listed }
 import ../rules/flags { is_overloaded, watts_drawn }
+import ../rules/machine { Item }
 import ../workshop
 
 pub view Checkup() {
@@ -23,6 +25,7 @@ pub view Checkup() {
       </Notice>
     }
     for finding in @found { <Flagged finding={finding}/> }
+    for item in workshop.build.bench key item { <Benched item={item}/> }
     if not @needs.is_empty() {
       <Notice tone={:plain} headline="Not finished yet">
         <p>"It still needs {listed(@needs)}."</p>
@@ -42,6 +45,28 @@ view Flagged(finding: Finding) {
     for i, flag in finding.flags key i {
       <p><b>{culprit(machine, flag)}</b>" {deed(flag)}"</p>
     }
+  </Notice>
+}
+
+view Benched(item: Item) {
+  <Notice tone={:off} headline="{item.title()} is waiting on the bench">
+    <p>{why_benched(workshop.machine, item.part)}</p>
+    <div class="choices">
+      <button
+        class="small"
+        aria-label="See places for {item.title()}"
+        on.click={workshop.select(item)}
+      >
+        "See places"
+      </button>
+      <button
+        class="small"
+        aria-label="Remove {item.title()}"
+        on.click={workshop.make(:remove(item))}
+      >
+        "Remove"
+      </button>
+    </div>
   </Notice>
 }
 

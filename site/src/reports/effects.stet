@@ -46,17 +46,20 @@ fn chassis_effects(before: Chassis, after: Chassis) -> List<Remark> {
 fn seated_effects(before: Machine, after: Machine, now: Seated, name: Str) -> List<Remark> {
   var remarks = List<Remark>()
   was = before.find(now.item)
-  if was?.place() != now.place() {
+  has_moved = was?.place() != now.place()
+  if has_moved {
     remarks.push(plain("{name} {if was is none { "goes in" } else { "moves to" }} {now.place()}."))
   }
 
   (speed, culprits) = (speed_of(after, now), culprits_of(after, now))
   is_as_before = match was {
     some(one) => speed_of(before, one) == speed and culprits_of(before, one) == culprits
-    none => culprits.is_empty()
+    none => true
   }
 
-  if not is_as_before {
+  // If a part is held back in its new place, that's news even if it was in its old one.
+
+  if not is_as_before or (has_moved and not culprits.is_empty()) {
     tone = tone_of(after, now)
     remarks.push(Remark {
       tone,

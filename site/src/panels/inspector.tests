@@ -1,0 +1,41 @@
+import test_tabs { css, open_tab }
+import ../page_helpers { news, open_example, part_in }
+
+with test_tabs
+
+test "each place says what would come of it, and a cable can be moved to a live port" {
+  tab = open_tab("/")
+  tab.click(css("[data-seat=bay3]"))
+  expect tab.texts(css(".place"))[..5] == [
+    "SATA 1 It's here now.",
+    "SATA 2 It is switched off by Gazelle 2 TB.",
+    "SATA 3 Orca 80 covers SATA 3.",
+    "SATA 4 It is back to full speed.",
+    "Bay 1 Bay 1 is too small for it.",
+  ]
+  expect tab.is_disabled(css("[data-place=sata3]"))
+  tab.click(css("[data-place=sata4]"))
+  expect tab.texts(css(".finding h3")) == ["Ready to build"]
+  expect (tab.count(css("[data-from=sata1]")), tab.count(css("[data-from=sata4]"))) == (0, 1)
+}
+
+test "the keyboard selects and removes, and a new part of the same name isn't selected" {
+  tab = open_tab("/")
+  tab.press_in(css("[data-seat=m2b]"), "enter")
+  expect tab.texts(css(".inspector h2")) == ["Gazelle 2 TB"]
+  tab.press("delete")
+  expect part_in(tab, "m2b") == ""
+  tab.click("Add Gazelle 2 TB")
+  tab.press("delete")
+  expect tab.count(css(".inspector")) == 0 and tab.count(css(".part")) == 9
+}
+
+test "a part on the bench says why, and is seated once its plug is free" {
+  tab = open_example(:out_of_plugs)
+  expect tab.texts(css(".finding h3")) == ["Granary 12 TB is waiting on the bench"]
+  expect tab.texts(css(".finding > p"))
+    == ["It needs 1 × drive plug, and none is free, because of Octopus 8 and Satchel 2 TB."]
+  tab.click(css("[data-seat=slot4]"))
+  tab.click(css(".inspector button", text: "Remove"))
+  expect news(tab) == "Octopus 8 comes out. Granary 12 TB goes in Bay 2, on SATA 1."
+}

@@ -1,0 +1,17 @@
+import ../rules/chassis { Chassis }
+import ../rules/helpers { Step, built, crowded_then, harbor }
+
+test "a part only waits on the bench if there's a reason to give" (steps: List<Step>) {
+  build = crowded_then(steps)
+  expect build.bench.all(item => not why_benched(build.machine, item.part).is_empty())
+}
+
+test "the reasons name what's in the way" {
+  tiny = Machine(Chassis { case: :thimble, board: :islet, supply: :dynamo })
+  expect why_benched(tiny, :cooler(:brook)) == "The Thimble case has no radiator mount."
+  expect why_benched(tiny, :cooler(:gale)) == "It's too tall for the Thimble case."
+  expect why_benched(tiny, :card(:orca)) == "It's too thick for PCIe 1 in the Thimble case."
+  expect why_benched(built(harbor, [:card(:marlin)]).machine, :card(:orca))
+    == "It needs 3 × 8-pin plug, and only 2 are free, because of Marlin 70. Marlin 70 has PCIe 1. "
+      + "It's too thick for PCIe 4 in the Cottage case."
+}
