@@ -66,6 +66,7 @@ view Stage() {
       <li><i class="wire" data-kind="drive_plug"></i>"Drive power"</li>
       <li><i class="wire" data-kind="sata"></i>"SATA data"</li>
       <li><i class="hatched"></i>"Covered"</li>
+      <li><i class="wire taking"></i>"Takes lanes"</li>
     </ul>
   </section>
 }

@@ -56,10 +56,26 @@
 .fan .blades { fill: #4f8f9e }
 .fan .hub { fill: var(--tint) }
 
+.socket.dead rect { fill: #2e1216; stroke: var(--off) }
+.socket.dead text { fill: var(--off); text-decoration: line-through }
+.part[data-tone=off] { --tint: #7d8799 }
+.part:is([data-tone=off], [data-tone=slow]) > :where(.body) { stroke: var(--tone); stroke-width: 1.8 }
+
+.mark { pointer-events: none }
+.mark path { fill: none; stroke-linecap: round }
+.halo { stroke: var(--ink); stroke-width: 4.2 }
+.blame { stroke: var(--tone); stroke-width: 2.2; stroke-dasharray: 1 4 }
+.culprit { fill: var(--tone); stroke: var(--ink) }
+.victim { fill: var(--ink); stroke: var(--tone); stroke-width: 1.3 }
+.tag rect { fill: var(--tone); stroke: var(--ink) }
+.cutaway .tag text { fill: var(--ink); font-size: 7.4px; font-weight: 700 }
+
 @media (prefers-reduced-motion: no-preference) {
   .part { animation: seat .35s ease-out }
+  .blame { animation: flow .7s linear infinite }
   .blades { animation: spin 4s linear infinite }
 }
 
 @keyframes seat { from { opacity: 0; translate: 0 -8px } }
+@keyframes flow { to { stroke-dashoffset: -5 } }
 @keyframes spin { to { rotate: 360deg } }

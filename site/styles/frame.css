@@ -49,4 +49,5 @@ main { padding: 0; max-width: none }
 .news { height: 2.9em; max-width: 44rem; margin: 0; overflow-y: auto; align-content: center; line-height: 1.4; text-align: center; scrollbar-width: thin }
 .news [data-tone=plain] { color: inherit }
 .wire { width: 16px; border-top: 3px solid var(--wire) }
+.wire.taking { border-top: 3px dotted var(--off) }
 .hatched { width: 18px; height: 11px; border: 1px dashed #e6ebf3; background: repeating-linear-gradient(-45deg, #55637c 0 1px, transparent 1px 4px) }

@@ -48,7 +48,11 @@ fn by_channel(chassis: Chassis, from: Point, to: Point, track: Int) -> List<Poin
   supply = chassis.supply_body()
   (channel, gutter) = (chassis.board.rect.right() + 6 + track, supply.y - 36 + track)
   is_power = from.y > supply.y
-  start: List<Point> = [from, if is_power { at(from.x, gutter) } else { at(channel, from.y) }]
+  start: List<Point> = if is_power {
+    [at(from.x, supply.y + 3), at(from.x, gutter)]
+  } else {
+    [from, at(channel, from.y)]
+  }
 
   // A bay on the floor may be short of the channel, and then its cables drop beside the supply.
   is_short = to.y > supply.y and to.x < channel

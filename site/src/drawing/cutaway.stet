@@ -1,16 +1,19 @@
 // The cutaway drawing of the whole computer.
 import ../catalog/parts { Part }
 import ../reports/findings { condition, tone_of }
+import ../reports/lanes { switched_off }
 import ../rules/machine { Seated }
 import ../workshop
 import ./cables { Cable, route }
 import ./chassis_art { BoardArt, CaseArt, SocketArt, SupplyArt }
+import ./marks { FlagMarks }
 import ./part_art { PartArt }
 import ./shapes { Patterns }
 
 pub view Cutaway() {
   live machine = workshop.machine
   live cables = route(@machine)
+  live dead = switched_off(@machine)
   live frame = @machine.chassis.case.inside.grown(16)
 
   chassis = @machine.chassis
@@ -28,7 +31,12 @@ pub view Cutaway() {
     <SupplyArt chassis={chassis}/>
     for cable in @cables if not is_in_front(cable) { <CableArt cable={cable}/> }
     for spot in @machine.spots {
-      <SocketArt class="socket" class.free={@machine.is_free(spot)} spot={spot}/>
+      <SocketArt
+        class="socket"
+        class.free={@machine.is_free(spot)}
+        class.dead={@dead.has(spot.socket)}
+        spot={spot}
+      />
     }
     for one in @machine.seated.sorted_by(one => layer(one.item.part)) key one.item {
       <SeatedPart one={one}/>
@@ -38,6 +46,7 @@ pub view Cutaway() {
     for spot in @machine.spots {
       if @machine.cover_of(spot) is not none { <SocketArt class="covered" spot={spot}/> }
     }
+    <FlagMarks machine={@machine}/>
   </svg>
 }
 
