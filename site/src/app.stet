@@ -5,8 +5,8 @@ import ./drawing/cutaway { Cutaway }
 import ./panels/checkup { Checkup }
 import ./panels/inspector { Inspector }
 import ./panels/lane_map { LaneMap }
+import ./panels/news { News }
 import ./panels/power { Power }
-import ./panels/remarks { Remarks }
 import ./panels/shop { Shop }
 import ./panels/toolbar { Toolbar }
 import ./workshop
@@ -58,7 +58,7 @@ view Page() {
 
 view Stage() {
   <section class="stage" aria-label="Your computer">
-    <p class="news" role="status"><Remarks remarks={workshop.news}/></p>
+    <News/>
     <Cutaway/>
     <ul class="legend" aria-label="Key to the drawing">
       <li><i class="wire" data-kind="main_plug"></i>"Board power"</li>

@@ -27,6 +27,9 @@ pub var news = List<Remark>()
 
 var picked: Item? = none
 
+// The change that the pointer is resting on, which the drawing previews.
+pub var considered: Change? = none
+
 pub live build = build_code.read(@saved.value) else panic("an unchecked code was saved")
 pub live machine = @build.machine
 pub live selected = @build.items().first_where(item => item == @picked)
@@ -53,15 +56,24 @@ pub fn move(item: Item, to: Socket) {
   }
 }
 
-pub fn select(item: Item?) { @picked = item }
+pub fn select(item: Item?) {
+  @picked = item
+  @considered = none
+}
+
+pub fn consider(change: Change?) { @considered = change }
 
 fn save(next: Build, take remarks: List<Remark>) {
   @history.record(@saved.value)
   @saved.set(build_code.write(next))
+  announce(remarks)
+}
+
+fn announce(take remarks: List<Remark>) {
   @news = remarks
 
   // A later part may get the number of one that has gone, and mustn't come up selected.
-  @picked = @selected
+  select(@selected)
 }
 
 pub fn step_back() {
@@ -76,11 +88,11 @@ pub fn step_forward() {
 
 fn restore(code: Str, message: Str) {
   @saved.set(code)
-  @news = [Remark { tone: :plain, text: message }]
+  announce([Remark { tone: :plain, text: message }])
 }
 
 // Once another tab has changed the build, Undo here would erase its work.
 fn forget() {
   @history.clear()
-  @news = []
+  announce([])
 }

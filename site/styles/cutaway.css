@@ -70,6 +70,13 @@
 .tag rect { fill: var(--tone); stroke: var(--ink) }
 .cutaway .tag text { fill: var(--ink); font-size: 7.4px; font-weight: 700 }
 
+.target { fill: var(--tone); fill-opacity: .14; stroke: var(--tone); stroke-width: 1.5; pointer-events: none }
+.target.free { pointer-events: auto; cursor: pointer }
+.target:hover { fill-opacity: .4 }
+.outline { fill: var(--tint); fill-opacity: .35; stroke: #fff; stroke-dasharray: 4 2; pointer-events: none }
+.part.lifted { opacity: .8; pointer-events: none; animation: none }
+.cutaway:has(.lifted) .part[aria-pressed=true] { opacity: .3; cursor: grabbing }
+
 @media (prefers-reduced-motion: no-preference) {
   .part { animation: seat .35s ease-out }
   .blame { animation: flow .7s linear infinite }

@@ -1,53 +1,123 @@
 // The cutaway drawing of the whole computer.
+import page
+import ../catalog/geometry { Point }
 import ../catalog/parts { Part }
 import ../reports/findings { condition, tone_of }
 import ../reports/lanes { switched_off }
+import ../rules/build { Change }
 import ../rules/machine { Seated }
 import ../workshop
 import ./cables { Cable, route }
 import ./chassis_art { BoardArt, CaseArt, SocketArt, SupplyArt }
+import ./drag { Drag }
 import ./marks { FlagMarks }
 import ./part_art { PartArt }
 import ./shapes { Patterns }
+import ./targets { Ghosts, Targets }
 
 pub view Cutaway() {
+  var drag: Drag? = none
   live machine = workshop.machine
   live cables = route(@machine)
-  live dead = switched_off(@machine)
   live frame = @machine.chassis.case.inside.grown(16)
 
-  chassis = @machine.chassis
+  // Escape ends a drag by putting the part down, and so does any change that takes the part away.
+  live lifted = if @drag is some(it) and it.is_lifted and workshop.selected == it.held.item {
+    @drag
+  } else {
+    none
+  }
+
+  fn point_of(event: PointerEvent) -> Point {
+    box = page.rect(".cutaway") else panic("the drawing isn't on the page")
+    scale = F64(@frame.width) / box.width
+    Point {
+      x: @frame.x + ((event.client_x - box.x) * scale).to_int_clamped(-1000, 1000),
+      y: @frame.y + ((event.client_y - box.y) * scale).to_int_clamped(-1000, 1000),
+    }
+  }
+
+  fn grab(held: Seated, event: PointerEvent) {
+    at = point_of(event)
+    if event.button == 0 { @drag = Drag { held, pointer: event.id, from: at, to: at } }
+  }
+
+  fn follow(event: PointerEvent) {
+    if @drag?.pointer != event.id { return }
+    var next = @drag else return
+    next.follow(point_of(event))
+    if next.is_lifted != @drag?.is_lifted { workshop.select(next.held.item) }
+    @drag = next
+    if @lifted is some(it) {
+      workshop.consider(it.target(@machine).map(to => Change.move(it.held.item, to)))
+    }
+  }
+
+  fn release(event: PointerEvent, is_drop: Bool) {
+    if @drag?.pointer != event.id { return }
+    if is_drop and @lifted is some(it) and it.target(@machine) is some(to) {
+      workshop.move(it.held.item, to)
+    }
+
+    @drag = none
+    workshop.consider(none)
+  }
 
   <svg
     class="cutaway"
     viewBox="{@frame.x} {@frame.y} {@frame.width} {@frame.height}"
     style.--shape={F64(@frame.width) / F64(@frame.height)}
     role="group"
-    aria-label="Cutaway of the {chassis.case.title} case"
+    aria-label="Cutaway of the {@machine.chassis.case.title} case"
+    on.pointermove={follow(event)}
+    on.pointerup={release(event, is_drop: true)}
+    on.pointercancel={release(event, is_drop: false)}
   >
     <Patterns/>
-    <CaseArt case={chassis.case}/>
-    <BoardArt board={chassis.board}/>
-    <SupplyArt chassis={chassis}/>
-    for cable in @cables if not is_in_front(cable) { <CableArt cable={cable}/> }
-    for spot in @machine.spots {
+    <Backdrop cables={@cables.filter(cable => not is_in_front(cable))}/>
+    for one in @machine.seated.sorted_by(one => layer(one.item.part)) key one.item {
+      <SeatedPart one={one} on.pointerdown={grab(one, event)} on.pointermove={}/>
+    }
+    for cable in @cables if is_in_front(cable) { <CableArt cable={cable}/> }
+    // A covered socket shows through whatever lies over it.
+    for spot in @machine.spots if @machine.cover_of(spot) is not none {
+      <SocketArt class="covered" spot={spot}/>
+    }
+    <FlagMarks machine={@machine}/>
+    if workshop.selected is some(item) { <Targets item={item}/> }
+    <Ghosts/>
+    if @lifted is some(it) {
+      <g
+        class="part lifted"
+        data-role={it.held.item.part.name}
+        transform="translate({it.offset().x} {it.offset().y})"
+      >
+        <PartArt one={it.held} processor={@machine.chassis.board.processor_center()}/>
+      </g>
+    }
+  </svg>
+}
+
+// Everything that's behind the parts.
+view Backdrop(cables: [Cable]) {
+  live dead = switched_off(workshop.machine)
+
+  machine = workshop.machine
+
+  <g on.click={workshop.select(none)}>
+    <CaseArt case={machine.chassis.case}/>
+    <BoardArt board={machine.chassis.board}/>
+    <SupplyArt chassis={machine.chassis}/>
+    for cable in cables { <CableArt cable={cable}/> }
+    for spot in machine.spots {
       <SocketArt
         class="socket"
-        class.free={@machine.is_free(spot)}
+        class.free={machine.is_free(spot)}
         class.dead={@dead.has(spot.socket)}
         spot={spot}
       />
     }
-    for one in @machine.seated.sorted_by(one => layer(one.item.part)) key one.item {
-      <SeatedPart one={one}/>
-    }
-    for cable in @cables if is_in_front(cable) { <CableArt cable={cable}/> }
-    // A covered socket shows through whatever lies over it.
-    for spot in @machine.spots {
-      if @machine.cover_of(spot) is not none { <SocketArt class="covered" spot={spot}/> }
-    }
-    <FlagMarks machine={@machine}/>
-  </svg>
+  </g>
 }
 
 view SeatedPart(one: Seated, ...g) {

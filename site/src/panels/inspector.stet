@@ -49,6 +49,8 @@ view PlaceButton(item: Item, place: Place) {
     aria-current={place.outcome is :current}
     aria-disabled={place.outcome is not :open(_)}
     on.click={workshop.move(item, place.socket)}
+    on.pointerenter={workshop.consider(:move(item, place.socket))}
+    on.pointerleave={workshop.consider(none)}
   >
     <b>"{place.socket.label} "</b>
     <span>

@@ -41,7 +41,12 @@ view OfferCard(offer: Offer) {
   is_chosen = if new is some(item) { not is_extra and item.number > 1 } else { @outcome == build }
   verb = if is_extra { "Add" } else if is_chosen { "Chosen" } else { "Choose" }
 
-  <li class="offer" class.chosen={is_chosen}>
+  <li
+    class="offer"
+    class.chosen={is_chosen}
+    on.pointerenter={workshop.consider(offer.change)}
+    on.pointerleave={workshop.consider(none)}
+  >
     <h3>"{offer.title} " <span class="figure">{dollars(offer.price)}</span></h3>
     <button
       class="small"
