@@ -44,6 +44,7 @@
 .forecast { margin: .35rem 0 0; padding-left: .6rem; border-left: 2px solid #44536d; font-size: .82rem; line-height: 1.4 }
 .forecast [data-tone=plain] { color: inherit }
 
+.fix { justify-self: start; height: auto; white-space: normal; text-align: left }
 .choices { display: flex; flex-wrap: wrap; gap: .4rem }
 
 .inspector { padding: .7rem .75rem; border: 1px solid var(--tint); border-radius: 10px; background: var(--raised) }

@@ -1,11 +1,14 @@
 // The flags, each with the part that's responsible.
 import icons { Icon }
 import ../reports/findings { Finding, condition, findings, missing, tone_of }
+import ../reports/effects { effects }
+import ../reports/fixes { Fix, fix_benched, fix_flag }
 import ../reports/places { why_benched }
 import ../reports/words { Tone, culprit, deed, listed }
 import ../rules/flags { is_overloaded, watts_drawn }
 import ../rules/machine { Item }
 import ../workshop
+import ./remarks { Remarks }
 
 pub view Checkup() {
   live found = findings(workshop.machine)
@@ -39,11 +42,18 @@ pub view Checkup() {
 }
 
 view Flagged(finding: Finding) {
+  live fixes = finding.flags.filter_map(flag => fix_flag(workshop.build, flag))
+
   (machine, one) = (workshop.machine, finding.seated)
 
   <Notice tone={tone_of(machine, one)} headline="{one.item.title()} {condition(machine, one)}">
     for i, flag in finding.flags key i {
       <p><b>{culprit(machine, flag)}</b>" {deed(flag)}"</p>
+    }
+    if @fixes.min_by(fix => fix.after.trouble()) is some(fix) {
+      <FixButton fix={fix}/>
+    } else {
+      <small>"There's no easy move that mends this. Try different parts."</small>
     }
   </Notice>
 }
@@ -51,6 +61,7 @@ view Flagged(finding: Finding) {
 view Benched(item: Item) {
   <Notice tone={:off} headline="{item.title()} is waiting on the bench">
     <p>{why_benched(workshop.machine, item.part)}</p>
+    if fix_benched(workshop.build, item) is some(fix) { <FixButton fix={fix}/> }
     <div class="choices">
       <button
         class="small"
@@ -68,6 +79,21 @@ view Benched(item: Item) {
       </button>
     </div>
   </Notice>
+}
+
+view FixButton(fix: Fix) {
+  costs = effects(workshop.build, fix.after).filter(remark => remark.tone is :slow | :off)
+
+  <button
+    class="small primary fix"
+    on.click={workshop.move(fix.item, fix.to)}
+    on.pointerenter={workshop.consider(:move(fix.item, fix.to))}
+    on.pointerleave={workshop.consider(none)}
+  >
+    <Icon name={icons.wrench}/>
+    "Move {fix.item.title()} to {fix.to.label}"
+  </button>
+  if not costs.is_empty() { <small>"The catch: "<Remarks remarks={costs}/></small> }
 }
 
 view Notice(tone: Tone, headline: Str, children: view()) {

@@ -1,5 +1,6 @@
 import test_tabs { css, open_tab }
 import ../page_helpers { open_build, open_example }
+import ../rules/examples { Example }
 
 with test_tabs
 
@@ -44,4 +45,27 @@ test "a build is only ready when it has all that it needs" {
   expect open_build("{rest}_ember.1.cpu").texts(css(".finding h3")) == ["Ready to build"]
   expect open_build("{rest}_blaze.1.cpu").texts(css(".finding > p"))
     == ["It still needs graphics, from a card or the processor."]
+}
+
+test "a flag offers a move of the part or of its culprit, whichever mends it" {
+  (example, fix) = each(
+    (Example.vanishing_drive, "Move Granary 12 TB to SATA 4"),
+    (Example.halved_card, "Move Heron 4K to PCIe 4"),
+  )
+  tab = open_example(example)
+  tab.click(fix)
+  expect tab.texts(css(".finding h3")) == ["Ready to build"]
+}
+
+test "no move is offered when none helps, and one that has a cost says so" {
+  expect open_example(:small_and_hot).count(css(".fix")) == 0
+  tab = open_build("cottage.harbor.dynamo_courier.1.slot1_marlin.1.slot4.eight1_lark.1.slot3")
+  expect tab.texts(css(".fix")) == ["Move Marlin 70 to PCIe 1"]
+  expect tab.texts(css(".finding small")) == ["The catch: Courier 10G is slowed by Lark Studio."]
+}
+
+test "a part on the bench is offered a seat that another can give up" {
+  tab = open_build("cottage.harbor.dynamo_lark.1.slot3_orca.1")
+  tab.click("Move Orca 80 to PCIe 1")
+  expect tab.texts(css(".part .name")) == ["Orca 80", "Lark Studio"]
 }

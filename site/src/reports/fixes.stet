@@ -1,0 +1,39 @@
+// Looks for a single move that mends a problem and leaves the build better as a whole.
+import ../catalog/sockets { Socket }
+import ../rules/build { Build }
+import ../rules/flags { Limit, flags_on }
+import ../rules/machine { Item }
+import ./places { destinations }
+
+pub data Fix { item: Item, to: Socket, after: Build }
+
+// Either the flagged part or its culprit may move, but no part may be put on the bench.
+pub fn fix_flag(build: Build, flag: Limit) -> Fix? {
+  movers = [some(flag.item), flag.cause.item()].filter_map(it => it)
+  best_move(build, movers, after => {
+    after.machine.find(flag.item) is some(one)
+      and flags_on(after.machine, one).all(it => it.cause.item() != flag.cause.item())
+  })
+}
+
+// The part itself takes a seat, and pushes others along.
+pub fn fix_benched(build: Build, item: Item) -> Fix? {
+  best_move(build, [item], after => not after.bench.has(item))
+}
+
+fn best_move(build: Build, movers: [Item], is_mended: fn(Build) -> Bool) -> Fix? {
+  var best: Fix? = none, least = build.trouble()
+  for item in movers {
+    for spot in destinations(build.machine, item) {
+      after = build.after(:move(item, spot.socket)) catch _ { continue }
+      if is_mended(after)
+          and after.bench.all(it => build.bench.has(it))
+          and after.trouble() < least {
+        least = after.trouble()
+        best = Fix { item, to: spot.socket, after }
+      }
+    }
+  }
+
+  best
+}
