@@ -1,5 +1,6 @@
 // A computer builder that shows what each part takes from the others.
 import widgets/shortcuts { Command }
+import widgets/toasts
 import widgets/tooltips
 import ./drawing/cutaway { Cutaway }
 import ./panels/checkup { Checkup }
@@ -8,6 +9,7 @@ import ./panels/lane_map { LaneMap }
 import ./panels/news { News }
 import ./panels/power { Power }
 import ./panels/shop { Shop }
+import ./panels/shopping_list { ShoppingList }
 import ./panels/toolbar { Toolbar }
 import ./workshop
 
@@ -51,7 +53,9 @@ view Page() {
         </div>
       </div>
       <LaneMap/>
+      <ShoppingList/>
     </main>
+    <toasts.ToastList/>
     <tooltips.Tooltips/>
   </div>
 }

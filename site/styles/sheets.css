@@ -19,3 +19,18 @@
 .lane { width: 7px; height: 18px; border: 1px solid #6b7a94; border-radius: 2px; transition: background .3s }
 .lane.used { border-color: var(--good); background: var(--good) }
 .lane.lost { border-color: var(--off); background: repeating-linear-gradient(-45deg, var(--off) 0 1px, transparent 1px 4px) }
+
+.entry { display: grid; white-space: normal }
+.entry em { max-width: 26rem; font-size: .82rem; font-style: normal; color: var(--slow) }
+.total { margin: 1rem .75rem 0; font-size: 1.3rem; text-align: right }
+.needs { margin: 0 .75rem; color: var(--soft); text-align: right }
+
+/* A printout has just the drawing and the list. */
+@media print {
+  :root { --slow: #8a5200; --soft: #555 }
+  body, .app, .stage { background: none }
+  .top, .shelf, .verdicts, .news, .lane-map, .choices, .target { display: none }
+  .workspace { display: block; min-height: 0; border: 0 }
+  .cutaway { width: 16cm; print-color-adjust: exact }
+  .shopping { break-before: page }
+}

@@ -1,5 +1,7 @@
 // The buttons that act on the whole build.
 import icons { Icon }
+import ../reports/shopping { shopping_list, total }
+import ../reports/words { dollars }
 import ../workshop
 
 pub view Toolbar() {
@@ -21,6 +23,11 @@ pub view Toolbar() {
       on.click={workshop.step_forward()}
     >
       <Icon name={icons.redo_2}/>
+    </button>
+    <button class="primary" on.click={Window.scroll_to("shopping-list")}>
+      <Icon name={icons.shopping_cart}/>
+      "List "
+      <b>{dollars(total(shopping_list(workshop.build)))}</b>
     </button>
   </div>
 }
