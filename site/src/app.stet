@@ -1,4 +1,5 @@
 // A computer builder that shows what each part takes from the others.
+import widgets/dialog
 import widgets/shortcuts { Command }
 import widgets/toasts
 import widgets/tooltips
@@ -11,6 +12,7 @@ import ./panels/power { Power }
 import ./panels/shop { Shop }
 import ./panels/shopping_list { ShoppingList }
 import ./panels/toolbar { Toolbar }
+import ./sharing
 import ./workshop
 
 type Shortcut = undo | redo | deselect | remove
@@ -34,6 +36,8 @@ fn run(shortcut: Shortcut) {
 view Page() {
   var listener = shortcuts.Listener()
 
+  task follow_link { await sharing.open_linked_build() }
+
   <div class="app dark" on.keydown={if @listener.press(event, commands) is some(id) { run(id) }}>
     <header class="top">
       <hgroup>
@@ -55,6 +59,7 @@ view Page() {
       <LaneMap/>
       <ShoppingList/>
     </main>
+    <dialog.ConfirmDialog/>
     <toasts.ToastList/>
     <tooltips.Tooltips/>
   </div>

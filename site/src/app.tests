@@ -25,3 +25,27 @@ test "two tabs share one build, and neither can undo the other's work" {
   expect first.count(css(".part")) == 11 and second.count(css(".part")) == 11
   expect first.is_disabled("Undo") and not second.is_disabled("Undo")
 }
+
+test "a whole computer can be built from an empty case" {
+  tab = open_tab("/")
+  tab.click("Start empty")
+  expect tab.count(css(".part")) == 0
+  for label in [
+    "CPUs", "Choose Blaze 8", "Coolers", "Choose Gale Twin", "Memory", "Add Ledger 16 GB",
+    "Add Ledger 16 GB", "Graphics", "Add Marlin 70", "Drives", "Add Gazelle 2 TB",
+  ] {
+    tab.click(label)
+  }
+
+  expect tab.texts(css(".finding h3")) == ["Ready to build"]
+  expect tab.texts(css(".total b")) == ["$1,473"]
+}
+
+test "opening an example can be undone" {
+  tab = open_tab("/")
+  tab.click("Examples")
+  tab.click("The card that ate the board")
+  expect part_in(tab, "slot1") == "Leviathan 90"
+  tab.click("Undo")
+  expect part_in(tab, "slot1") == "Orca 80"
+}

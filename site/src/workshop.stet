@@ -33,6 +33,7 @@ pub var considered: Change? = none
 pub live build = build_code.read(@saved.value) else panic("an unchecked code was saved")
 pub live machine = @build.machine
 pub live selected = @build.items().first_where(item => item == @picked)
+pub live has_saved_build = @saved.found is not none
 pub live can_undo = @history.can_undo()
 pub live can_redo = @history.can_redo()
 
@@ -62,6 +63,11 @@ pub fn select(item: Item?) {
 }
 
 pub fn consider(change: Change?) { @considered = change }
+
+pub fn start_from(next: Build, message: Str) {
+  select(none)
+  if next != @build { save(next, [Remark { tone: :plain, text: message }]) }
+}
 
 fn save(next: Build, take remarks: List<Remark>) {
   @history.record(@saved.value)

@@ -104,7 +104,7 @@ view Backdrop(cables: [Cable]) {
 
   machine = workshop.machine
 
-  <g on.click={workshop.select(none)}>
+  <g role="presentation" on.click={workshop.select(none)}>
     <CaseArt case={machine.chassis.case}/>
     <BoardArt board={machine.chassis.board}/>
     <SupplyArt chassis={machine.chassis}/>

@@ -5,10 +5,12 @@ import ../workshop
 import ./shapes { Plate }
 
 // A socket that's taken isn't a button, since a click there is meant for the part that's in it.
+// The inspector has the same moves for the keyboard.
 pub view Targets(item: Item) {
   for place in places(workshop.build, item) if place.outcome is :open(_) {
     <Plate
       class="target"
+      role="presentation"
       class.free={workshop.machine.is_free(place.spot)}
       data-target={place.socket.name}
       data-tone={place.tone().name}

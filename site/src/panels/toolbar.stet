@@ -1,8 +1,19 @@
 // The buttons that act on the whole build.
 import icons { Icon }
+import widgets/menus
 import ../reports/shopping { shopping_list, total }
 import ../reports/words { dollars }
+import ../rules/build { Build }
+import ../rules/chassis { Chassis }
+import ../rules/examples { Example }
+import ../sharing
 import ../workshop
+
+const empty_build = Build(Chassis { case: :townhouse, board: :mainland, supply: :dynamo })
+
+fn start_from(build: Build, title: Str) {
+  workshop.start_from(build, "{title}. Undo brings back what you had.")
+}
 
 pub view Toolbar() {
   <div class="toolbar">
@@ -24,6 +35,21 @@ pub view Toolbar() {
     >
       <Icon name={icons.redo_2}/>
     </button>
+    <menus.Menu class="ghost">
+      view label() {
+        <Icon name={icons.lightbulb}/>
+        "Examples"
+      }
+      for example in Example.all {
+        <menus.MenuItem on.click={start_from(example.build(), example.title)}>
+          {example.title}
+        </menus.MenuItem>
+      }
+    </menus.Menu>
+    <button class="ghost" on.click={start_from(empty_build, "An empty case")}>
+      <Icon name={icons.package_open}/>"Start empty"
+    </button>
+    <button class="ghost" on.click={sharing.copy_link()}><Icon name={icons.link}/>"Share"</button>
     <button class="primary" on.click={Window.scroll_to("shopping-list")}>
       <Icon name={icons.shopping_cart}/>
       "List "
