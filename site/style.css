@@ -6,7 +6,6 @@
 
 @palette { color: #4fd1b5; gray: cool }
 
-/* Each kind of part and cable has one color, in the drawing and in every list. */
 :root {
   --ink: #0d121b;
   --panel: #141b27;
@@ -19,6 +18,19 @@
   --font-size: 14px;
 }
 
+/* The look's own surfaces are brought in line with the drawing's. */
+@media screen {
+  :root, .app {
+    --background: var(--ink);
+    --card: var(--panel);
+    --popover: var(--raised);
+    --secondary: #2a3548;
+    --accent: #2a3548;
+    --border: var(--line);
+  }
+}
+
+/* Each kind of part and cable has one color, in the drawing and in every list. */
 [data-role] { --tint: #9dabc2 }
 [data-role=processor] { --tint: #d5dce8 }
 [data-role=cooler] { --tint: #7cd6e8 }

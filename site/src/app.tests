@@ -49,3 +49,11 @@ test "opening an example can be undone" {
   tab.click("Undo")
   expect part_in(tab, "slot1") == "Orca 80"
 }
+
+test "the page fits a phone and a tablet" {
+  tab = open_tab("/")
+  for width in [360, 800] {
+    tab.resize(width, 800)
+    expect not tab.overflows_horizontally(css("html"))
+  }
+}

@@ -49,7 +49,7 @@
 .bracket { fill: #c3cede; stroke: var(--ink); stroke-width: .6 }
 .contacts { fill: #f0cf74 }
 .screw { fill: var(--ink); opacity: .55 }
-.hose { fill: none; stroke: #080c13; stroke-width: 7; pointer-events: none }
+.hose { fill: none; stroke: #080c13; stroke-width: 6; pointer-events: none }
 .hose.shine { stroke: #3f6573; stroke-width: 4 }
 .coolant { fill: #14303a; stroke: #14303a; stroke-width: 2; stroke-dasharray: 10 7.54 }
 .fan circle { fill: #10161f }
@@ -57,7 +57,7 @@
 .fan .hub { fill: var(--tint) }
 
 .socket.dead rect { fill: #2e1216; stroke: var(--off) }
-.socket.dead text { fill: var(--off); text-decoration: line-through }
+.socket.dead text { fill: var(--off) }
 .part[data-tone=off] { --tint: #7d8799 }
 .part:is([data-tone=off], [data-tone=slow]) > :where(.body) { stroke: var(--tone); stroke-width: 1.8 }
 
@@ -70,8 +70,8 @@
 .tag rect { fill: var(--tone); stroke: var(--ink) }
 .cutaway .tag text { fill: var(--ink); font-size: 7.4px; font-weight: 700 }
 
-.target { fill: var(--tone); fill-opacity: .14; stroke: var(--tone); stroke-width: 1.5; pointer-events: none }
-.target.free { pointer-events: auto; cursor: pointer }
+.target { fill: var(--tone); fill-opacity: .14; stroke: var(--tone); stroke-width: 1.5; stroke-dasharray: 3 2; pointer-events: none }
+.target.free { stroke-dasharray: none; pointer-events: auto; cursor: pointer }
 .target:hover { fill-opacity: .4 }
 .outline { fill: var(--tint); fill-opacity: .35; stroke: #fff; stroke-dasharray: 4 2; pointer-events: none }
 .part.lifted { opacity: .8; pointer-events: none; animation: none }

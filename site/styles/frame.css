@@ -51,3 +51,23 @@ main { padding: 0; max-width: none }
 .wire { width: 16px; border-top: 3px solid var(--wire) }
 .wire.taking { border-top: 3px dotted var(--off) }
 .hatched { width: 18px; height: 11px; border: 1px dashed #e6ebf3; background: repeating-linear-gradient(-45deg, #55637c 0 1px, transparent 1px 4px) }
+
+@media screen and (max-width: 1150px) {
+  .top p { display: none }
+}
+
+@media screen and (max-width: 1050px) {
+  .workspace { grid-template: "stage verdicts" "shelf shelf" / minmax(0, 1fr) 300px }
+  .shelf { contain: none; border: 0; border-top: 1px solid var(--line) }
+  .shelf ul { display: grid; grid-template-columns: repeat(auto-fill, minmax(min(100%, 18rem), 1fr)); column-gap: .55rem }
+}
+
+@media screen and (max-width: 720px) {
+  .workspace { grid-template: "stage" "verdicts" "shelf" / minmax(0, 1fr) }
+  .stage { padding-inline: .25rem }
+  .verdicts { contain: none; border: 0; border-top: 1px solid var(--line) }
+  .top { padding-inline: .6rem }
+  .toolbar { flex: 1 0 100%; justify-content: space-between; gap: 0 }
+  .toolbar button { padding-inline: .35rem; font-size: .8rem }
+  .toolbar button:not(.icon) svg { display: none }
+}

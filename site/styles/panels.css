@@ -14,13 +14,13 @@
   background: color-mix(in srgb, var(--tone) 8%, transparent);
 }
 
-.finding h3 { display: flex; gap: .5rem; font-size: .92rem; line-height: 1.35; color: var(--tone) }
+.finding h3 { display: flex; gap: .5rem; font-size: .92rem; line-height: 1.35; margin: 0; text-wrap: wrap; color: var(--tone) }
 .finding h3 svg { flex: none; margin-top: .1rem }
 .finding p { margin: 0 }
 
-.gauge { height: 8px; border-radius: 4px; background: var(--line); overflow: hidden }
+.gauge { margin-bottom: .3rem; height: 8px; border-radius: 4px; background: var(--line); overflow: hidden }
 .gauge div { height: 100%; background: var(--tone); transition: width .3s }
-.power li { display: flex; align-items: center; gap: .7rem; min-height: 2.9rem; border-bottom: 1px solid var(--line) }
+.power li { display: flex; align-items: center; gap: .7rem; min-height: 2.9rem; padding: .35rem 0; border-bottom: 1px solid var(--line) }
 .power li div { flex: 1 }
 .power small { display: block }
 .power .left { min-width: 4.2rem; text-align: right; white-space: nowrap }

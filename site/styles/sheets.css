@@ -20,10 +20,10 @@
 .lane.used { border-color: var(--good); background: var(--good) }
 .lane.lost { border-color: var(--off); background: repeating-linear-gradient(-45deg, var(--off) 0 1px, transparent 1px 4px) }
 
-.entry { display: grid; white-space: normal }
+.entry { display: grid; padding-block: .2rem; white-space: normal }
 .entry em { max-width: 26rem; font-size: .82rem; font-style: normal; color: var(--slow) }
-.total { margin: 1rem .75rem 0; font-size: 1.3rem; text-align: right }
-.needs { margin: 0 .75rem; color: var(--soft); text-align: right }
+.total { margin: 1rem 0 0; font-size: 1.3rem; text-align: right }
+.needs { margin: 0; color: var(--soft); text-align: right }
 
 /* A printout has just the drawing and the list. */
 @media print {

@@ -32,10 +32,10 @@ pub table Case.spots(self) -> List<Spot> {
     radiator_mount(:roof, Rect(40, -50, 275, 36)),
   ]
   :lighthouse => [
-    bay(:bay1, :large, 300, 4),
-    bay(:bay2, :large, 300, 40),
-    bay(:bay3, :large, 300, 76),
-    bay(:bay4, :large, 300, 112),
+    bay(:bay1, :large, 300, 20),
+    bay(:bay2, :large, 300, 54),
+    bay(:bay3, :large, 300, 88),
+    bay(:bay4, :large, 300, 122),
     bay(:bay5, :small, 300, 366),
     bay(:bay6, :small, 300, 394),
     radiator_mount(:roof, Rect(10, -50, 395, 36)),

@@ -35,7 +35,7 @@ pub view BoardArt(board: Board) {
       <circle class="capacitor" cx={board.processor_x - 25 + 10 * i} cy="24" r="3.2"/>
     }
     if board.form != :mini {
-      chipset = Rect(150, board.rect.bottom() - 50, 42, 40)
+      chipset = Rect(168, board.rect.bottom() - 52, 35, 35)
       <Plate class="metal" at={chipset} corner={3.0}/>
       <Caption at={chipset} words="Chipset"/>
     }

@@ -33,9 +33,9 @@ test "a line runs from the culprit's socket to the one that it switches off" {
   expect tab.texts(css(".part[data-tone=off] .name")) == ["Granary 12 TB"]
   expect tab.texts(css(".dead text")) == ["SATA 1", "SATA 2"]
 
-  // These are on the top of M.2 B, and on the bottom of SATA 1.
+  // These are on the top of M.2 B, and on the left of SATA 1.
   expect position(tab, ".culprit") == ["197", "134"]
-  expect position(tab, ".victim") == ["235", "106"]
+  expect position(tab, ".victim") == ["208", "100"]
 }
 
 test "a slowed part is tagged with the share of its speed that's left" {

@@ -1,5 +1,6 @@
 // Marks the flags on the drawing: a tag on each part that's held back, and a line from its culprit.
 import ../catalog/geometry { Point, Rect }
+import ../catalog/sockets { Spot }
 import ../reports/findings { Finding, findings, tone_of }
 import ../rules/flags { Limit, is_overloaded, speed_of }
 import ../rules/machine { Machine }
@@ -31,12 +32,13 @@ view Blame(machine: Machine, flag: Limit) {
 
   if flag.cause is :heat(_) { return }
 
-  (from, to) = (anchor(culprit.seat.rect, victim.rect), anchor(victim.rect, culprit.seat.rect))
+  (from, to) = (anchor(culprit.seat, victim.rect), anchor(victim, culprit.seat.rect))
 
   // It bows to one side, which keeps it off the names in between.
-  bend = Point {
-    x: (from.x + to.x) / 2 + (to.y - from.y).abs() / 2,
-    y: (from.y + to.y) / 2 + (to.x - from.x).abs() / 3,
+  bend = match flag.socket.kind {
+    :sata => Point { x: from.x, y: to.y }
+    :memory => Point { x: (from.x + to.x) / 2, y: to.y + 12 }
+    else => Point { x: max(from.x, to.x) + 20, y: (from.y + to.y) / 2 }
   }
 
   line = "M{from.x} {from.y}Q{bend.x} {bend.y} {to.x} {to.y}"
@@ -47,8 +49,10 @@ view Blame(machine: Machine, flag: Limit) {
   <circle class="victim" cx={to.x} cy={to.y} r="2.4"/>
 }
 
-// A point near a socket's right end, on the side that faces the other one.
-fn anchor(socket: Rect, other: Rect) -> Point {
+// A point on a socket's edge that's clear of its name.
+fn anchor(spot: Spot, other: Rect) -> Point {
+  socket = spot.rect
+  if spot.socket.kind == :sata { return Point { x: socket.x, y: socket.center().y } }
   Point {
     x: socket.right() - 5,
     y: if other.y < socket.y { socket.y + 1 } else { socket.bottom() },

@@ -52,7 +52,7 @@ view AirArt(at: Rect, cooler: Cooler) {
 view LiquidArt(at: Rect, title: Str, pump: Point) {
   is_upright = at.height > at.width
 
-  for side in [-5, 5] {
+  for side in [-3, 3] {
     <path class="hose" d={hose(pump, at, side)}/>
     <path class="hose shine" d={hose(pump, at, side)}/>
   }
@@ -70,7 +70,7 @@ view LiquidArt(at: Rect, title: Str, pump: Point) {
 fn hose(pump: Point, radiator: Rect, side: Int) -> Text {
   (x, y) = (pump.x + side, pump.y - 34)
   if radiator.height > radiator.width {
-    "M{x} {y}C{x} {14 + side} {x + 50} {26 + side} {x + 110} {26 + side}S{radiator.x - 30} {4 + side} {radiator.x} {4 + side}"
+    "M{x} {y}Q{x} {side - 6} {pump.x + 40} {side - 6}H{radiator.x - 50}c25 0 25 9 50 9"
   } else {
     end = radiator.x + 12 + side
     "M{x} {y}C{x} {y - 32 - side} {end} {y - 16 - side} {end} {radiator.bottom()}"
