@@ -35,13 +35,18 @@
 .shelf [role=tab][aria-selected=true] { color: var(--ink); background: var(--good) }
 .shelf [role=tabpanel] { padding-top: .4rem }
 
-.offer { display: grid; grid-template-columns: 1fr auto; align-items: center; gap: .1rem .5rem; margin-top: .55rem; padding: .6rem .75rem .7rem; border: 1px solid var(--line); border-radius: 10px }
+.advice { margin: .4rem .1rem .2rem; font-size: .82rem; color: var(--soft) }
+.offer { margin-top: .55rem; padding: .6rem .75rem .7rem; border: 1px solid var(--line); border-radius: 10px }
 .offer:hover { background: var(--raised) }
 .offer.chosen { border-color: var(--good) }
-.offer h3 { font-size: .95rem }
+.offer h3 { display: flex; justify-content: space-between; margin: 0 0 .3rem; font-size: .95rem }
 .offer .figure { margin-left: .25rem; color: var(--soft) }
-.offer .specs, .offer .forecast { grid-column: 1 / -1 }
-.forecast { margin: .35rem 0 0; padding-left: .6rem; border-left: 2px solid #44536d; font-size: .82rem; line-height: 1.4 }
+.specs { display: flex; flex-wrap: wrap; gap: 3px }
+.specs span { padding: 0 .35rem; border-radius: 4px; font-size: .74rem; background: var(--ink) }
+.choice { display: flex; align-items: start; gap: .6rem; margin-top: .45rem }
+.choice + .choice { padding-top: .45rem; border-top: 1px dashed var(--line) }
+.choice button { flex: none }
+.forecast { flex: 1; align-self: center; margin: 0; font-size: .82rem; line-height: 1.4 }
 .forecast [data-tone=plain] { color: inherit }
 
 .fix { justify-self: start; height: auto; white-space: normal; text-align: left }

@@ -4,7 +4,7 @@ import widgets/tabs
 import ../reports/effects { effects }
 import ../reports/offers { Offer, Shelf, offers }
 import ../reports/words { dollars }
-import ../rules/build { max_parts, replaces }
+import ../rules/build { Change, max_parts }
 import ../workshop
 import ./remarks { Remarks }
 
@@ -25,6 +25,7 @@ pub view Shop() {
       }
     </tabs.Tabs>
     <tabs.Panel id="shelves">
+      <p class="advice">{@shelf.advice()}</p>
       <ul>
         for offer in offers(@shelf, workshop.machine.chassis) { <OfferCard offer={offer}/> }
       </ul>
@@ -33,36 +34,54 @@ pub view Shop() {
 }
 
 view OfferCard(offer: Offer) {
-  live outcome = workshop.build.after(offer.change) catch _ { panic("only a move can fail") }
+  build = workshop.build
+
+  <li class="offer" class.chosen={offer.is_chosen(build)}>
+    <h3>"{offer.title} " <span class="figure">{dollars(offer.price)}</span></h3>
+    <small class="specs">
+      for fact in offer.specs { <span>{fact}</span> }
+    </small>
+    if offer.swap_in(build) is some(swap) {
+      <Choice verb="Swap in" title={offer.title} change={swap}/>
+    }
+    <Choice
+      verb={offer.verb(build)}
+      title={offer.title}
+      change={offer.change}
+      is_chosen={offer.is_chosen(build)}
+    />
+  </li>
+}
+
+view Choice(verb: Str, title: Str, change: Change, is_chosen: Bool = false) {
+  live outcome = workshop.build.after(change) catch _ { panic("only a move can fail") }
 
   build = workshop.build
-  new = if offer.change is :add(part) { some(build.next_item(part)) } else { none }
-  is_extra = new is some(item) and not replaces(item.part, item.part)
-  is_chosen = if new is some(item) { not is_extra and item.number > 1 } else { @outcome == build }
-  verb = if is_extra { "Add" } else if is_chosen { "Chosen" } else { "Choose" }
 
-  <li
-    class="offer"
-    class.chosen={is_chosen}
-    on.pointerenter={workshop.consider(offer.change)}
+  <div
+    class="choice"
+    on.pointerenter={workshop.consider(change)}
     on.pointerleave={workshop.consider(none)}
   >
-    <h3>"{offer.title} " <span class="figure">{dollars(offer.price)}</span></h3>
+    <p class="forecast">
+      if is_chosen {
+        "This is the one that you have."
+      } else if @outcome == build {
+        "A build holds {max_parts} parts at most."
+      } else {
+        new = @outcome.items().first_where(item => not build.items().has(item))
+        <Remarks remarks={effects(build, @outcome, subject: new)}/>
+      }
+    </p>
     <button
       class="small"
-      aria-label="{verb} {offer.title}"
+      aria-label="{verb} {title}"
       aria-disabled={@outcome == build}
-      on.click={workshop.make(offer.change)}
+      on.click={workshop.make(change)}
     >
       {verb}
     </button>
-    <small class="specs">{offer.specs.join(" · ")}</small>
-    if @outcome != build {
-      <p class="forecast"><Remarks remarks={effects(build, @outcome, subject: new)}/></p>
-    } else if not is_chosen {
-      <p class="forecast">"A build holds {max_parts} parts at most."</p>
-    }
-  </li>
+  </div>
 }
 
 view ShelfIcon(shelf: Shelf) {

@@ -26,8 +26,8 @@ test "a second processor replaces the first, and choosing it twice is one step" 
 test "a board that's too large brings a larger case" {
   tab = open_build("thimble.islet.spark")
   tab.click("Boards")
-  expect tab.texts(css(".specs"))[1]
-    == "medium board · 4 PCIe slots · 2 M.2 sockets · 4 SATA ports · 4 memory slots"
+  expect tab.texts(css(".offer:nth-child(2) .specs span"))
+    == ["medium board", "4 PCIe slots", "2 M.2 sockets", "4 SATA ports", "4 memory slots"]
   tab.click("Choose Harbor Micro")
   expect news(tab) == "The case changes to Cottage. The board changes to Harbor Micro."
 }
@@ -36,4 +36,13 @@ test "a full build says why it takes no more" {
   tab = open_build("thimble.islet.spark" + List.filled_by(30, i => "_orca.{i + 1}").join(""))
   expect tab.is_disabled("Add Hare 1 TB")
   expect tab.texts(css(".forecast"))[0] == "A build holds 30 parts at most."
+}
+
+test "a graphics card can be swapped in, and says why it couldn't be added as well" {
+  tab = open_example(:giant_card)
+  tab.click("Graphics")
+  expect tab.texts(css(".forecast"))[0] == "It goes in PCIe 1. Leviathan 90 comes out."
+  expect tab.has_text(css(".offer:last-child"), "It needs 1 × 16-pin plug, and none is free")
+  tab.click("Swap in Minnow 50")
+  expect part_in(tab, "slot1") == "Minnow 50" and tab.count(css(".part")) == 9
 }

@@ -7,25 +7,28 @@ import ../rules/flags { flags_on, is_overloaded, speed_of }
 import ../rules/machine { Item, Machine, Seated }
 import ./findings { tone_of }
 import ./lanes { switched_off }
+import ./places { why_benched }
 import ./words { Remark, culprit, distinct, listed }
 
 // Sentences that begin with the `subject` call it "It".
 pub fn effects(before: Build, after: Build, subject: Item? = none) -> List<Remark> {
   var remarks = chassis_effects(before.machine.chassis, after.machine.chassis)
-  for item in before.items() {
-    if not after.items().has(item) { remarks.push(plain("{item.title()} comes out.")) }
-  }
-
   for item in after.items().sorted_by(item => (item != subject, before.items().has(item))) {
     name = if item == subject { "It" } else { item.title() }
     if after.machine.find(item) is some(now) {
       remarks += seated_effects(before.machine, after.machine, now, name)
     } else if not before.bench.has(item) {
       remarks.push(Remark { tone: :off, text: "{name} can't be seated, and waits on the bench." })
+      if item == subject { remarks.push(plain(why_benched(after.machine, item.part))) }
     }
   }
 
-  remarks + machine_effects(before.machine, after.machine)
+  remarks += machine_effects(before.machine, after.machine)
+  gone = before.items().filter(item => not after.items().has(item))
+  removals = gone.map(item => plain("{item.title()} comes out."))
+
+  // "It" would be misread after another part's name.
+  if subject is none { removals + remarks } else { remarks + removals }
 }
 
 fn plain(text: Str) -> Remark { Remark { tone: :plain, text } }
@@ -47,7 +50,9 @@ fn seated_effects(before: Machine, after: Machine, now: Seated, name: Str) -> Li
   var remarks = List<Remark>()
   was = before.find(now.item)
   has_moved = was?.place() != now.place()
-  if has_moved {
+
+  // On a new board nearly everything moves, which would drown out what matters.
+  if has_moved and (was is none or before.chassis.board == after.chassis.board) {
     remarks.push(plain("{name} {if was is none { "goes in" } else { "moves to" }} {now.place()}."))
   }
 

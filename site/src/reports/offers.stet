@@ -4,7 +4,7 @@ import ../catalog/cases { Case }
 import ../catalog/parts { Part, all_parts }
 import ../catalog/sockets { Kind, Spot }
 import ../catalog/supplies { Supply }
-import ../rules/build { Change }
+import ../rules/build { Build, Change }
 import ../rules/chassis { Chassis }
 import ./words { link_text, speed_text }
 
@@ -20,7 +20,42 @@ pub table Shelf | label: Str {
   drives        | "Drives"
 }
 
+// What a first-time builder should know about each shelf.
+pub table Shelf.advice(self) -> Str {
+  :cases      => "The case limits how long a card and how tall a cooler can be."
+  :boards     => "Everything plugs into the main board. Changing it seats every part afresh."
+  :supplies   => "A power supply needs enough watts, and enough of each kind of plug."
+  :processors => "The processor feeds the fastest sockets itself, so a cheap one can slow them."
+  :coolers    => "A cooler has to take away as many watts as the processor draws."
+  :memory     => "Memory sticks run fastest with a channel each: one in A, and one in B."
+  :graphics   => "A thick card covers the sockets below it, and a long one reaches the bays."
+  :cards      => "Even a small card can take data lanes from its neighbors."
+  :drives     => "M.2 drives lie on the board. The others need a bay, a SATA port and a plug."
+}
+
 pub data Offer { key title: Text, price: Int, specs: List<Text>, change: Change }
+
+// A build has just one case, board, supply, processor and cooler, but any number of other parts.
+fn Offer.is_extra(self) -> Bool { @change is :add(:memory(_) | :card(_) | :drive(_)) }
+
+pub fn Offer.is_chosen(self, build: Build) -> Bool {
+  if @change is :add(part) {
+    return not @is_extra() and build.items().any(item => item.part == part)
+  }
+
+  @change == :refit(build.machine.chassis)
+}
+
+pub fn Offer.verb(self, build: Build) -> Literal {
+  if @is_extra() { "Add" } else if @is_chosen(build) { "Chosen" } else { "Choose" }
+}
+
+// Most people who look at another graphics card want it in place of theirs.
+pub fn Offer.swap_in(self, build: Build) -> Change? {
+  :add(part) = @change else return none
+  current = try build.items().first_where(item => item.part.is_graphics())
+  if part.is_graphics() and part != current.part { :swap(current, part) } else { none }
+}
 
 pub fn offers(shelf: Shelf, chassis: Chassis) -> List<Offer> {
   match shelf {

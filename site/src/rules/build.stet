@@ -16,7 +16,12 @@ pub fn Build.new(chassis: Chassis) -> Build { Build { machine: Machine(chassis) 
 
 pub fn Build.items(self) -> List<Item> { @machine.seated.map(one => one.item) + @bench }
 
-pub type Change = add(Part) | remove(Item) | move(Item, to: Socket) | refit(Chassis)
+pub type Change =
+  | add(Part)
+  | remove(Item)
+  | swap(Item, to: Part)
+  | move(Item, to: Socket)
+  | refit(Chassis)
 
 // What a change would lead to. Only a move can fail. One whose part or socket has gone, as it may
 // have in another tab, does nothing.
@@ -25,6 +30,10 @@ pub fn Build.after(self, change: Change) -> Build {
   match change {
     :add(part) => next.add(part)
     :remove(item) => next.remove(item)
+    :swap(item, to) => {
+      next.take_out(item)
+      next.add(to)
+    }
     :move(item, to) => if @items().has(item) and @machine.spot(to) is some(spot) {
       next.move(item, spot)
     }
