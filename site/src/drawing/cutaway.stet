@@ -3,7 +3,7 @@ import page
 import ../catalog/geometry { Point }
 import ../catalog/parts { Part }
 import ../reports/findings { condition, tone_of }
-import ../reports/lanes { switched_off }
+import ../reports/lanes { all_lanes }
 import ../rules/build { Change }
 import ../rules/machine { Seated }
 import ../workshop
@@ -100,7 +100,7 @@ pub view Cutaway() {
 
 // Everything that's behind the parts.
 view Backdrop(cables: [Cable]) {
-  live dead = switched_off(workshop.machine)
+  live data_sockets = all_lanes(workshop.machine)
 
   machine = workshop.machine
 
@@ -110,10 +110,12 @@ view Backdrop(cables: [Cable]) {
     <SupplyArt chassis={machine.chassis}/>
     for cable in cables { <CableArt cable={cable}/> }
     for spot in machine.spots {
+      row = @data_sockets.first_where(it => it.socket == spot.socket)
       <SocketArt
         class="socket"
         class.free={machine.is_free(spot)}
-        class.dead={@dead.has(spot.socket)}
+        class.dead={row?.left == 0}
+        data-tip={row?.summary(machine)}
         spot={spot}
       />
     }

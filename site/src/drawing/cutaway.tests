@@ -1,4 +1,4 @@
-import test_tabs { BrowserTab, css, open_tab }
+import test_tabs { BrowserTab, css, open_tab, wait }
 import ../page_helpers { open_build, open_example }
 
 with test_tabs
@@ -42,4 +42,11 @@ test "a slowed part is tagged with the share of its speed that's left" {
   expect open_example(:halved_card).texts(css(".tag text")) == ["50%"]
   expect open_example(:small_and_hot).texts(css(".tag text")) == ["73%", "OVERLOADED"]
   expect open_example(:sensible).count(css(".mark")) == 0
+}
+
+test "an empty socket tells its small print when it's pointed at" {
+  tab = open_tab("/")
+  tab.hover(css(".socket[data-socket=m2c]"))
+  wait(1s)
+  expect tab.is_visible("M.2 C, Gen 4 ×4. Empty. Filling it switches off PCIe 3.")
 }

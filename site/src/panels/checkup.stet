@@ -1,6 +1,6 @@
 // The flags, each with the part that's responsible.
 import icons { Icon }
-import ../reports/findings { Finding, condition, findings, missing, tone_of }
+import ../reports/findings { Finding, condition, findings, missing, rivals, tone_of }
 import ../reports/effects { effects }
 import ../reports/fixes { Fix, fix_benched, fix_flag }
 import ../reports/places { why_benched }
@@ -49,6 +49,9 @@ view Flagged(finding: Finding) {
   <Notice tone={tone_of(machine, one)} headline="{one.item.title()} {condition(machine, one)}">
     for i, flag in finding.flags key i {
       <p><b>{culprit(machine, flag)}</b>" {deed(flag)}"</p>
+    }
+    for rival in rivals(workshop.build, finding) key rival.item {
+      <p><b>{rival.item.title()}</b>" has {rival.seat.socket.label}, which is faster."</p>
     }
     if @fixes.min_by(fix => fix.after.trouble()) is some(fix) {
       <FixButton fix={fix}/>

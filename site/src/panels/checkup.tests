@@ -69,3 +69,9 @@ test "a part on the bench is offered a seat that another can give up" {
   tab.click("Move Orca 80 to PCIe 1")
   expect tab.texts(css(".part .name")) == ["Orca 80", "Lark Studio"]
 }
+
+test "a part in a slow socket is told who has the faster one" {
+  tab = open_build("townhouse.mainland.dynamo_cheetah.1.m2a_hare.1.m2b_cheetah.2.m2c")
+  expect tab.texts(css(".finding[data-tone=slow] > p"))
+    == ["Mainland Plus only wires M.2 C for Gen 4 ×4.", "Cheetah 4 TB has M.2 A, which is faster."]
+}

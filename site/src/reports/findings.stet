@@ -1,4 +1,5 @@
 // What's wrong with a build, as it's shown beside the drawing.
+import ../rules/build { Build }
 import ../rules/flags { Limit, flags_on, speed_of }
 import ../rules/machine { Item, Machine, Seated }
 import ./words { Tone, speed_text }
@@ -43,6 +44,18 @@ pub fn condition(machine: Machine, one: Seated) -> Text {
     _ if part is :cooler(_) => "gives {full}"
     else => "runs at its full {full}"
   }
+}
+
+// A slow socket is the board's doing, but another part may be why this one isn't in a faster one.
+// These are the parts that have such a socket.
+pub fn rivals(build: Build, finding: Finding) -> List<Seated> {
+  if finding.flags.all(flag => flag.cause != :wiring) { return [] }
+  here = speed_of(build.machine, finding.seated).total()
+  build.machine.seated.filter(other => {
+    swapped = build.after(:move(finding.item, other.seat.socket)) catch _ { return false }
+    swapped.machine.find(finding.item) is some(there)
+      and speed_of(swapped.machine, there).total() > here
+  })
 }
 
 // What has yet to be seated before the computer will run.

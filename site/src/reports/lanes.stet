@@ -77,6 +77,12 @@ pub fn Lanes.status(self, machine: Machine) -> (Tone, Text) {
   (:plain, "Empty{cut}")
 }
 
+// All that the map says about a data socket, in a few sentences.
+pub fn Lanes.summary(self, machine: Machine) -> Text {
+  warning = small_print(machine.chassis.board.shares(), @socket)
+  "{@socket.label}, {link_text(@wiring)}. {@status(machine).1}. {warning}".trim()
+}
+
 // What filling a socket does to the others, or nothing if it shares with none.
 pub fn small_print(shares: [Share], socket: Socket) -> Text {
   own = shares.filter(share => share.filled == socket)
