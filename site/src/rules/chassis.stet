@@ -53,9 +53,20 @@ fn radiator_body(cooler: Cooler, mount: Rect) -> Rect {
 }
 
 pub fn covers(part: Part, seat: Spot, other: Spot) -> Bool {
+  // If any square millimeter of another socket is under the part, that socket is covered.
+  claim every x: Int, y: Int {
+    if has_square(body(part, seat), x, y) and has_square(other.rect, x, y) {
+      result or other.socket == seat.socket or not other.socket.kind.can_be_covered
+    }
+  }
+
   other.socket != seat.socket
     and other.socket.kind.can_be_covered
     and body(part, seat).overlaps(other.rect)
+}
+
+spec fn has_square(rect: Rect, x: Int, y: Int) -> Bool {
+  rect.x <= x < rect.x + rect.width and rect.y <= y < rect.y + rect.height
 }
 
 pub type Misfit = wrong_kind | seat_too_small | too_long | too_thick | too_tall

@@ -21,6 +21,8 @@ pub table Cause.item(self) -> Item? {
 pub data Limit { item: Item, socket: Socket, cap: Speed, cause: Cause }
 
 fn is_felt(item: Item, cap: Speed) -> Bool {
+  claim result == (item.part.full_speed().held_to(cap) != item.part.full_speed())
+
   cap.width < item.part.full_speed().width or cap.rate < item.part.full_speed().rate
 }
 
@@ -28,6 +30,14 @@ pub fn speed_of(machine: Machine, one: Seated) -> Speed {
   claim (result == one.item.part.full_speed()) == flags_on(machine, one).is_empty()
   claim result.is_off() == (any flag in flags_on(machine, one) { flag.cap.is_off() })
   claim every flag in flags_on(machine, one) { result.held_to(flag.cap) == result }
+
+  // It's no slower than its tightest flags make it, and no faster than it was built to be.
+  spec full = one.item.part.full_speed()
+  claim result.width <= full.width and result.rate <= full.rate
+  claim result.width == full.width
+    or (any flag in flags_on(machine, one) { flag.cap.width == result.width })
+  claim result.rate == full.rate
+    or (any flag in flags_on(machine, one) { flag.cap.rate == result.rate })
 
   var speed = one.item.part.full_speed()
   for flag in flags_on(machine, one) { speed = speed.held_to(flag.cap) }
