@@ -57,3 +57,9 @@ test "the page fits a phone and a tablet" {
     expect not tab.overflows_horizontally(css("html"))
   }
 }
+
+test "random clicking never breaks the page" {
+  set_time_limit(3m)
+  tab = open_tab("/")
+  tab.run_random_steps(80)
+}
