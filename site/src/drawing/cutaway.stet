@@ -22,11 +22,9 @@ pub view Cutaway() {
   live frame = @machine.chassis.case.inside.grown(16)
 
   // Escape ends a drag by putting the part down, and so does any change that takes the part away.
-  live lifted = if @drag is some(it) and it.is_lifted and workshop.selected == it.held.item {
-    @drag
-  } else {
-    none
-  }
+  live is_held =
+    @drag is some(it) and workshop.selected == it.held.item and @machine.seated.has(it.held)
+  live lifted = if @is_held and @drag?.is_lifted == true { @drag } else { none }
 
   fn point_of(event: PointerEvent) -> Point {
     box = page.rect(".cutaway") else panic("the drawing isn't on the page")
@@ -37,9 +35,11 @@ pub view Cutaway() {
     }
   }
 
+  // A finger has to be able to scroll the page, so it moves a part by two taps instead.
   fn grab(held: Seated, event: PointerEvent) {
+    if event.button != 0 or event.touch { return }
     at = point_of(event)
-    if event.button == 0 { @drag = Drag { held, pointer: event.id, from: at, to: at } }
+    @drag = Drag { held, pointer: event.id, from: at, to: at }
   }
 
   fn follow(event: PointerEvent) {
@@ -71,6 +71,7 @@ pub view Cutaway() {
     aria-label="Cutaway of the {@machine.chassis.case.title} case"
     on.pointermove={follow(event)}
     on.pointerup={release(event, is_drop: true)}
+    on.pointerleave={release(event, is_drop: false)}
     on.pointercancel={release(event, is_drop: false)}
   >
     <Patterns/>
@@ -110,7 +111,7 @@ view Backdrop(cables: [Cable]) {
     <SupplyArt chassis={machine.chassis}/>
     for cable in cables { <CableArt cable={cable}/> }
     for spot in machine.spots {
-      row = @data_sockets.first_where(it => it.socket == spot.socket)
+      row = copy @data_sockets.first_where(it => it.socket == spot.socket)
       <SocketArt
         class="socket"
         class.free={machine.is_free(spot)}

@@ -12,7 +12,7 @@ const slack = 4
 // A part that's let go farther than this from any place goes back.
 const reach = 18
 
-// `pointer` tells the finger that holds the part from any other.
+// `pointer` tells the mouse or pen that holds the part from any other.
 pub data Drag { held: Seated, pointer: Int, from: Point, to: Point, is_lifted: Bool = false }
 
 pub fn Drag.follow(edit self, to: Point) {

@@ -1,4 +1,4 @@
-import test_tabs { BrowserTab, css, open_tab, wait }
+import test_tabs { BrowserTab, css, open_blank_tab, open_tab, wait }
 import ../page_helpers { news, part_in }
 
 with test_tabs
@@ -54,4 +54,14 @@ test "a part can be moved by two clicks, and each target has the color of its ou
   expect tab.attribute(css("[data-target=slot3]"), "data-tone") == "slow"
   tab.click(css("[data-target=slot3]"))
   expect part_in(tab, "slot3") == "Orca 80" and part_in(tab, "slot2") == "Pigeon 7"
+}
+
+test "a finger moves a part by two taps" {
+  tab = open_blank_tab()
+  tab.add_touch_screen()
+  tab.resize(390, 844)
+  tab.visit("/")
+  tab.tap(css("[data-seat=m2b]"))
+  tab.tap(css("[data-target=m2c]"))
+  expect part_in(tab, "m2c") == "Gazelle 2 TB"
 }

@@ -8,14 +8,14 @@ import ./shapes { Plate }
 // The inspector has the same moves for the keyboard.
 pub view Targets(item: Item) {
   for place in places(workshop.build, item) if place.outcome is :open(_) {
-    occupant = workshop.machine.seated.first_where(one => one.seat == place.spot)
+    occupied = workshop.machine.seated.first_where(one => one.seat == place.spot)?.body()
     <Plate
       class="target"
       role="presentation"
       class.free={workshop.machine.is_free(place.spot)}
       data-target={place.socket.name}
       data-tone={place.tone().name}
-      at={(occupant?.body() else place.spot.rect).grown(2)}
+      at={(occupied else place.spot.rect).grown(2)}
       corner={3.0}
       on.click={workshop.move(item, place.socket)}
       on.pointerenter={workshop.consider(:move(item, place.socket))}
