@@ -1,5 +1,5 @@
 /* The drawing. A px here is a millimeter of the computer. */
-.cutaway { flex: none; width: min(100%, max(26rem, 100dvh - 180px) * var(--shape)); user-select: none }
+.cutaway { flex: none; width: min(100%, max(600px, 100dvh - 180px) * var(--shape)); user-select: none }
 
 .cutaway text { font-size: 6.6px; fill: #c3cede; text-anchor: middle; dominant-baseline: central; pointer-events: none }
 .cutaway .name { font-size: 7.6px; font-weight: 700 }

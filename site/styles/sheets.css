@@ -21,16 +21,18 @@
 .lane.lost { border-color: var(--off); background: repeating-linear-gradient(-45deg, var(--off) 0 1px, transparent 1px 4px) }
 
 .entry { display: grid; padding-block: .2rem; white-space: normal }
+.entry:empty::before { content: "None"; color: var(--soft) }
 .entry em { max-width: 26rem; font-size: .82rem; font-style: normal; color: var(--slow) }
 .total { margin: 1rem 0 0; font-size: 1.3rem; text-align: right }
 .needs { margin: 0; color: var(--soft); text-align: right }
 
 /* A printout has just the drawing and the list. */
 @media print {
-  :root { --slow: #8a5200; --soft: #555 }
+  .shopping, .legend { --slow: #8a5200; --soft: #555 }
   body, .app, .stage { background: none }
   .top, .shelf, .verdicts, .news, .lane-map, .choices, .target { display: none }
   .workspace { display: block; min-height: 0; border: 0 }
   .cutaway { width: 16cm; print-color-adjust: exact }
+  .entry b { white-space: nowrap }
   .shopping { break-before: page }
 }

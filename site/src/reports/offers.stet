@@ -116,6 +116,7 @@ fn case_specs(case: Case) -> List<Text> {
   [
     "{case.form.label} case",
     "cards to {case.inside.right()} mm",
+    "{case.rows} slots of room",
     "coolers to {case.headroom} mm",
     how_many(case.spots(), :bay),
     how_many(case.spots(), :radiator),
