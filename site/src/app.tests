@@ -63,3 +63,21 @@ test "random clicking never breaks the page" {
   tab = open_tab("/")
   tab.run_random_steps(80)
 }
+
+test "the largest build can be moved from board to board" {
+  set_time_limit(2m)
+  tab = open_build(
+    "lighthouse.continent.thunder_ember.1.cpu_torrent.1.roof.mount.fan1.fan2_almanac.1.a1"
+      + "_almanac.2.a2_almanac.3.b1_almanac.4.b2_marlin.1.slot1.eight1_lark.1.slot2_heron.1.slot3"
+      + "_courier.1.slot4_cheetah.1.m2a_cheetah.2.m2b_cheetah.3.m2c"
+      + List.filled_by(6, i => "_satchel.{i + 1}.bay{i + 1}.sata{i + 1}.power{i + 1}").join("")
+      + "_orca.1_leviathan.1_minnow.1_pigeon.1_pigeon.2_hare.1_hare.2_jotter.1_granary.1_octopus.1"
+  )
+  expect tab.count(css(".part")) == 19
+  tab.click("Add Hare 1 TB")
+  expect tab.count(css(".part")) == 19
+  tab.click("Boards")
+  expect tab.count(css(".offer")) == 4
+  tab.click("Choose Mainland Plus")
+  expect tab.count(css(".part")) + tab.count(css(".finding"), showing: "waiting on the bench") == 30
+}
