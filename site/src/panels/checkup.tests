@@ -75,3 +75,10 @@ test "a part in a slow socket is told who has the faster one" {
   expect tab.texts(css(".finding[data-tone=slow] > p"))
     == ["Mainland Plus only wires M.2 C for Gen 4 ×4.", "Cheetah 4 TB has M.2 A, which is faster."]
 }
+
+test "a build whose only problem is its supply isn't ready" {
+  tab = open_build(
+    "townhouse.mainland.spark_furnace.1.cpu_gale.1.mount.fan1_jotter.1.a2_hare.1.m2a_marlin.1.slot1.eight1"
+  )
+  expect tab.texts(css(".finding h3")) == ["The whole computer would switch off under load"]
+}

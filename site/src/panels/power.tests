@@ -7,4 +7,5 @@ test "the watts and the plugs that remain are counted" with test_tabs {
   expect tab.texts(css(".power .left")) == ["0 of 3 left", "1 of 1 left", "3 of 4 left"]
   expect tab.texts(css(".power small")) == ["Orca 80", "", "Granary 12 TB"]
   expect tab.count(css(".power .taken")) == 4
+  expect tab.attribute(css(".gauge div"), "style") == "width: 65%;"
 }

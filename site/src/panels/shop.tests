@@ -46,3 +46,11 @@ test "a graphics card can be swapped in, and says why it couldn't be added as we
   tab.click("Swap in Minnow 50")
   expect part_in(tab, "slot1") == "Minnow 50" and tab.count(css(".part")) == 9
 }
+
+test "pointing at an offer outlines where it would go" {
+  tab = open_tab("/")
+  tab.hover("Add Hare 1 TB")
+  expect tab.count(css(".outline")) == 1 and tab.attribute(css(".outline"), "y") == "216"
+  tab.hover("Cases")
+  expect tab.count(css(".outline")) == 0
+}
