@@ -1,0 +1,136 @@
+// What the page does with memory sticks and their two channels.
+import test_tabs { BrowserTab, css, open_tab }
+import ./page_helpers { news, open_build, part_in }
+
+with test_tabs
+
+const all_but_memory =
+  "cottage.harbor.dynamo_blaze.1.cpu_breeze.1.mount.fan1_marlin.1.slot1.eight1_gazelle.1.m2a"
+
+fn filled_slots(tab: BrowserTab) -> Text {
+  ["a1", "a2", "b1", "b2"].filter(slot => part_in(tab, slot) != "").join(" ")
+}
+
+fn slowed(tab: BrowserTab) -> List<Text> { tab.texts(css(".finding[data-tone=slow] h3")) }
+fn reasons(tab: BrowserTab) -> List<Text> { tab.texts(css(".finding[data-tone=slow] > p")) }
+
+fn turns_with(stick: Str) -> Text {
+  "{stick} shares a channel with it while the other channel is empty, so the two take turns."
+}
+
+fn add_two_jotters(tab: BrowserTab) {
+  for label in ["Memory", "Add Jotter 8 GB", "Add Jotter 8 GB"] { tab.click(label) }
+}
+
+fn remove_from(tab: BrowserTab, slot: Str) {
+  tab.press_in(css("[data-seat={slot}]"), "enter")
+  tab.press("delete")
+}
+
+test "two new sticks get a channel each, and the build is ready" {
+  tab = open_build(all_but_memory)
+  add_two_jotters(tab)
+  expect (part_in(tab, "b2"), part_in(tab, "a2")) == ("Jotter 8 GB", "Jotter 8 GB #2")
+  expect tab.texts(css(".finding h3")) == ["Ready to build"]
+  expect tab.texts(css(".total b")) == ["$1,237"]
+}
+
+test "two new sticks get a channel each on the full-size boards too" {
+  tab = open_build(each("townhouse.mainland.dynamo", "townhouse.continent.dynamo"))
+  add_two_jotters(tab)
+  expect filled_slots(tab) == "a2 b2"
+}
+
+test "two sticks put on one channel by hand are flagged everywhere, and either move mends it" {
+  tab = open_build("{all_but_memory}_jotter.1.b2_jotter.2.a2")
+  tab.click(css("[data-seat=a2]"))
+  expect tab.texts(css("[data-place=b1]"))
+    == ["Memory B1 It is slowed by Jotter 8 GB. Jotter 8 GB is slowed by Jotter 8 GB #2."]
+  tab.click(css("[data-place=b1]"))
+  expect tab.texts(css(".finding h3")) == [
+    "Jotter 8 GB is slowed from 4800 MT/s to 2400 MT/s",
+    "Jotter 8 GB #2 is slowed from 4800 MT/s to 2400 MT/s",
+  ]
+  expect reasons(tab) == [turns_with("Jotter 8 GB #2"), turns_with("Jotter 8 GB")]
+  expect tab.texts(css(".tag text")) == ["50%", "50%"]
+  expect tab.texts(css(".entry em")) == [
+    "It is slowed from 4800 MT/s to 2400 MT/s. {turns_with("Jotter 8 GB")}",
+    "It is slowed from 4800 MT/s to 2400 MT/s. {turns_with("Jotter 8 GB #2")}",
+  ]
+  tab.click(each("Move Jotter 8 GB to Memory A1", "Move Jotter 8 GB #2 to Memory A1"))
+  expect tab.texts(css(".finding h3")) == ["Ready to build"]
+}
+
+test "a link's two sticks stay on their one channel, and each names the other once" {
+  tab = open_tab("/?build=cottage.harbor.dynamo_ledger.1.a1_ledger.2.a2")
+  expect filled_slots(tab) == "a1 a2"
+  expect slowed(tab) == [
+    "Ledger 16 GB is slowed from 6000 MT/s to 3000 MT/s",
+    "Ledger 16 GB #2 is slowed from 6000 MT/s to 3000 MT/s",
+  ]
+  expect reasons(tab) == [turns_with("Ledger 16 GB #2"), turns_with("Ledger 16 GB")]
+  expect tab.count(css(".blame")) == 2
+  expect tab.texts(css(".entry em")) == [
+    "It is slowed from 6000 MT/s to 3000 MT/s. {turns_with("Ledger 16 GB #2")}",
+    "It is slowed from 6000 MT/s to 3000 MT/s. {turns_with("Ledger 16 GB")}",
+  ]
+}
+
+test "a third stick takes the empty channel, which leaves the first two the board's limit" {
+  tab = open_build("cottage.harbor.dynamo_ledger.1.a1_ledger.2.a2")
+  tab.click("Memory")
+  tab.click("Add Ledger 16 GB")
+  expect tab.attribute(css("[data-seat=b2]"), "aria-label")
+    == "Ledger 16 GB #3, in Memory B2, runs at its full 6000 MT/s"
+  expect slowed(tab) == [
+    "Ledger 16 GB is slowed from 6000 MT/s to 4800 MT/s",
+    "Ledger 16 GB #2 is slowed from 6000 MT/s to 4800 MT/s",
+  ]
+  expect reasons(tab) == [
+    "Ledger 16 GB #2 is in Memory A2, which cuts Memory A1 to 4800 MT/s.",
+    "Ledger 16 GB is in Memory A1, which cuts Memory A2 to 4800 MT/s.",
+  ]
+}
+
+test "emptying a channel flags the two sticks on the other, until one of them goes too" {
+  tab = open_build("cottage.harbor.dynamo_jotter.1.b2_jotter.2.a2_jotter.3.b1_jotter.4.a1")
+  expect slowed(tab) == []
+  remove_from(tab, "a1")
+  expect slowed(tab) == []
+  remove_from(tab, "a2")
+  expect slowed(tab) == [
+    "Jotter 8 GB is slowed from 4800 MT/s to 2400 MT/s",
+    "Jotter 8 GB #3 is slowed from 4800 MT/s to 2400 MT/s",
+  ]
+  expect news(tab)
+    == "Jotter 8 GB #2 comes out. Jotter 8 GB is slowed by Jotter 8 GB #3. "
+      + "Jotter 8 GB #3 is slowed by Jotter 8 GB."
+  remove_from(tab, "b1")
+  expect filled_slots(tab) == "b2" and slowed(tab) == []
+}
+
+test "a new board gives two sticks a channel each" {
+  tab = open_build("cottage.islet.dynamo")
+  add_two_jotters(tab)
+  tab.click("Boards")
+  tab.click("Choose Harbor Micro")
+  expect filled_slots(tab) == "a2 b2" and slowed(tab) == []
+}
+
+test "a stick that a cooler pushes aside keeps a channel to itself" {
+  tab = open_build("townhouse.mainland.dynamo_jotter.1.a1_jotter.2.b2")
+  tab.click("Coolers")
+  tab.click("Choose Gale Twin")
+  expect (part_in(tab, "a2"), part_in(tab, "b2")) == ("Jotter 8 GB", "Jotter 8 GB #2")
+}
+
+test "two models on one channel both run at half the speed of the slower" {
+  tab = open_build("townhouse.continent.dynamo_jotter.1.a2_almanac.1.b2")
+  tab.click(css("[data-seat=a2]"))
+  tab.click(css("[data-place=b1]"))
+  expect slowed(tab) == [
+    "Almanac 32 GB is slowed from 6400 MT/s to 2400 MT/s",
+    "Jotter 8 GB is slowed from 4800 MT/s to 2400 MT/s",
+  ]
+  expect reasons(tab) == [turns_with("Jotter 8 GB"), turns_with("Almanac 32 GB")]
+}
