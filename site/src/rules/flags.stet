@@ -87,12 +87,42 @@ pub fn flags_on(machine: Machine, one: Seated) -> List<Limit> {
     }
   }
 
+  // A stick that takes turns with another is held to half the speed of the slower, by that other.
+  claim every other in machine.seated {
+    if take_turns(machine, one, other) {
+      any flag in result {
+        flag.cause.item() == other.item and is_half_of_slower(flag.cap, item, other.item)
+      }
+    }
+  }
+
   // There are no false alarms, and no part is blamed unless it's there and has done it.
   claim every flag in result { flag.item == item and is_felt(item, flag.cap) }
   claim every flag in result { one.uses(flag.socket) and is_guilty(machine, one, flag) }
 
   limits = wiring_limits(one) + neighbor_limits(machine, one) + sharing_limits(machine, one)
   limits.filter(limit => is_felt(limit.item, limit.cap))
+}
+
+// Whether these two fill one memory channel, while the other channel is empty.
+spec fn take_turns(machine: Machine, one: Seated, other: Seated) -> Bool {
+  match (one.seat.socket, other.seat.socket) {
+    (:a1, :a2) | (:a2, :a1) => every it in machine.seated { it.seat.socket is not :b1 | :b2 }
+    (:b1, :b2) | (:b2, :b1) => every it in machine.seated { it.seat.socket is not :a1 | :a2 }
+    else => false
+  }
+}
+
+spec fn is_half_of_slower(cap: Speed, one: Item, other: Item) -> Bool {
+  cap.width == 1 and cap.rate == min(one.part.full_speed().rate, other.part.full_speed().rate) / 2
+}
+
+// Nobody is told that two sticks on one channel, with the other empty, carry more between them than
+// either would alone.
+pub proof fn one_channel_never_counts_twice(machine: Machine, one: Seated, other: Seated) {
+  require machine.seated.has(one) and machine.seated.has(other) and take_turns(machine, one, other)
+  claim speed_of(machine, one).rate + speed_of(machine, other).rate
+    <= one.item.part.full_speed().rate
 }
 
 spec fn is_guilty(machine: Machine, one: Seated, flag: Limit) -> Bool {

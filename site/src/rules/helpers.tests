@@ -2,7 +2,7 @@ import ../catalog/boards { Board }
 import ../catalog/cases { Case }
 import ../catalog/supplies { Supply }
 import ./build { Build }
-import ../catalog/parts { Part }
+import ../catalog/parts { Memory, Part }
 import ../catalog/sockets { Socket }
 import ./chassis { Chassis }
 import ./machine { Item, Machine, Seated }
@@ -20,6 +20,22 @@ pub fn try_seat(edit machine: Machine, part: Part, sockets: [Socket]) -> Bool {
 
 pub fn seat(edit machine: Machine, part: Part, sockets: [Socket]) {
   expect try_seat(edit machine, part, sockets)
+}
+
+// Every way to fill some of a board's memory slots, with any mix of models.
+pub fn memory_layouts(board: Board) -> List<Machine> {
+  var layouts: List<Machine> = [Machine(Chassis { ..mainland, board })]
+  for slot in board.spots().filter(spot => spot.socket.kind == :memory) {
+    for layout in copy layouts {
+      for model in Memory.all {
+        var fuller = layout
+        seat(edit fuller, :memory(model), [slot.socket])
+        layouts.push(fuller)
+      }
+    }
+  }
+
+  layouts
 }
 
 pub fn built(chassis: Chassis, parts: [Part]) -> Build {
