@@ -68,6 +68,15 @@ pub table Socket | label: Str     | kind: Kind {
   power6         | "Drive plug 6" | :drive_plug
 }
 
+// Every board has two memory channels, with one or two slots on each.
+pub type Channel = a | b
+
+pub table Socket.channel(self) -> Channel? {
+  :a1 or :a2 => :a
+  :b1 or :b2 => :b
+  else       => none
+}
+
 // A socket as one board, case or power supply has it.
 pub data Spot {
   key socket: Socket,

@@ -50,6 +50,8 @@ pub fn deed(flag: Limit) -> Text {
     :wiring => "only wires {socket} for {cap}."
     :processor(_) => "feeds {socket}, and can only give it {cap}."
     :heat(_) => "can't take away all of its heat."
+    :one_channel(_) =>
+      "shares a channel with it while the other channel is empty, so the two take turns."
     :sharing(_, filled) if flag.cap.is_off() => "is in {filled.label}, which switches off {socket}."
     :sharing(_, filled) => "is in {filled.label}, which cuts {socket} to {cap}."
   }

@@ -1,7 +1,7 @@
 // Works out how fast each seated part runs, and what's responsible when it's held back.
 import ../catalog/parts { Cooler, Processor }
 import ../catalog/sockets { Socket, Spot }
-import ../catalog/speed { Speed }
+import ../catalog/speed { Speed, channel }
 import ./machine { Item, Machine, Seated }
 
 pub type Cause =
@@ -9,11 +9,12 @@ pub type Cause =
   | processor(Item)  // The socket's lanes come from this processor, which has no more.
   | sharing(by: Item, filled: Socket)
   | heat(cooler: Item)
+  | one_channel(Item)  // This stick is on the same memory channel, and the other channel is empty.
 
 // The part that's responsible, or none if that's the board.
 pub table Cause.item(self) -> Item? {
-  :wiring                                        => none
-  :processor(by) or :sharing(by, _) or :heat(by) => by
+  :wiring => none
+  :processor(by) or :sharing(by, _) or :heat(by) or :one_channel(by) => by
 }
 
 // Something that keeps `item`, in `socket`, from going faster than `cap`. A limit that a part would
@@ -48,10 +49,11 @@ pub fn flags_on(machine: Machine, one: Seated) -> List<Limit> {
   spec item = one.item
   spec shares = machine.chassis.board.shares()
 
-  // A part that loses lanes to another is flagged, with that other.
+  // A part that loses lanes to another is flagged, with that other. Sticks that take turns get the
+  // next claim's flag instead.
   claim every share in shares, other in machine.seated {
     if other.uses(share.filled) and one.uses(share.affected) and is_felt(item, share.cap) {
-      result.has(Limit {
+      take_turns(machine, one, other) or result.has(Limit {
         item,
         socket: share.affected,
         cap: share.cap,
@@ -60,7 +62,16 @@ pub fn flags_on(machine: Machine, one: Seated) -> List<Limit> {
     }
   }
 
-  // So is a part whose socket is too slow for it, or is fed by a processor that's too slow.
+  // A stick that takes turns with another is held to half the speed of the slower, by that other.
+  claim every other in machine.seated {
+    if take_turns(machine, one, other) {
+      any flag in result {
+        flag.cause.item() == other.item and is_half_of_slower(flag.cap, item, other.item)
+      }
+    }
+  }
+
+  // A part is flagged if its socket is too slow for it, or is fed by a processor that's too slow.
   claim every spot in one.spots() {
     if spot.wiring is some(cap) and is_felt(item, cap) {
       result.has(Limit { item, socket: spot.socket, cap, cause: :wiring })
@@ -87,20 +98,14 @@ pub fn flags_on(machine: Machine, one: Seated) -> List<Limit> {
     }
   }
 
-  // A stick that takes turns with another is held to half the speed of the slower, by that other.
-  claim every other in machine.seated {
-    if take_turns(machine, one, other) {
-      any flag in result {
-        flag.cause.item() == other.item and is_half_of_slower(flag.cap, item, other.item)
-      }
-    }
-  }
-
   // There are no false alarms, and no part is blamed unless it's there and has done it.
   claim every flag in result { flag.item == item and is_felt(item, flag.cap) }
   claim every flag in result { one.uses(flag.socket) and is_guilty(machine, one, flag) }
 
-  limits = wiring_limits(one) + neighbor_limits(machine, one) + sharing_limits(machine, one)
+  limits = wiring_limits(one)
+    + neighbor_limits(machine, one)
+    + sharing_limits(machine, one)
+    + channel_limits(machine, one)
   limits.filter(limit => is_felt(limit.item, limit.cap))
 }
 
@@ -121,8 +126,17 @@ spec fn is_half_of_slower(cap: Speed, one: Item, other: Item) -> Bool {
 // either would alone.
 pub proof fn one_channel_never_counts_twice(machine: Machine, one: Seated, other: Seated) {
   require machine.seated.has(one) and machine.seated.has(other) and take_turns(machine, one, other)
+  require flags_on(machine, one) returns _ and flags_on(machine, other) returns _
   claim speed_of(machine, one).rate + speed_of(machine, other).rate
     <= one.item.part.full_speed().rate
+
+  prove take_turns(machine, other, one)
+  prove speed_of(machine, one).rate <= one.item.part.full_speed().rate / 2
+  prove speed_of(machine, other).rate <= one.item.part.full_speed().rate / 2
+}
+
+spec fn is_fair(machine: Machine, one: Seated, limit: Limit) -> Bool {
+  limit.item == one.item and one.uses(limit.socket) and is_guilty(machine, one, limit)
 }
 
 spec fn is_guilty(machine: Machine, one: Seated, flag: Limit) -> Bool {
@@ -141,6 +155,8 @@ spec fn is_guilty(machine: Machine, one: Seated, flag: Limit) -> Bool {
       and by.part is :cooler(cooler)
       and one.item.part is :processor(chip)
       and cooler.cools < chip.watts
+    :one_channel(by) => is_half_of_slower(flag.cap, one.item, by)
+      and (any other in machine.seated { other.item == by and take_turns(machine, one, other) })
   }
 }
 
@@ -155,6 +171,11 @@ fn wiring_limits(one: Seated) -> List<Limit> {
 
 // A processor limits the sockets that it feeds, and a cooler limits the processor.
 fn neighbor_limits(machine: Machine, one: Seated) -> List<Limit> {
+  claim every limit in result { is_fair(machine, one, limit) }
+  claim every other in machine.seated {
+    if neighbor_limit(one, other.item) is some(limit) { result.has(limit) }
+  }
+
   machine.seated.filter_map(other => neighbor_limit(one, other.item))
 }
 
@@ -184,9 +205,24 @@ fn throttled(chip: Processor, cooler: Cooler) -> Speed {
 
 // It's filling a socket that counts, even if the part in it has been switched off itself.
 fn sharing_limits(machine: Machine, one: Seated) -> List<Limit> {
+  claim every limit in result { is_fair(machine, one, limit) }
+  claim every share in machine.chassis.board.shares() {
+    if one.uses(share.affected) and machine.holder_of(share.filled) is some(other) {
+      take_turns(machine, one, other) or result.has(Limit {
+        item: one.item,
+        socket: share.affected,
+        cap: share.cap,
+        cause: :sharing(other.item, share.filled),
+      })
+    }
+  }
+
   machine.chassis.board.shares().filter_map(share => {
     if not one.uses(share.affected) { return none }
     other = try machine.holder_of(share.filled)
+
+    // Their channel sets a lower limit, which already names the other stick.
+    if share_only_channel(machine, one, other) { return none }
     Limit {
       item: one.item,
       socket: share.affected,
@@ -194,6 +230,41 @@ fn sharing_limits(machine: Machine, one: Seated) -> List<Limit> {
       cause: :sharing(other.item, share.filled),
     }
   })
+}
+
+// While the other memory channel is empty, two sticks on one take turns, at the slower one's pace.
+fn channel_limits(machine: Machine, one: Seated) -> List<Limit> {
+  claim every limit in result {
+    is_fair(machine, one, limit) and is_felt(one.item, limit.cap)
+  }
+
+  claim every other in machine.seated {
+    if take_turns(machine, one, other) {
+      any limit in result {
+        limit.cause.item() == other.item and is_half_of_slower(limit.cap, one.item, other.item)
+      }
+    }
+  }
+
+  machine.seated.filter_map(other => {
+    if not share_only_channel(machine, one, other) { return none }
+    slower = min(one.item.part.full_speed().rate, other.item.part.full_speed().rate)
+    Limit {
+      item: one.item,
+      socket: one.seat.socket,
+      cap: channel(slower / 2),
+      cause: :one_channel(other.item),
+    }
+  })
+}
+
+fn share_only_channel(machine: Machine, one: Seated, other: Seated) -> Bool {
+  claim result == take_turns(machine, one, other)
+
+  own = one.seat.socket.channel() else return false
+  other.seat.socket != one.seat.socket
+    and other.seat.socket.channel() == own
+    and not machine.seated.any(it => it.seat.socket.channel() is some(theirs) and theirs != own)
 }
 
 // What the board and the case's own fans draw.

@@ -1,6 +1,7 @@
+import ../catalog/boards { Board }
 import ../catalog/speed { channel, off, pcie, sata }
 import ./chassis { Chassis }
-import ./helpers { continent, harbor, mainland, seat }
+import ./helpers { continent, harbor, mainland, memory_layouts, seat }
 
 fn speeds(machine: Machine) -> List<Speed> { machine.seated.map(one => speed_of(machine, one)) }
 
@@ -51,6 +52,27 @@ test "two sticks on one channel slow each other" {
   var machine = Machine(harbor)
   for socket in [Socket.a1, :a2, :b1] { seat(edit machine, :memory(:ledger), [socket]) }
   expect speeds(machine) == [channel(4800), channel(4800), channel(6000)]
+}
+
+test "in every layout of memory, a stick has the right speed, and names its neighbor once if slowed" {
+  board = each(Board.all)
+  for machine in memory_layouts(board) {
+    for one in machine.seated {
+      full = one.item.part.full_speed().rate
+      neighbor = machine.seated.first_where(
+        it => it != one and it.seat.socket.name[0] == one.seat.socket.name[0]
+      )
+      rate = match neighbor {
+        none => full
+        some(other) if machine.seated.size == 2 => min(full, other.item.part.full_speed().rate) / 2
+        some(_) => min(full, if board == :continent { 5600 } else { 4800 })
+      }
+
+      expect speed_of(machine, one) == channel(rate)
+      culprits = flags_on(machine, one).map(flag => flag.cause.item())
+      expect culprits == if rate == full { [] } else { [neighbor?.item] }
+    }
+  }
 }
 
 test "a processor slows down under a cooler that's too weak, but not one that's just enough" {

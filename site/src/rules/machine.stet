@@ -84,6 +84,10 @@ pub fn Machine.find(self, item: Item) -> read Seated? {
 }
 
 pub fn Machine.holder_of(self, socket: Socket) -> read Seated? {
+  claim every one in @seated {
+    if one.uses(socket) { result is some(holder) and identical(holder, one) }
+  }
+
   @seated.first_where(one => one.uses(socket))
 }
 
