@@ -76,6 +76,12 @@ test "a link's two sticks stay on their one channel, and each names the other on
   ]
 }
 
+test "two sticks on channel A are offered a slot on B, and not each other's" {
+  tab = open_build("cottage.harbor.dynamo_ledger.1.a1_ledger.2.a2")
+  expect tab.texts(css(".fix"))
+    == ["Move Ledger 16 GB to Memory B1", "Move Ledger 16 GB #2 to Memory B1"]
+}
+
 test "a third stick takes the empty channel, which leaves the first two the board's limit" {
   tab = open_build("cottage.harbor.dynamo_ledger.1.a1_ledger.2.a2")
   tab.click("Memory")
