@@ -10,27 +10,30 @@ pub data Fix { item: Item, to: Socket, after: Build }
 // Either the flagged part or its culprit may move, but no part may be put on the bench.
 pub fn fix_flag(build: Build, flag: Limit) -> Fix? {
   movers = [some(flag.item), flag.cause.item()].filter_map(it => it)
-  best_move(build, movers, after => {
-    after.machine.find(flag.item) is some(one)
-      and flags_on(after.machine, one).all(it => it.cause.item() != flag.cause.item())
+  best_move(build, movers, fix => {
+    // Taking the other stick's slot would push that one across, but reads as if it mended nothing.
+    if flag.cause is :one_channel(_) and fix.to.channel() == flag.socket.channel() { return false }
+    fix.after.machine.find(flag.item) is some(one)
+      and flags_on(fix.after.machine, one).all(it => it.cause.item() != flag.cause.item())
   })
 }
 
 // The part itself takes a seat, and pushes others along.
 pub fn fix_benched(build: Build, item: Item) -> Fix? {
-  best_move(build, [item], after => not after.bench.has(item))
+  best_move(build, [item], fix => not fix.after.bench.has(item))
 }
 
-fn best_move(build: Build, movers: [Item], is_mended: fn(Build) -> Bool) -> Fix? {
+fn best_move(build: Build, movers: [Item], is_mended: fn(Fix) -> Bool) -> Fix? {
   var best: Fix? = none, least = build.trouble()
   for item in movers {
     for spot in destinations(build.machine, item) {
       after = build.after(:move(item, spot.socket)) catch _ { continue }
-      if is_mended(after)
-          and after.bench.all(it => build.bench.has(it))
-          and after.trouble() < least {
-        least = after.trouble()
-        best = Fix { item, to: spot.socket, after }
+      fix = Fix { item, to: spot.socket, after }
+      if is_mended(fix)
+          and fix.after.bench.all(it => build.bench.has(it))
+          and fix.after.trouble() < least {
+        least = fix.after.trouble()
+        best = fix
       }
     }
   }
