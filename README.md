@@ -23,6 +23,20 @@ only been tried in Chromium.
 - **Take the list** by copying, downloading or printing it. The build is saved in your browser, and
   Share copies a link to it.
 
+## Memory channels
+
+Slots A1 and A2 are on channel A, and B1 and B2 are on channel B.
+
+- Whenever the page chooses a slot for a second stick, it takes one on the empty channel, if one is
+  free and uncovered. That includes adding a stick, changing the board, seating one from the bench,
+  and a cooler pushing one aside.
+- You can still put two sticks on one channel by hand, and saved builds and links open as they were
+  written. While the other channel is empty, the two take turns: each runs at half the full speed of
+  the slower, whatever their models. Each is flagged and names the other, and the checkup offers a
+  move to the empty channel.
+- With three or four sticks, two on one channel are held to 4800 MT/s, or 5600 on a Continent Pro.
+  Only a stick that could go faster is flagged.
+
 ## The rules that it keeps
 
 These are proved for every build, including one that's read from storage or a link:
@@ -35,9 +49,11 @@ These are proved for every build, including one that's read from storage or a li
 - **A seated part has a socket for each of its cables.** And a new part that fits isn't refused free
   sockets, unless it would cover one that's in use. (rules/machine.stet)
 - **A part that would run slower or be switched off is flagged, along with the part responsible.**
-  That covers four causes: a shared socket, a socket that the board wires for less, a processor with
-  too few or too old lanes, and a weak cooler. No part is flagged or blamed without cause.
-  (rules/flags.stet, reports/findings.stet)
+  That covers five causes: a shared socket, a socket that the board wires for less, a processor with
+  too few or too old lanes, a weak cooler, and memory sticks that take turns. No part is flagged or
+  blamed without cause. (rules/flags.stet, reports/findings.stet)
+- **Two sticks on one channel, with the other channel empty, are each flagged along with the
+  other,** and neither runs at more than half the full speed of the slower. (rules/flags.stet)
 
 The proofs take the catalog as given, and say nothing about a call that panics.
 
@@ -45,8 +61,12 @@ These are only tested:
 
 - Each part's outline, whether it fits the case, and that no two parts collide.
 - The flag for an overloaded power supply, which switches off the whole computer.
-- Choosing sockets and suggesting moves, and that no change loses a part. These look one move ahead,
-  so they can miss a better arrangement.
+- That the page never chooses to put two sticks on one channel while the empty channel has a free,
+  uncovered slot, and that the checkup offers the move that mends it. So are a stick's exact speed,
+  and that it names the other stick only once. The tests try every way to fill each board's memory
+  slots.
+- Choosing other sockets and suggesting moves, and that no change loses a part. These look one move
+  ahead, so they can miss a better arrangement.
 - The lane map, the cables' routes, the shopping list and its total, saving, links and Undo.
 - All that the page draws and says, including the wording of each flag and its culprit's name.
 
