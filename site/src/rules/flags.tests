@@ -1,7 +1,7 @@
 import ../catalog/boards { Board }
 import ../catalog/speed { channel, off, pcie, sata }
 import ./chassis { Chassis }
-import ./helpers { continent, harbor, mainland, memory_layouts, seat }
+import ./helpers { built, continent, harbor, mainland, memory_layouts, seat }
 
 fn speeds(machine: Machine) -> List<Speed> { machine.seated.map(one => speed_of(machine, one)) }
 
@@ -95,4 +95,11 @@ test "a supply is overloaded past its rating, and not at it" {
   expect watts_drawn(machine) == 450 and not is_overloaded(machine)
   seat(edit machine, :drive(:hare), [:m2a])
   expect is_overloaded(machine)
+}
+
+test "a part that's switched off still draws its watts, and one on the bench draws none" {
+  var build = built(harbor, [:card(:marlin), :card(:courier), :drive(:gazelle), :drive(:hare)])
+  build.add(:card(:leviathan))
+  expect speeds(build.machine)[1] == off and build.bench.size == 1
+  expect watts_drawn(build.machine) == 40 + 200 + 10 + 7 + 5
 }
