@@ -4,6 +4,8 @@ import ../catalog/sockets { Socket, Spot }
 import ../catalog/speed { Speed, channel }
 import ./machine { Item, Machine, Seated }
 
+part proofs/flags
+
 pub type Cause =
   | wiring           // The board gives the socket no more than this.
   | processor(Item)  // The socket's lanes come from this processor, which has no more.
@@ -94,7 +96,9 @@ pub fn flags_on(machine: Machine, one: Seated) -> List<Limit> {
     if item.part is :processor(chip)
         and other.item.part is :cooler(cooler)
         and cooler.cools < chip.watts {
-      any flag in result { flag.cause == :heat(other.item) }
+      any flag in result {
+        flag.cause == :heat(other.item) and is_throttled(flag.cap, chip, cooler)
+      }
     }
   }
 
@@ -135,6 +139,40 @@ pub proof fn one_channel_never_counts_twice(machine: Machine, one: Seated, other
   prove speed_of(machine, other).rate <= one.item.part.full_speed().rate / 2
 }
 
+// A processor keeps its cores, and gives up 10 MHz for each watt that its cooler can't take away.
+spec fn is_throttled(speed: Speed, chip: Processor, cooler: Cooler) -> Bool {
+  speed.width == chip.cores and chip.mhz - speed.rate == 10 * max(0, chip.watts - cooler.cools)
+}
+
+// Nothing but its cooler slows a processor, so that's the very speed that the page gives for it.
+pub proof fn cooler_sets_processor_speed(
+  machine: Machine,
+  one: Seated,
+  other: Seated,
+  chip: Processor,
+  cooler: Cooler,
+) {
+  require machine.seated.has(one) and one.item.part == :processor(chip)
+  require machine.seated.has(other) and other.item.part == :cooler(cooler)
+  require flags_on(machine, one) returns _
+  claim is_throttled(speed_of(machine, one), chip, cooler)
+
+  only_heat_slows_a_processor(machine, one)
+  prove every it in machine.seated {
+    if it.item.part is :cooler(_) { it.item == other.item }
+  } by {
+    has_one_cooler(machine, it, other)
+  }
+
+  prove every flag in flags_on(machine, one) { is_throttled(flag.cap, chip, cooler) }
+}
+
+// Heat never stops a processor, and paying for a stronger cooler never makes one slower.
+pub proof fn more_cooling_never_hurts(chip: Processor, weak: Cooler, strong: Cooler) {
+  require weak.cools <= strong.cools < chip.watts
+  claim 0 < throttled(chip, weak).total() <= throttled(chip, strong).total()
+}
+
 spec fn is_fair(machine: Machine, one: Seated, limit: Limit) -> Bool {
   limit.item == one.item and one.uses(limit.socket) and is_guilty(machine, one, limit)
 }
@@ -155,6 +193,7 @@ spec fn is_guilty(machine: Machine, one: Seated, flag: Limit) -> Bool {
       and by.part is :cooler(cooler)
       and one.item.part is :processor(chip)
       and cooler.cools < chip.watts
+      and is_throttled(flag.cap, chip, cooler)
     :one_channel(by) => is_half_of_slower(flag.cap, one.item, by)
       and (any other in machine.seated { other.item == by and take_turns(machine, one, other) })
   }
@@ -198,8 +237,11 @@ fn neighbor_limit(one: Seated, other: Item) -> Limit? {
   }
 }
 
-// A processor gives up 10 MHz for each watt that its cooler can't take away.
 fn throttled(chip: Processor, cooler: Cooler) -> Speed {
+  proved require cooler.cools < chip.watts
+  claim is_throttled(result, chip, cooler)
+  claim never panics
+
   Speed { width: chip.cores, rate: chip.mhz - 10 * (chip.watts - cooler.cools) }
 }
 

@@ -86,6 +86,18 @@ test "a processor slows down under a cooler that's too weak, but not one that's 
   expect causes(machine, 0) == []
 }
 
+test "each processor has the right MHz under each cooler" {
+  rates = Processor.all.map(chip => Cooler.all.map(cooler => {
+    speeds(built(continent, [:processor(chip), :cooler(cooler)]).machine)[0].rate
+  }))
+
+  expect rates == [
+    [4400, 4400, 4400, 4400, 4400],
+    [4600, 5000, 5000, 5000, 5000],
+    [4100, 4900, 5600, 5600, 5600],
+  ]
+}
+
 test "a supply is overloaded past its rating, and not at it" {
   var machine = Machine(Chassis { ..mainland, supply: :spark })
   seat(edit machine, :processor(:blaze), [:cpu])
