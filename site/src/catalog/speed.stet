@@ -24,6 +24,8 @@ pub fn Speed.is_off(self) -> Bool { @width == 0 }
 // Both ends of a link settle on the fewer lanes and the older generation. So eight fast lanes still
 // halve a card that was made for sixteen slow ones.
 pub fn Speed.held_to(self, cap: Speed) -> Speed {
+  claim (result == self) == (@width <= cap.width and @rate <= cap.rate)
+
   Speed { width: min(@width, cap.width), rate: min(@rate, cap.rate) }
 }
 

@@ -61,13 +61,18 @@ pub fn covers(part: Part, seat: Spot, other: Spot) -> Bool {
   // If any square millimeter of another socket is under the part, that socket is covered.
   claim every x: Int, y: Int {
     if has_square(body(part, seat), x, y) and has_square(other.rect, x, y) {
-      result or other.socket == seat.socket or not other.socket.kind.can_be_covered
+      result or other.socket == seat.socket or is_never_covered(other.socket)
     }
   }
 
   other.socket != seat.socket
     and other.socket.kind.can_be_covered
     and body(part, seat).overlaps(other.rect)
+}
+
+spec fn is_never_covered(socket: Socket) -> Bool {
+  socket is :cpu | :mount
+    or socket.kind is :main_plug | :processor_plug | :card_plug | :dense_plug | :drive_plug
 }
 
 spec fn has_square(rect: Rect, x: Int, y: Int) -> Bool {

@@ -34,7 +34,7 @@ pub fn Seated.uses(self, socket: Socket) -> Bool {
 }
 
 pub fn Seated.lies_over(self, other: Seated) -> Bool {
-  claim result == (any spot in other.spots() { @covers(spot) })
+  claim result == (any spot in other.spots() { covers(@item.part, @seat, spot) })
 
   @covers(other.seat) or other.hookups.any(spot => @covers(spot))
 }
@@ -60,9 +60,25 @@ pub type Machine {
   }
   // Every part fits, and has all of its cables.
   claim every one in @seated { is_installed(one, @chassis, @spots) }
+  // No part is seated twice, so a flag's culprit is just one of them.
+  claim every i, one in @seated {
+    every j, other in @seated { i == j or one.item != other.item }
+  }
 
 // Whether a part would be properly installed, if it were the only one.
 fn is_installed(one: Seated, chassis: Chassis, spots: [Spot]) -> Bool {
+  // The claims above call this too, so this one says what it has to mean.
+  spec needed = one.item.part.hookup_kinds()
+  spec has_cables = one.hookups.size == needed.size
+    and (every i in 0..needed.size { one.hookups[i].socket.kind == needed[i] })
+  spec are_real = spots.has(one.seat) and (every spot in one.hookups { spots.has(spot) })
+  spec are_distinct = every i, spot in one.spots() {
+    every j, other in one.spots() { i == j or spot.socket != other.socket }
+  }
+
+  spec fits = misfit(chassis.case, one.item.part, one.seat) is none
+  claim result == (fits and has_cables and are_real and are_distinct)
+
   misfit(chassis.case, one.item.part, one.seat) is none
     and one.hookups.map(spot => spot.socket.kind) == one.item.part.hookup_kinds()
     and one.spots().all(spot => spots.has(spot))
@@ -80,6 +96,9 @@ pub fn Machine.spot(self, socket: Socket) -> Spot? {
 }
 
 pub fn Machine.find(self, item: Item) -> read Seated? {
+  claim (result is none) == (every one in @seated { one.item != item })
+  claim if result is some(one) { one.item == item }
+
   @seated.first_where(one => one.item == item)
 }
 
@@ -96,6 +115,9 @@ pub fn Machine.cover_of(self, spot: Spot) -> read Seated? {
 }
 
 pub fn Machine.is_free(self, spot: Spot) -> Bool {
+  spec is_blocked = any one in @seated { one.uses(spot.socket) or one.covers(spot) }
+  claim result == (spot.socket is not :main | :eps and not is_blocked)
+
   not board_plugs.has(spot.socket)
     and @seated.all(one => not one.uses(spot.socket) and not one.covers(spot))
 }
