@@ -1,4 +1,5 @@
 // What's wrong with a build, as it's shown beside the drawing.
+import ../catalog/parts { Part }
 import ../rules/build { Build }
 import ../rules/flags { Limit, flags_on, speed_of }
 import ../rules/machine { Item, Machine, Seated }
@@ -12,7 +13,9 @@ pub fn findings(machine: Machine) -> List<Finding> {
   claim every one in machine.seated {
     if speed_of(machine, one) != one.item.part.full_speed() {
       any finding in result {
-        finding.item == one.item and finding.flags == flags_on(machine, one)
+        finding.seated == one
+          and finding.item == one.item
+          and finding.flags == flags_on(machine, one)
       }
     }
   }
@@ -20,6 +23,7 @@ pub fn findings(machine: Machine) -> List<Finding> {
   claim every finding in result {
     machine.seated.has(finding.seated)
       and finding.item == finding.seated.item
+      and finding.flags == flags_on(machine, finding.seated)
       and speed_of(machine, finding.seated) != finding.item.part.full_speed()
   }
 
@@ -30,12 +34,19 @@ pub fn findings(machine: Machine) -> List<Finding> {
 }
 
 pub fn tone_of(machine: Machine, one: Seated) -> Tone {
+  spec flags = flags_on(machine, one)
+  claim (result == :good) == flags.is_empty() and result != :plain
+  claim (result == :off) == (any flag in flags { flag.cap.width == 0 })
+
   speed = speed_of(machine, one)
   if speed.is_off() { :off } else if speed == one.item.part.full_speed() { :good } else { :slow }
 }
 
 // How a part is doing. It's the rest of a sentence that begins with the part's name.
 pub fn condition(machine: Machine, one: Seated) -> Text {
+  claim (result == "is switched off") == (tone_of(machine, one) == :off)
+  claim result.starts_with("is slowed") == (tone_of(machine, one) == :slow)
+
   part = one.item.part
   full = speed_text(part, part.full_speed())
   match tone_of(machine, one) {
@@ -58,8 +69,27 @@ pub fn rivals(build: Build, finding: Finding) -> List<Seated> {
   })
 }
 
+// A computer needs a processor, a cooler, memory, a drive, and something that gives a picture.
+pub spec fn is_complete(machine: Machine) -> Bool {
+  (any one in machine.seated { one.item.part is :processor(_) })
+    and (any one in machine.seated { one.item.part is :cooler(_) })
+    and (any one in machine.seated { one.item.part is :memory(_) })
+    and (any one in machine.seated { one.item.part is :drive(_) })
+    and (any one in machine.seated { gives_picture(one.item.part) })
+}
+
+spec fn gives_picture(part: Part) -> Bool {
+  match part {
+    :processor(chip) => chip.has_graphics
+    :card(card) => card.job == :graphics
+    else => false
+  }
+}
+
 // What has yet to be seated before the computer will run.
 pub fn missing(machine: Machine) -> List<Text> {
+  claim result.is_empty() == is_complete(machine)
+
   parts = machine.seated.map(one => one.item.part)
   has_picture =
     parts.any(part => part.is_graphics() or (part is :processor(it) and it.has_graphics))

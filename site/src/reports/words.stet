@@ -40,6 +40,11 @@ pub fn speed_text(part: Part, speed: Speed) -> Text {
 
 // The name of the part that's responsible for a flag.
 pub fn culprit(machine: Machine, flag: Limit) -> Text {
+  claim match flag.cause {
+    :wiring => result == machine.chassis.board.title
+    :processor(by) | :sharing(by, _) | :heat(by) | :one_channel(by) => result == by.title()
+  }
+
   flag.cause.item()?.title() else "{machine.chassis.board.title}"
 }
 

@@ -1,3 +1,5 @@
+import ../catalog/parts { all_parts }
+import ./build { max_parts }
 import ./helpers { harbor, mainland, seat, try_seat }
 
 test "a seat, a port or a plug that's taken is refused until it's given back" {
@@ -35,4 +37,10 @@ test "another board's socket is refused" {
   var machine = Machine(mainland)
   foreign = Machine(harbor).spot(:slot2) else panic("no such socket")
   expect not machine.seat(Seated { item: Item { part: :card(:lark) }, seat: foreign, hookups: [] })
+}
+
+test "no two parts that a build could hold have the same name" {
+  titles =
+    all_parts.flat_map(part => List.filled_by(max_parts, i => Item { part, number: i + 1 }.title()))
+  expect Set.of(titles).size == all_parts.size * max_parts
 }
