@@ -13,11 +13,13 @@ pub fn findings(machine: Machine) -> List<Finding> {
   claim every one in machine.seated {
     if speed_of(machine, one) != one.item.part.full_speed() {
       any finding in result {
-        finding.seated == one
-          and finding.item == one.item
-          and finding.flags == flags_on(machine, one)
+        finding.item == one.item and finding.flags == flags_on(machine, one)
       }
     }
+  }
+
+  claim every one in machine.seated {
+    flags_on(machine, one).is_empty() or (any finding in result { identical(finding.seated, one) })
   }
 
   claim every finding in result {
