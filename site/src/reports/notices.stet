@@ -1,5 +1,6 @@
 // All that the checkup says of a build. It's worked out here, where it can be proved, and the panel
 // only loops over it.
+import ../catalog/speed { Speed }
 import ../rules/build { Build }
 import ../rules/flags { demand, flags_on, is_overloaded, watts_drawn }
 import ../rules/machine { Item, Machine, Seated }
@@ -72,6 +73,37 @@ spec fn is_ready(build: Build) -> Bool {
     and build.bench.is_empty()
     and demand(build.machine) <= build.machine.chassis.supply.watts
     and (every one in build.machine.seated { flags_on(build.machine, one).is_empty() })
+}
+
+// Nobody who's told "Ready to build" buys a part that's held back. This is said from the catalog
+// alone, so it doesn't depend on what counts as a flag.
+pub proof fn ready_means_full_speed(build: Build, one: Seated, other: Seated) {
+  spec machine = build.machine
+
+  require notices(build) returns _
+  require notices(build).any(notice => notice.headline == "Ready to build")
+  require build.machine.seated.has(one) and build.machine.seated.has(other)
+  require flags_on(build.machine, one) returns _
+
+  claim every spot in one.spots() {
+    if spot.wiring is some(wiring) { is_enough(wiring, one) }
+  }
+
+  claim every share in machine.chassis.board.shares() {
+    if other.uses(share.filled) and one.uses(share.affected) { is_enough(share.cap, one) }
+  }
+
+  claim if other.item.part is :processor(chip) and one.seat.is_direct { is_enough(chip.lanes, one) }
+  claim if (one.item.part, other.item.part) is (:processor(chip), :cooler(cooler)) {
+    chip.watts <= cooler.cools
+  }
+
+  prove is_ready(build)
+  prove flags_on(machine, one).is_empty()
+}
+
+spec fn is_enough(link: Speed, one: Seated) -> Bool {
+  link.width >= one.item.part.full_speed().width and link.rate >= one.item.part.full_speed().rate
 }
 
 spec fn is_true(notice: Notice, build: Build) -> Bool {
