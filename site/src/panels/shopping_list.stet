@@ -53,7 +53,7 @@ view Cell(line: Line, field: Str) {
       }
       "place" => {
         <span>{line.place}</span>
-        if not line.warning.is_empty() { <em>{line.warning}</em> }
+        if not line.warnings.is_empty() { <em>{line.warnings.join(" ")}</em> }
       }
       "cables" => for cable in line.cables { <span>{cable}</span> }
       else => "{line.price.map(dollars) else "not counted"}"

@@ -4,7 +4,7 @@ import ../catalog/parts { Part }
 import ../catalog/sockets { Socket }
 import ../rules/build { Build }
 import ../rules/chassis { board_plugs }
-import ../rules/flags { flags_on, is_overloaded, watts_drawn }
+import ../rules/flags { demand, flags_on, is_overloaded, watts_drawn }
 import ../rules/machine { Item, Machine, Seated }
 import ./findings { condition, missing }
 import ./places { why_benched }
@@ -18,7 +18,7 @@ pub data Line {
   noun: Text,
   place: Text,
   cables: List<Text> = [],
-  warning: Text = "",
+  warnings: List<Text> = [],
   price: Int?,
 }
 
@@ -26,20 +26,50 @@ pub Line is fields.Fields
 
 // The lines are in a good order for putting the computer together.
 pub fn shopping_list(build: Build) -> List<Line> {
-  var lines = chassis_lines(build.machine)
-  for one in build.machine.seated.sorted_by(one => (turn(one.item.part), Int(one.seat.socket))) {
-    lines.push(seated_line(build.machine, one))
-    for port in one.hookups.filter(spot => spot.socket.kind == :sata) {
-      lines.push(Line {
-        title: "SATA data cable",
-        noun: "for {one.item.title()}",
-        place: "{port.socket.label} to {one.seat.socket.label}",
-        price: data_cable_price,
-      })
-    }
+  claim every one in build.machine.seated {
+    any line in result { lists_part(line, build.machine, one) }
   }
 
-  lines + build.bench.map(item => benched_line(build.machine, item))
+  claim any line in result { lists_supply(line, build.machine) }
+  claim every item in build.bench {
+    any line in result { line.title == item.title() and line.price is none }
+  }
+
+  machine = build.machine
+  chassis_lines(machine)
+    + seated_lines(machine)
+    + build.bench.map(item => benched_line(machine, item))
+}
+
+// The line says where the part goes, and warns of each of its flags by its culprit, and of no
+// other.
+spec fn lists_part(line: Line, machine: Machine, one: Seated) -> Bool {
+  opaque
+
+  flags = flags_on(machine, one)
+  line.title == one.item.title()
+    and line.place == one.seat.socket.label
+    and line.price == one.item.part.facts().price
+    and line.cables.size == one.hookups.size
+    and if flags.is_empty() {
+      line.warnings.is_empty()
+    } else {
+      line.warnings.size == 1 + flags.size
+        and line.warnings[0] == "It {condition(machine, one)}."
+        and (every i, flag in flags {
+          line.warnings[i + 1] == "{culprit(machine, flag)} {deed(flag)}"
+        })
+    }
+}
+
+spec fn lists_supply(line: Line, machine: Machine) -> Bool {
+  line.title == machine.chassis.supply.title
+    and if demand(machine) > machine.chassis.supply.watts {
+      line.warnings is [warning]
+        and warning == "It would switch off under load, since the parts draw {demand(machine)} W."
+    } else {
+      line.warnings.is_empty()
+    }
 }
 
 pub fn total(lines: [Line]) -> Int { lines.sum(line => line.price else 0) }
@@ -54,6 +84,8 @@ table turn(part: Part) -> Int {
 }
 
 fn chassis_lines(machine: Machine) -> List<Line> {
+  claim any line in result { lists_supply(line, machine) }
+
   (case, board, supply) = (machine.chassis.case, machine.chassis.board, machine.chassis.supply)
   overload = "It would switch off under load, since the parts draw {watts_drawn(machine)} W."
   [
@@ -62,7 +94,7 @@ fn chassis_lines(machine: Machine) -> List<Line> {
       title: supply.title,
       noun: "power supply",
       place: "The floor of the case",
-      warning: if is_overloaded(machine) { overload } else { "" },
+      warnings: if is_overloaded(machine) { [overload] } else { [] },
       price: supply.price,
     },
     Line {
@@ -75,20 +107,46 @@ fn chassis_lines(machine: Machine) -> List<Line> {
   ]
 }
 
+fn seated_lines(machine: Machine) -> List<Line> {
+  claim every one in machine.seated {
+    any line in result { lists_part(line, machine, one) }
+  }
+
+  in_order = machine.seated.sorted_by(one => (turn(one.item.part), Int(one.seat.socket)))
+  var lines = List<Line>()
+  for at, one in in_order {
+    invariant every done in in_order[..at] {
+      any line in lines { lists_part(line, machine, done) }
+    }
+
+    lines.push(seated_line(machine, one))
+    lines += data_cable_lines(one)
+  }
+
+  lines
+}
+
 fn seated_line(machine: Machine, one: Seated) -> Line {
+  claim lists_part(result, machine, one)
+
   reasons = flags_on(machine, one).map(flag => "{culprit(machine, flag)} {deed(flag)}")
   Line {
     title: one.item.title(),
     noun: one.item.part.facts().noun,
     place: one.seat.socket.label,
     cables: one.hookups.map(spot => cable_text(one, spot.socket)),
-    warning: if reasons.is_empty() {
-      ""
-    } else {
-      "It {condition(machine, one)}. {reasons.join(" ")}"
-    },
+    warnings: if reasons.is_empty() { [] } else { ["It {condition(machine, one)}."] + reasons },
     price: one.item.part.facts().price,
   }
+}
+
+fn data_cable_lines(one: Seated) -> List<Line> {
+  one.hookups.filter(spot => spot.socket.kind == :sata).map(port => Line {
+    title: "SATA data cable",
+    noun: "for {one.item.title()}",
+    place: "{port.socket.label} to {one.seat.socket.label}",
+    price: data_cable_price,
+  })
 }
 
 fn benched_line(machine: Machine, item: Item) -> Line {
@@ -96,7 +154,7 @@ fn benched_line(machine: Machine, item: Item) -> Line {
     title: item.title(),
     noun: item.part.facts().noun,
     place: "Nowhere yet, so don't buy it",
-    warning: why_benched(machine, item.part),
+    warnings: [why_benched(machine, item.part)],
     price: none,
   }
 }
@@ -120,7 +178,7 @@ pub fn as_text(build: Build) -> Text {
     text.add("\n{line.title} ({line.noun}): {line.price.map(dollars) else "not counted"}\n")
     text.add("  Where: {line.place}\n")
     for cable in line.cables { text.add("  {cable}\n") }
-    if not line.warning.is_empty() { text.add("  Warning: {line.warning}\n") }
+    if not line.warnings.is_empty() { text.add("  Warning: {line.warnings.join(" ")}\n") }
   }
 
   text.add("\nTotal: {dollars(total(lines))}\n")
