@@ -10,6 +10,8 @@ import ./findings { condition, missing }
 import ./places { why_benched }
 import ./words { culprit, deed, dollars, listed }
 
+part proofs/shopping
+
 const data_cable_price = 4
 
 // A part on the bench has no price, since it shouldn't be bought yet.
@@ -172,16 +174,35 @@ fn cable_text(one: Seated, socket: Socket) -> Text {
 fn power_lead(plug: Socket) -> Text { "Power from {plug.label}" }
 
 pub fn as_text(build: Build) -> Text {
+  // No warning is lost when the list is copied or downloaded.
+  claim every line in shopping_list(build), warning in line.warnings { mentions(result, warning) }
+
   (lines, needs) = (shopping_list(build), missing(build.machine))
   var text = "Shopping list\n"
-  for line in lines {
-    text.add("\n{line.title} ({line.noun}): {line.price.map(dollars) else "not counted"}\n")
-    text.add("  Where: {line.place}\n")
-    for cable in line.cables { text.add("  {cable}\n") }
-    if not line.warnings.is_empty() { text.add("  Warning: {line.warnings.join(" ")}\n") }
+  for at, line in lines {
+    invariant every done in lines[..at], warning in done.warnings { mentions(text, warning) }
+
+    text.add(line_text(line))
   }
 
   text.add("\nTotal: {dollars(total(lines))}\n")
   if not needs.is_empty() { text.add("It still needs {listed(needs)}.\n") }
   text
+}
+
+fn line_text(line: Line) -> Text {
+  claim every warning in line.warnings { mentions(result, warning) }
+
+  var text = "\n{line.title} ({line.noun}): {line.price.map(dollars) else "not counted"}\n"
+  text.add("  Where: {line.place}\n")
+  for cable in line.cables { text.add("  {cable}\n") }
+  proof join_keeps(line.warnings)
+  if not line.warnings.is_empty() { text.add("  Warning: {line.warnings.join(" ")}\n") }
+  text
+}
+
+spec fn mentions(text: [u8], part: [u8]) -> Bool {
+  opaque
+
+  text.contains(part)
 }
