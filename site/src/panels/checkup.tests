@@ -70,6 +70,13 @@ test "a part on the bench is offered a seat that another can give up" {
   expect tab.texts(css(".part .name")) == ["Orca 80", "Lark Studio"]
 }
 
+test "a part that a link leaves on the bench says that there's room for it" {
+  tab = open_tab("/?build=cottage.harbor.dynamo_marlin.1")
+  reason = "There's room for it, but it hasn't been seated."
+  expect tab.texts(css(".finding[data-tone=off] > p, .entry em")) == [reason, reason]
+  expect tab.texts(css(".fix")) == ["Move Marlin 70 to PCIe 1"]
+}
+
 test "a part in a slow socket is told who has the faster one" {
   tab = open_build("townhouse.mainland.dynamo_cheetah.1.m2a_hare.1.m2b_cheetah.2.m2c")
   expect tab.texts(css(".finding[data-tone=slow] > p"))

@@ -80,9 +80,13 @@ pub fn why_benched(machine: Machine, part: Part) -> Text {
     explain(machine, part, seat.socket, try obstacle_at(machine, part, seat))
   })
 
+  var has_room = seats.any(seat => obstacle_at(machine, part, seat) is none)
   _ = pick_hookups(machine, part, []) catch obstacle {
     reasons.insert(0, explain(machine, part, seats[0].socket, obstacle))
+    has_room = false
   }
 
+  // The page seats any part that has room, but a link opens as it was written.
+  if has_room { return "There's room for it, but it hasn't been seated." }
   distinct(reasons).join(" ")
 }

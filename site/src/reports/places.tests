@@ -1,9 +1,20 @@
 import ../rules/chassis { Chassis }
-import ../rules/helpers { Step, built, crowded_then, harbor }
+import ../rules/helpers { Step, built, crowded_then, harbor, scattered }
+import ../rules/seating { seat_best }
 
 test "a part only waits on the bench if there's a reason to give" (steps: List<Step>) {
   build = crowded_then(steps)
   expect build.bench.all(item => not why_benched(build.machine, item.part).is_empty())
+}
+
+test "a part that a link leaves on the bench is given a reason too" (seed: u32) {
+  build = scattered(seed)
+  for item in build.bench {
+    reason = why_benched(build.machine, item.part)
+    var trial = copy build.machine
+    expect not reason.is_empty()
+    expect reason.starts_with("There's room") == seat_best(edit trial, item)
+  }
 }
 
 test "the reasons name what's in the way" {

@@ -62,6 +62,16 @@ test "a full build takes no more, but can still swap its processor" {
   expect build.items().size == 30 and sockets(build, :processor(:blaze)) == [:cpu]
 }
 
+test "no step leaves a part waiting that has room" (steps: List<Step>) {
+  set_time_limit(120s)
+  var build = crowded_then([])
+  for step in steps {
+    take_step(edit build, step)
+    var trial = copy build.machine
+    for item in build.bench { expect not seat_best(edit trial, item) }
+  }
+}
+
 test "no step loses or repeats a part" (steps: List<Step>) {
   set_time_limit(120s)
   var build = crowded_then([])

@@ -1,11 +1,13 @@
+import random
 import ../catalog/boards { Board }
 import ../catalog/cases { Case }
 import ../catalog/supplies { Supply }
-import ./build { Build }
-import ../catalog/parts { Memory, Part }
+import ./build { Build, replaces }
+import ../catalog/parts { Memory, Part, all_parts }
 import ../catalog/sockets { Socket }
 import ./chassis { Chassis }
 import ./machine { Item, Machine, Seated }
+import ./seating { free_spots, pick_hookups }
 
 pub const mainland = Chassis { case: :townhouse, board: :mainland, supply: :dynamo }
 pub const harbor = Chassis { case: :cottage, board: :harbor, supply: :dynamo }
@@ -82,4 +84,30 @@ pub fn crowded_then(steps: [Step]) -> Build {
   ])
   for step in steps { take_step(edit build, step) }
   build
+}
+
+// The page seats parts where they do no harm. This drops them anywhere, as a link may, and so has
+// far more flags. A part goes to the bench if the first seat that it tries won't do.
+pub fn scattered(seed: u32) -> Build {
+  var rng = random.new(seed)
+  (case, supply) = (Case.all[rng.below(Case.all.size)], Supply.all[rng.below(Supply.all.size)])
+  board = Board.all[rng.below(Board.all.size)]
+  var build = Build(Chassis { case, board: :islet, supply }.with_board(board))
+  for _ in 0..rng.below(20) {
+    part = all_parts[rng.below(all_parts.size)]
+    if build.items().any(item => replaces(part, item.part)) { continue }
+    var liked: List<Socket> = Socket.all
+    rng.shuffle(edit liked)
+    item = build.next_item(part)
+    if not seat_first(edit build.machine, item, liked) { build.bench.push(item) }
+  }
+
+  build
+}
+
+fn seat_first(edit machine: Machine, item: Item, liked: [Socket]) -> Bool {
+  seats = free_spots(machine, item.part.seat_kind())
+  first = seats.min_by(spot => liked.find(spot.socket) else liked.size) else return false
+  hookups = pick_hookups(machine, item.part, liked) catch _ { return false }
+  machine.seat(Seated { item, seat: first, hookups })
 }
