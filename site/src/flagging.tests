@@ -1,5 +1,6 @@
 // The proofs stop at the notices and the lines of the list. These check that the page draws them.
 import test_tabs { BrowserTab, css, open_tab }
+import ./catalog/boards { Board }
 import ./reports/findings { findings }
 import ./reports/notices { notices }
 import ./reports/shopping { shopping_list }
@@ -71,5 +72,68 @@ test "as one build follows another, the page draws all of its notices and lines"
     expect_checkup(tab, build)
     expect_list(tab, build)
     expect_power_and_tags(tab, build)
+  }
+}
+
+// A build that fills both sockets of a share, and what a builder should be told of it. These are
+// written by hand, so they check the wording too. memory.tests has the memory slots.
+const clashes: List<(Text, Text)> = [
+  (
+    "islet.dynamo_hare.1.m2b_satchel.1.bay1.sata2.power1",
+    "Hare 1 TB is in M.2 B, which switches off SATA 2.",
+  ),
+  ("harbor.dynamo_hare.1.m2b_lark.1.slot4", "Hare 1 TB is in M.2 B, which switches off PCIe 4."),
+  (
+    "harbor.dynamo_lark.1.slot3_heron.1.slot4",
+    "Lark Studio is in PCIe 3, which cuts PCIe 4 to Gen 3 ×2.",
+  ),
+  (
+    "mainland.dynamo_hare.1.m2b_satchel.1.bay1.sata1.power1",
+    "Hare 1 TB is in M.2 B, which switches off SATA 1.",
+  ),
+  (
+    "mainland.dynamo_hare.1.m2b_satchel.1.bay1.sata2.power1",
+    "Hare 1 TB is in M.2 B, which switches off SATA 2.",
+  ),
+  ("mainland.dynamo_hare.1.m2c_lark.1.slot3", "Hare 1 TB is in M.2 C, which switches off PCIe 3."),
+  (
+    "mainland.dynamo_lark.1.slot4_heron.1.slot5",
+    "Lark Studio is in PCIe 4, which cuts PCIe 5 to Gen 3 ×2.",
+  ),
+  (
+    "continent.dynamo_lark.1.slot3_marlin.1.slot1.eight1",
+    "Lark Studio is in PCIe 3, which cuts PCIe 1 to Gen 5 ×8.",
+  ),
+  (
+    "continent.dynamo_hare.1.m2b_marlin.1.slot1.eight1",
+    "Hare 1 TB is in M.2 B, which cuts PCIe 1 to Gen 5 ×8.",
+  ),
+  (
+    "continent.dynamo_hare.1.m2b_minnow.1.slot3",
+    "Hare 1 TB is in M.2 B, which cuts PCIe 3 to Gen 5 ×4.",
+  ),
+  (
+    "continent.dynamo_lark.1.slot4_hare.1.m2c",
+    "Lark Studio is in PCIe 4, which cuts M.2 C to Gen 4 ×2.",
+  ),
+  (
+    "continent.dynamo_hare.1.m2c_satchel.1.bay1.sata5.power1",
+    "Hare 1 TB is in M.2 C, which switches off SATA 5.",
+  ),
+  (
+    "continent.dynamo_hare.1.m2c_satchel.1.bay1.sata6.power1",
+    "Hare 1 TB is in M.2 C, which switches off SATA 6.",
+  ),
+]
+
+test "every share of data lanes is told in the checkup and on the list" with test_tabs {
+  set_time_limit(2m)
+  shares = Board.all.flat_map(board => board.shares())
+  expect clashes.size == shares.count(share => share.filled.kind != :memory)
+  tab = open_tab("/")
+  for (code, blame) in clashes {
+    show(tab, "townhouse.{code}")
+    expect tab.texts(css(".finding:not([data-tone=plain]) > p")) == [blame]
+    expect tab.texts(css(".entry em")) is [warning] and warning.ends_with(". {blame}")
   }
 }
