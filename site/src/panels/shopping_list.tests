@@ -74,5 +74,5 @@ test "the list can be copied or downloaded as text" {
 
     """
   tab.click("Download")
-  expect tab.downloads().size == 1
+  expect tab.downloads() is [file] and file.text() == tab.copied()
 }
