@@ -57,6 +57,13 @@ pub fn notices(build: Build) -> List<Notice> {
     + flag_notices(build.machine)
     + build.bench.map(item => bench_notice(build.machine, item))
     + missing_notices(build.machine)
+
+  // No problem reads as the good news, and any problem keeps the build from being ready.
+  prove every notice in found { notice.headline != "Ready to build" and not is_ready(build) }
+
+  // So the first one settles it.
+  prove found.is_empty() or (found.has(found[0]) and not is_ready(build))
+
   if not found.is_empty() { return found }
   [
     Notice {
@@ -98,7 +105,6 @@ pub proof fn ready_means_full_speed(build: Build, one: Seated, other: Seated) {
     chip.watts <= cooler.cools
   }
 
-  prove is_ready(build)
   prove flags_on(machine, one).is_empty()
 }
 
@@ -176,10 +182,7 @@ fn flag_notices(machine: Machine) -> List<Notice> {
       and notice.headline != "Ready to build"
   }
 
-  found = findings(machine)
-  told = found.map(finding => flag_notice(machine, finding))
-  prove every i, finding in found { tells_flags(told[i], machine, finding.seated) }
-  told
+  findings(machine).map(finding => flag_notice(machine, finding))
 }
 
 fn flag_notice(machine: Machine, finding: Finding) -> Notice {

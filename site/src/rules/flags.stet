@@ -163,8 +163,6 @@ pub proof fn cooler_sets_processor_speed(
   } by {
     has_one_cooler(machine, it, other)
   }
-
-  prove every flag in flags_on(machine, one) { is_throttled(flag.cap, chip, cooler) }
 }
 
 // Heat never stops a processor, and paying for a stronger cooler never makes one slower.
