@@ -1,20 +1,32 @@
 // The proofs stop at the notices and the lines of the list. These check that the page draws them.
 import test_tabs { BrowserTab, css, open_tab }
 import ./catalog/boards { Board }
+import ./catalog/supplies { Supply }
 import ./reports/findings { findings }
 import ./reports/notices { notices }
 import ./reports/shopping { shopping_list }
 import ./rules/build { Build }
 import ./rules/build_code
+import ./rules/chassis { Chassis }
 import ./rules/examples { Example }
 import ./rules/flags { is_overloaded, watts_drawn }
-import ./rules/helpers { scattered }
+import ./rules/helpers { built, scattered }
 
 // The page hears this as another tab's change, so a row that's left over from before would show.
 fn show(tab: BrowserTab, code: Str) { tab.store(:local, "build", code) }
 
+// Chance seldom overloads the larger supplies, so this seats all that one has plugs for.
+fn hungriest(supply: Supply) -> Build {
+  built(Chassis { case: :lighthouse, board: :mainland, supply }, [
+    :processor(:furnace), :cooler(:torrent), :card(:leviathan), :card(:orca), :card(:marlin),
+    :memory(:ledger), :memory(:ledger), :drive(:cheetah), :drive(:cheetah),
+  ])
+}
+
 fn sample_builds() -> List<Build> {
-  List.filled_by(40, seed => scattered(u32(seed))) + Example.all.map(example => example.build())
+  List.filled_by(40, seed => scattered(u32(seed)))
+    + Example.all.map(example => example.build())
+    + Supply.all.map(hungriest)
 }
 
 fn expect_checkup(tab: BrowserTab, build: Build) {
@@ -62,6 +74,7 @@ test "the sample builds have every kind of notice and flag, and a part with seve
   }
 
   expect said.any(notice => notice.blames.size > 1)
+  expect Supply.all.all(supply => is_overloaded(hungriest(supply).machine))
 }
 
 test "as one build follows another, the page draws all of its notices and lines" with test_tabs {
