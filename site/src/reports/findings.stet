@@ -48,6 +48,9 @@ pub fn tone_of(machine: Machine, one: Seated) -> Tone {
 pub fn condition(machine: Machine, one: Seated) -> Text {
   claim (result == "is switched off") == (tone_of(machine, one) == :off)
   claim result.starts_with("is slowed") == (tone_of(machine, one) == :slow)
+  claim if tone_of(machine, one) == :slow {
+    result.ends_with(speed_text(one.item.part, speed_of(machine, one)))
+  }
 
   part = one.item.part
   full = speed_text(part, part.full_speed())
