@@ -54,32 +54,63 @@ These are proved for every build, including one that's read from storage or a li
   blamed without cause. (rules/flags.stet, reports/findings.stet)
 - **Two sticks on one channel, with the other channel empty, are each flagged along with the
   other,** and neither runs at more than half the full speed of the slower. (rules/flags.stet)
+- **A processor loses 10 MHz for each watt that its cooler falls short,** keeps its cores, and is
+  slowed by nothing else. Heat never stops it, and a stronger cooler never makes it slower.
+  (rules/flags.stet)
+- **The supply is overloaded just when the draw is more than its rating.** The draw is 40 W for the
+  board and the case's fans, plus the watts of every seated part. (rules/flags.stet)
+- **The checkup has every problem, and no false one:** each flag with its culprit's name, an
+  overload with the supply's name and both figures, each part on the bench, and whether anything is
+  missing. (reports/notices.stet)
+- **"Ready to build" comes just when it's true,** and then comes alone. That takes a processor, a
+  cooler, memory, a drive and graphics, with an empty bench, no overload and no flag. Then no socket,
+  share, processor or cooler in the build holds a part back. (reports/notices.stet)
+- **The list has every part,** and gives a seated one's socket, its price, and each of its flags
+  with the culprit's name. The supply's line warns just when it's overloaded. Every warning is also
+  in the text that's copied or downloaded. (reports/shopping.stet)
 
-The proofs take the catalog as given, and say nothing about a call that panics.
+This is where the proofs stop:
+
+- **They take the catalog as given.** The tests in catalog/ hold a second copy of every board's
+  sockets, wiring and shares, every part's watts, speed and cables, and every supply's watts and
+  plugs. That catches a slip in a later change, though not a figure that was always wrong.
+- **They end at the text that the views are given.** That the page draws it is tested, by reading
+  back the checkup, the list and the power gauge for 50 varied builds. Each share of data lanes is
+  also tried on the page, against wording that's written by hand.
+- **They say nothing about a call that panics,** except that adding up the watts and working out
+  heat's limit can't. Other sums and indexes are checked at run time, where the compiler can't prove
+  them safe, and so is the rule that a case is large enough for its board.
 
 These are only tested:
 
-- Each part's outline, whether it fits the case, and that no two parts collide.
-- The flag for an overloaded power supply, which switches off the whole computer.
+- Each part's outline, whether it fits the case, that no two parts collide, and that a socket which
+  is clear of every outline isn't called covered.
 - That the page never chooses to put two sticks on one channel while the empty channel has a free,
   uncovered slot, and that the checkup offers the move that mends it. So are a stick's exact speed,
   and that it names the other stick only once. The tests try every way to fill each board's memory
   slots.
 - Choosing other sockets and suggesting moves, and that no change loses a part. These look one move
   ahead, so they can miss a better arrangement.
-- The lane map, the cables' routes, the shopping list and its total, saving, links and Undo.
-- All that the page draws and says, including the wording of each flag and its culprit's name.
+- Why a part is on the bench, that the page leaves none there that has room, and which parts an
+  unfinished build is asked for.
+- The list's order, its total, what it says of each cable, and that it has each part only once.
+- The forecasts, the lane map, the cables' routes, saving, links and Undo.
+- All that the page draws, how names and speeds are written, and the words for what a culprit did.
 
 ## Where the brief is silent
 
 - Processors, memory and power supplies are in the catalog too, so that the list makes a whole
   computer. Any processor and any memory suit any board.
 - A part with no room or no plug waits on a bench, with the reason, and is seated once there's room.
-  It's on the list, but isn't in the total. A build holds 30 parts, counting the bench.
+  It's on the list, but isn't in the total. A build holds 30 parts, counting the bench. If a link
+  leaves a part there that has room, the checkup and the list say so.
 - A new part moves others only if it can't be seated otherwise, and never onto the bench. A move by
   hand, or a new case, board or supply, may put parts there, and says so first.
 - A board that's too large for the case brings a larger case, and a smaller case a smaller board.
 - A part that's switched off still fills its socket, and its watts still count.
+- An overload is flagged once, for the whole computer, and names the supply. Each part still shows
+  the speed that it would have with enough power.
+- A processor with no cooler yet isn't flagged for heat. The build is unfinished until it has one.
 - An M.2 socket under a card counts as covered, though on many real boards a flat drive fits there.
 - A card's or a drive's speed is that of its link. Half the lanes is shown as 50%, though a real
   card seldom loses that much.
@@ -89,8 +120,8 @@ These are only tested:
 ## The code
 
 It's in site/src. catalog/ has the invented parts, rules/ seats them, and reports/ turns a build
-into findings, forecasts and the list. None of those has a var or a view. workshop.stet holds the
-state, and drawing/ and panels/ show it.
+into the checkup's notices, forecasts and the list. None of those has a var or a view. workshop.stet
+holds the state, and drawing/ and panels/ show it.
 
 The page uses Stet's look, icons, tabs, menus, dialog, toasts, tooltips, shortcuts, undo and data
 table. It leaves out extra/zoomable, whose drag to pan would compete with dragging a part, so on a
