@@ -89,3 +89,19 @@ test "a build whose only problem is its supply isn't ready" {
   )
   expect tab.texts(css(".finding h3")) == ["The whole computer would switch off under load"]
 }
+
+test "a move isn't offered if it would leave the flagged part as it is, or switch it off" {
+  (code, headline) = each(
+    // Either M.2 drive switches off PCIe 4, so swapping them is no use.
+    ("cottage.harbor.dynamo_hare.1.m2a_gazelle.1.m2b_minnow.1.slot1_heron.1.slot4", "switched off"),
+    // Moving the Marlin to the dead PCIe 4 only makes room for the Courier.
+    (
+      "lighthouse.harbor.thunder_ember.1.cpu_hare.1.m2a_hare.2.m2b_lark.1.slot4"
+        + "_marlin.1.slot1.eight1_courier.1",
+      "Marlin 70 is slowed",
+    ),
+  )
+  tab = open_build(code)
+  at = tab.texts(css(".finding h3")).find_where(it => it.contains(headline)) else panic("no flag")
+  expect tab.texts(css(".finding:nth-of-type({at + 1}) .fix")) == []
+}
