@@ -1,5 +1,6 @@
 import ../catalog/boards { Board }
-import ../rules/helpers { memory_layouts }
+import ../rules/flags { speed_of }
+import ../rules/helpers { continent, memory_layouts, scattered, seat }
 
 test "any two sticks on one channel are each offered a free slot that mends both" {
   board = each(Board.harbor, Board.mainland, Board.continent)
@@ -15,4 +16,35 @@ test "any two sticks on one channel are each offered a free slot that mends both
       }
     }
   }
+}
+
+// Where two culprits each halve a part, moving one of them is progress, though it's no faster yet.
+test "an offered move leaves the flagged part running, and faster or with fewer flags" {
+  set_time_limit(120s)
+  for seed in 0..1000 {
+    build = scattered(u32(seed))
+    for one in build.machine.seated {
+      (flags, speed) = (flags_on(build.machine, one), speed_of(build.machine, one).total())
+      for fix in flags.filter_map(flag => fix_flag(build, flag)) {
+        after = fix.after.machine
+        now = after.find(one.item) else panic("the part was put on the bench")
+        new_speed = speed_of(after, now).total()
+        expect new_speed > 0 and new_speed >= speed
+        expect new_speed > speed or flags_on(after, now).size < flags.size
+      }
+    }
+  }
+}
+
+test "a card that two parts each halve can be mended by two moves" {
+  var build = Build(continent)
+  seat(edit build.machine, :card(:marlin), [:slot1, :eight1])
+  seat(edit build.machine, :card(:lark), [:slot3])
+  seat(edit build.machine, :drive(:hare), [:m2b])
+  for _ in 0..2 {
+    flags = build.machine.seated.flat_map(one => flags_on(build.machine, one))
+    build = fix_flag(build, flags[0])?.after else panic("no move was offered")
+  }
+
+  expect build.trouble() == (0, 0, 0)
 }
