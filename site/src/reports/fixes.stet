@@ -1,8 +1,8 @@
 // Looks for a single move that mends a problem and leaves the build better as a whole.
 import ../catalog/sockets { Socket }
 import ../rules/build { Build }
-import ../rules/flags { Limit, flags_on }
-import ../rules/machine { Item }
+import ../rules/flags { Limit, flags_on, speed_of }
+import ../rules/machine { Item, Machine }
 import ./places { destinations }
 
 pub data Fix { item: Item, to: Socket, after: Build }
@@ -15,7 +15,17 @@ pub fn fix_flag(build: Build, flag: Limit) -> Fix? {
     if flag.cause is :one_channel(_) and fix.to.channel() == flag.socket.channel() { return false }
     fix.after.machine.find(flag.item) is some(one)
       and flags_on(fix.after.machine, one).all(it => it.cause.item() != flag.cause.item())
+      and is_better_off(flag.item, build.machine, fix.after.machine)
   })
+}
+
+// Being rid of one culprit is no use if another takes its place. But where two each hold a part to
+// the same speed, it's a start.
+fn is_better_off(item: Item, before: Machine, after: Machine) -> Bool {
+  (some(was), some(now)) = (before.find(item), after.find(item)) else return false
+  (old_speed, new_speed) = (speed_of(before, was).total(), speed_of(after, now).total())
+  has_fewer_flags = flags_on(after, now).size < flags_on(before, was).size
+  new_speed > old_speed or (new_speed > 0 and new_speed == old_speed and has_fewer_flags)
 }
 
 // The part itself takes a seat, and pushes others along.
