@@ -54,3 +54,14 @@ test "pointing at an offer outlines where it would go" {
   tab.hover("Cases")
   expect tab.count(css(".outline")) == 0
 }
+
+test "a cooler that doesn't fit isn't said to bring the processor back to full speed" {
+  tab = open_example(:small_and_hot)
+  tab.click("Coolers")
+  expect tab.texts(css(".forecast"))[2]
+    == "It can't be seated, and waits on the bench. It's too tall for the Thimble case. "
+      + "Furnace 16 is left with no cooler. Puff 80 comes out."
+  tab.click("Choose Gale Twin")
+  tab.click(css("[data-seat=cpu]"))
+  expect tab.texts(css(".inspector > p")) == ["It can't run until it has a cooler."]
+}
