@@ -1,7 +1,9 @@
+import ../catalog/cases { Case }
+import ../catalog/parts { Cooler, Processor }
 import ../rules/build { Change }
 import ../rules/chassis { Chassis }
 import ../rules/examples { Example }
-import ../rules/helpers { built, harbor }
+import ../rules/helpers { built, continent, harbor }
 
 fn told(build: Build, change: Change) -> List<Text> {
   effects(build, build.after(change)).map(remark => remark.text)
@@ -36,4 +38,17 @@ test "a change of supply tells of the power" {
   expect told(weak, upgrade) == ["The supply changes to Dynamo 650.", "There's enough power again."]
   expect told(weak.after(upgrade), :refit(weak.machine.chassis))
     == ["The supply changes to Spark 450.", "Spark 450 is overloaded."]
+}
+
+test "any change that takes a processor's cooler says so, and promises it no speed" {
+  (chip, cooler) = (each(Processor.all), each(Cooler.all))
+  build = built(continent, [:processor(chip), :cooler(cooler)])
+  var changes = Cooler.all.map(it => Change.add(:cooler(it)))
+    + Case.all.map(it => Change.refit(continent.with_case(it)))
+  changes.push(:remove(Item { part: :cooler(cooler) }))
+  for change in changes {
+    is_bare = build.after(change).machine.holder_of(:mount) is none
+    said = told(build, change).filter(text => text.starts_with(chip.title))
+    expect (said == ["{chip.title} is left with no cooler."]) == is_bare
+  }
 }

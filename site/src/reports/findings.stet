@@ -40,6 +40,11 @@ pub fn tone_of(machine: Machine, one: Seated) -> Tone {
   claim (result == :good) == flags.is_empty() and result != :plain
   claim (result == :off) == (any flag in flags { flag.cap.width == 0 })
 
+  // No processor is shown as doing well unless a seated cooler takes away all of its heat.
+  claim if result == :good and one.item.part is :processor(chip) {
+    any other in machine.seated { other.item.part is :cooler(it) and it.cools >= chip.watts }
+  }
+
   speed = speed_of(machine, one)
   if speed.is_off() { :off } else if speed == one.item.part.full_speed() { :good } else { :slow }
 }
@@ -48,6 +53,7 @@ pub fn tone_of(machine: Machine, one: Seated) -> Tone {
 pub fn condition(machine: Machine, one: Seated) -> Text {
   claim (result == "is switched off") == (tone_of(machine, one) == :off)
   claim result.starts_with("is slowed") == (tone_of(machine, one) == :slow)
+  claim if result.starts_with("runs") { tone_of(machine, one) == :good }
   claim if tone_of(machine, one) == :slow {
     result.ends_with(speed_text(one.item.part, speed_of(machine, one)))
   }
