@@ -5,7 +5,7 @@ import ../rules/build { Build }
 import ../rules/chassis { Chassis }
 import ../rules/flags { flags_on, is_overloaded, speed_of }
 import ../rules/machine { Item, Machine, Seated }
-import ./findings { tone_of }
+import ./findings { is_uncooled, tone_of }
 import ./lanes { switched_off }
 import ./places { why_benched }
 import ./words { Remark, culprit, distinct, listed }
@@ -56,6 +56,14 @@ fn seated_effects(before: Machine, after: Machine, now: Seated, name: Str) -> Li
     remarks.push(plain("{name} {if was is none { "goes in" } else { "moves to" }} {now.place()}."))
   }
 
+  if is_uncooled(after, now.item.part) {
+    if not is_uncooled(before, now.item.part) {
+      remarks.push(Remark { tone: :off, text: "{name} is left with no cooler." })
+    }
+
+    return remarks
+  }
+
   (speed, culprits) = (speed_of(after, now), culprits_of(after, now))
   is_as_before = match was {
     some(one) => speed_of(before, one) == speed and culprits_of(before, one) == culprits
@@ -63,7 +71,6 @@ fn seated_effects(before: Machine, after: Machine, now: Seated, name: Str) -> Li
   }
 
   // If a part is held back in its new place, that's news even if it was in its old one.
-
   if not is_as_before or (has_moved and not culprits.is_empty()) {
     tone = tone_of(after, now)
     remarks.push(Remark {

@@ -35,9 +35,17 @@ pub fn findings(machine: Machine) -> List<Finding> {
   })
 }
 
+// A processor with no cooler has no flag, since no part is to blame. But it isn't doing well either.
+pub fn is_uncooled(machine: Machine, part: Part) -> Bool {
+  part is :processor(_) and machine.seated.all(one => one.item.part is not :cooler(_))
+}
+
 pub fn tone_of(machine: Machine, one: Seated) -> Tone {
   spec flags = flags_on(machine, one)
-  claim (result == :good) == flags.is_empty() and result != :plain
+  claim (result is :good | :plain) == flags.is_empty()
+  claim if result == :plain {
+    one.item.part is :processor(_) and not (any it in machine.seated { it.item.part is :cooler(_) })
+  }
   claim (result == :off) == (any flag in flags { flag.cap.width == 0 })
 
   // No processor is shown as doing well unless a seated cooler takes away all of its heat.
@@ -45,8 +53,9 @@ pub fn tone_of(machine: Machine, one: Seated) -> Tone {
     any other in machine.seated { other.item.part is :cooler(it) and it.cools >= chip.watts }
   }
 
-  speed = speed_of(machine, one)
-  if speed.is_off() { :off } else if speed == one.item.part.full_speed() { :good } else { :slow }
+  if speed_of(machine, one).is_off() { return :off }
+  if not flags_on(machine, one).is_empty() { return :slow }
+  if is_uncooled(machine, one.item.part) { :plain } else { :good }
 }
 
 // How a part is doing. It's the rest of a sentence that begins with the part's name.
@@ -63,8 +72,9 @@ pub fn condition(machine: Machine, one: Seated) -> Text {
   match tone_of(machine, one) {
     :off => "is switched off"
     :slow => "is slowed from {full} to {speed_text(part, speed_of(machine, one))}"
-    _ if part is :cooler(_) => "gives {full}"
-    else => "runs at its full {full}"
+    :plain => "can't run until it has a cooler"
+    :good if part is :cooler(_) => "gives {full}"
+    :good => "runs at its full {full}"
   }
 }
 
