@@ -1,5 +1,5 @@
 import test_tabs { css, open_tab }
-import ../page_helpers { open_example }
+import ../page_helpers { open_build, open_example }
 
 with test_tabs
 
@@ -19,4 +19,9 @@ test "the map says what has become of the empty sockets too" {
     "Covered by Orca 80",
     "Empty",
   ]
+}
+
+test "a part that only halves a socket isn't blamed for switching it off" {
+  tab = open_build("cottage.harbor.dynamo_lark.1.slot3_hare.1.m2b_courier.1.slot4")
+  expect tab.texts(css("[data-lanes=slot4] .holder")) == ["Courier 10G, switched off by Hare 1 TB"]
 }
