@@ -7,7 +7,8 @@ import ../rules/machine { Item, Machine }
 import ./words { Tone, distinct, link_text, listed }
 import ./findings { tone_of }
 
-// Of the lanes in its `wiring`, a socket still has `left`, and its part has `used` of those.
+// Of the lanes in its `wiring`, a socket still has `left`, and its part has `used` of those. Any
+// one of its `takers` would leave it that few.
 pub data Lanes {
   key socket: Socket,
   spot: Spot,
@@ -22,17 +23,18 @@ pub fn all_lanes(machine: Machine) -> List<Lanes> {
   spots.sorted_by(spot => Int(spot.socket)).map(spot => {
     wiring = spot.wiring else panic("a data socket has no wiring")
     cuts = caps(machine, spot).filter(cut => cut.1 < wiring.width)
+    left = cuts.map(cut => cut.1).min() else wiring.width
     Lanes {
       socket: spot.socket,
       spot,
       wiring,
-      left: cuts.map(cut => cut.1).min() else wiring.width,
+      left,
       used: if machine.holder_of(spot.socket) is some(one) {
         speed_of(machine, one).width
       } else {
         0
       },
-      takers: cuts.map(cut => cut.0),
+      takers: cuts.filter(cut => cut.1 == left).map(cut => cut.0),
     }
   })
 }
