@@ -105,3 +105,9 @@ test "a move isn't offered if it would leave the flagged part as it is, or switc
   at = tab.texts(css(".finding h3")).find_where(it => it.contains(headline)) else panic("no flag")
   expect tab.texts(css(".finding:nth-of-type({at + 1}) .fix")) == []
 }
+
+test "a supply with too few plugs for a card is blamed, and not the card that has its only one" {
+  tab = open_build("townhouse.mainland.spark_marlin.1.slot3.eight1_orca.1")
+  expect tab.texts(css(".finding[data-tone=off] > p"))
+    == ["It needs 3 × 8-pin plug, and Spark 450 has only 1. Marlin 70 has PCIe 3."]
+}
