@@ -54,6 +54,14 @@ pub fn explain(machine: Machine, part: Part, socket: Socket, obstacle: Obstacle)
 
 fn shortage(machine: Machine, part: Part, kind: Kind) -> Text {
   needed = part.hookup_kinds().count(it => it == kind)
+  in_all = spots_of(machine, kind).size
+
+  // Every board has the ports and headers for any one part, so only a supply can have too few.
+  if in_all < needed {
+    has = if in_all == 0 { "none" } else { "only {in_all}" }
+    return "It needs {needed} × {kind.noun}, and {machine.chassis.supply.title} has {has}."
+  }
+
   free = match free_spots(machine, kind).size {
     0 => "none is"
     1 => "only 1 is"
