@@ -1,3 +1,4 @@
+import ./build_code
 import ./helpers { Step, built, continent, crowded_then, harbor, mainland, move, pick, take_step }
 
 fn sockets(build: Build, part: Part) -> List<Socket> {
@@ -54,6 +55,14 @@ test "a smaller supply benches a card and leaves the other parts where they were
   expect build.bench == [Item { part: :card(:orca) }] and sockets(build, :drive(:hare)) == [:m2b]
   build.refit(mainland)
   expect build.bench == []
+}
+
+test "a card whose plug the new supply lacks gets another plug, and keeps its slot" {
+  code = "townhouse.harbor.thunder_hare.1.m2b_octopus.1.slot1.power4_marlin.1.slot4.eight3"
+  var build = build_code.read(code) else panic("this build breaks the rules")
+  build.refit(Chassis { ..build.machine.chassis, supply: :spark })
+  expect sockets(build, :card(:octopus)) == [:slot1, :power1]
+  expect sockets(build, :card(:marlin)) == [:slot4, :eight1]
 }
 
 test "a full build takes no more, but can still swap its processor" {
