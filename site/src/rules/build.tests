@@ -1,5 +1,9 @@
+import ../catalog/cases { Case }
+import ../catalog/supplies { Supply }
 import ./build_code
-import ./helpers { Step, built, continent, crowded_then, harbor, mainland, move, pick, take_step }
+import ./helpers {
+  Step, built, continent, crowded_then, harbor, mainland, move, pick, scattered, take_step,
+}
 
 fn sockets(build: Build, part: Part) -> List<Socket> {
   build.machine.find(Item { part })?.sockets() else []
@@ -99,5 +103,28 @@ test "no step loses or repeats a part" (steps: List<Step>) {
     titles = build.items().map(item => item.title())
     expect titles.sorted() == expected.map(item => item.title()).sorted()
     expect Set.of(titles).size == titles.size
+  }
+}
+
+test "a new case or supply takes no part out of a socket that it could have kept" {
+  set_time_limit(120s)
+  for seed in 0..500 {
+    // A part that comes off the bench may push others aside, so these have none.
+    before = scattered(u32(seed)).machine
+    refits = Supply.all.map(supply => Chassis { ..before.chassis, supply })
+      + Case.all.map(case => before.chassis.with_case(case))
+    for chassis in refits.filter(it => it.board == before.chassis.board) {
+      after = Build { machine: before }.after(:refit(chassis)).machine
+      for now in after.seated {
+        had = before.find(now.item)?.sockets() else panic("a part came from nowhere")
+        for i, socket in had {
+          if now.uses(socket) { continue }
+          var kept = now.sockets(), trial = Build { machine: after }
+          kept[i] = socket
+          trial.machine.unseat(now.item)
+          expect not trial.seat_at(now.item, kept)
+        }
+      }
+    }
   }
 }
