@@ -5,7 +5,7 @@ import ../catalog/sockets { Socket, Spot }
 import ./chassis { Chassis, misfit }
 import ./flags { flags_on }
 import ./machine { Item, Machine, Seated }
-import ./seating { Obstacle, loss, pick_hookups, seat_best, spots_of }
+import ./seating { Obstacle, loss, pick_hookups, seat_again, seat_best, spots_of }
 
 // No case seats more than 20 parts. The limit keeps a doctored link from freezing the page.
 pub const max_parts = 30
@@ -92,15 +92,18 @@ pub fn Build.refit(edit self, chassis: Chassis) {
   if chassis == @machine.chassis { return }
   before = replace(edit self, Build(chassis))
   var loose = before.items()
-  if chassis.board == before.machine.chassis.board {
-    for one in before.machine.seated {
-      if @seat_at(one.item, one.sockets()) { loose.retain(item => item != one.item) }
-    }
+  is_same_board = chassis.board == before.machine.chassis.board
+  staying: [Seated] = if is_same_board { before.machine.seated } else { [] }
+  for one in staying {
+    if @seat_at(one.item, one.sockets()) { loose.retain(item => item != one.item) }
   }
 
   // Parts that were seated go first, so that one from the bench can't take their place.
   loose.sort_by(item => (before.bench.has(item), priority(item.part)))
-  for item in loose { @find_room(item) }
+  for item in loose {
+    had = staying.first_where(one => one.item == item)?.sockets() else []
+    if not seat_again(edit @machine, item, had) { @push_in(item) }
+  }
 }
 
 // Seats a part in the first of these sockets, hooked up to the rest, if the rules allow it.
@@ -128,7 +131,11 @@ fn Build.seat_waiting(edit self) {
 
 // Other parts are moved only if there's no other way, and never onto the bench.
 fn Build.find_room(edit self, item: Item) {
-  if seat_best(edit @machine, item) { return }
+  if not seat_best(edit @machine, item) { @push_in(item) }
+}
+
+// Seats a part by moving others, or else puts it on the bench.
+fn Build.push_in(edit self, item: Item) {
   shuffles = spots_of(@machine, item.part.seat_kind()).filter_map(seat => {
     shuffled = @forced(item, seat) catch _ { return none }
     if shuffled.bench == @bench { some(shuffled) } else { none }

@@ -55,16 +55,28 @@ pub fn loss(machine: Machine) -> Int {
 // Seats a part where the least speed is lost, without moving any other. Among equals it keeps the
 // sockets that it `had`, and then leaves the better sockets for later parts.
 pub fn seat_best(edit machine: Machine, item: Item, had: [Socket] = []) -> Bool {
-  outcomes = proposals(machine, item, had).filter_map(proposal => {
-    var trial = copy machine
-    if not trial.seat(proposal) { return none }
-    changes = proposal.spots().count(spot => not had.has(spot.socket))
-    ((loss(trial), changes, worth(machine, proposal)), trial)
-  })
-
-  best = outcomes.min_by(outcome => outcome.0) else return false
-  machine = best.1
+  best = trials(machine, item, had).min_by(it => (it.loss, it.changes, it.worth)) else return false
+  machine = best.machine
   true
+}
+
+// The same, but keeping the sockets that it `had` comes before speed.
+pub fn seat_again(edit machine: Machine, item: Item, had: [Socket]) -> Bool {
+  best = trials(machine, item, had).min_by(it => (it.changes, it.loss, it.worth)) else return false
+  machine = best.machine
+  true
+}
+
+// One way to seat a part. `changes` counts its sockets that are new to it.
+data Trial { machine: Machine, loss: Int, changes: Int, worth: (Int, Int, Int) }
+
+fn trials(machine: Machine, item: Item, had: [Socket]) -> List<Trial> {
+  proposals(machine, item, had).filter_map(proposal => {
+    var next = copy machine
+    if not next.seat(proposal) { return none }
+    changes = proposal.spots().count(spot => not had.has(spot.socket))
+    Trial { loss: loss(next), changes, worth: worth(machine, proposal), machine: next }
+  })
 }
 
 // Plugs and fan headers are all alike, so only the seat and the SATA port are worth varying.
