@@ -50,6 +50,15 @@ test "opening an example can be undone" {
   expect part_in(tab, "slot1") == "Orca 80"
 }
 
+test "picking an example and then reloading doesn't lose a build" {
+  tab = open_tab("/")
+  tab.click("Add Hare 1 TB")
+  tab.click("Examples")
+  tab.click("One plug short")
+  tab.reload()
+  expect part_in(tab, "m2c") == "Hare 1 TB"
+}
+
 test "the page fits a phone and a tablet" {
   tab = open_tab("/")
   for width in [360, 800] {
