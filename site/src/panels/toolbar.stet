@@ -1,5 +1,6 @@
 // The buttons that act on the whole build.
 import icons { Icon }
+import widgets/dialog
 import widgets/menus
 import ../reports/shopping { shopping_list, total }
 import ../reports/words { dollars }
@@ -11,7 +12,24 @@ import ../workshop
 
 const empty_build = Build(Chassis { case: :townhouse, board: :mainland, supply: :dynamo })
 
-fn start_from(build: Build, title: Str) {
+// Whether the toolbar could bring this build back at any time.
+fn is_ready_made(build: Build) -> Bool {
+  build == empty_build or Example.all.any(example => example.build() == build)
+}
+
+action start_from(build: Build, title: Text) {
+  skip if running
+
+  if not is_ready_made(workshop.build) {
+    is_agreed = await dialog.confirm(
+      "Replace your build?",
+      detail: "Undo brings it back, but not after a reload. To keep it, Share it first.",
+      accept: "Replace it",
+      decline: "Keep mine",
+    )
+    if not is_agreed { return }
+  }
+
   workshop.start_from(build, "{title}. Undo brings back what you had.")
 }
 
