@@ -35,7 +35,7 @@ pub fn findings(machine: Machine) -> List<Finding> {
   })
 }
 
-// A processor with no cooler has no flag, since no part is to blame. But it isn't doing well either.
+// A processor with no cooler has no flag, since no part is to blame, but it still can't run.
 pub fn is_uncooled(machine: Machine, part: Part) -> Bool {
   part is :processor(_) and machine.seated.all(one => one.item.part is not :cooler(_))
 }
@@ -46,6 +46,7 @@ pub fn tone_of(machine: Machine, one: Seated) -> Tone {
   claim if result == :plain {
     one.item.part is :processor(_) and not (any it in machine.seated { it.item.part is :cooler(_) })
   }
+
   claim (result == :off) == (any flag in flags { flag.cap.width == 0 })
 
   // No processor is shown as doing well unless a seated cooler takes away all of its heat.

@@ -43,8 +43,8 @@ pub fn shopping_list(build: Build) -> List<Line> {
     + build.bench.map(item => benched_line(machine, item))
 }
 
-// The line says where the part goes, and warns of each of its flags by its culprit, and of no
-// other.
+// The line says where the part and each of its cables go, and warns of each of its flags by its
+// culprit, and of no other.
 spec fn lists_part(line: Line, machine: Machine, one: Seated) -> Bool {
   opaque
 
@@ -53,6 +53,7 @@ spec fn lists_part(line: Line, machine: Machine, one: Seated) -> Bool {
     and line.place == one.seat.socket.label
     and line.price == one.item.part.facts().price
     and line.cables.size == one.hookups.size
+    and (every i, spot in one.hookups { names_socket(line.cables[i], spot.socket) })
     and if flags.is_empty() {
       line.warnings.is_empty()
     } else {
@@ -62,6 +63,11 @@ spec fn lists_part(line: Line, machine: Machine, one: Seated) -> Bool {
           line.warnings[i + 1] == "{culprit(machine, flag)} {deed(flag)}"
         })
     }
+}
+
+// A pump goes on the processor, which is plainer than the name of its mount.
+spec fn names_socket(cable: Str, socket: Socket) -> Bool {
+  cable.ends_with(if socket == :mount { "the processor" } else { socket.label })
 }
 
 spec fn lists_supply(line: Line, machine: Machine) -> Bool {
@@ -162,6 +168,8 @@ fn benched_line(machine: Machine, item: Item) -> Line {
 }
 
 fn cable_text(one: Seated, socket: Socket) -> Text {
+  claim names_socket(result, socket)
+
   match socket.kind {
     :sata => "Data from {socket.label}"
     :cooler_mount => "Hoses to its pump, on the processor"
