@@ -11,6 +11,17 @@ only been tried in Chromium.
     stet prove
     stet test           # The page tests need Chromium.
 
+## Open questions
+
+- **Should a processor's lanes be shared out among its sockets?** Today its limit is for each socket
+  alone. So an Ember 6G ("up to Gen 4 ×8") on a Continent Pro gives two Minnow 50s eight lanes each,
+  and that build is ready. If eight is all that it has, those cards should be flagged.
+- **Should an overload flag every part?** Today it's flagged once, for the whole computer, and names
+  the supply. Each part still reads as it would with enough power, as in "It runs at its full
+  Gen 4 ×16". Marking them all as off would follow the brief to the letter, but hide their speeds.
+- **Should a processor with no cooler be flagged as switched off?** Today it has no flag, since no
+  part is to blame. It says that it can't run until it has a cooler, and the build is unfinished.
+
 ## Using it
 
 - **Choose parts** from the shelves. Each says beforehand where it would go, and what it would
@@ -56,7 +67,8 @@ These are proved for every build, including one that's read from storage or a li
   other,** and neither runs at more than half the full speed of the slower. (rules/flags.stet)
 - **A processor loses 10 MHz for each watt that its cooler falls short,** keeps its cores, and is
   slowed by nothing else. Heat never stops it, and a stronger cooler never makes it slower.
-  (rules/flags.stet)
+  It only reads as running at full speed under a seated cooler that takes away all of its heat.
+  (rules/flags.stet, reports/findings.stet)
 - **The supply is overloaded just when the draw is more than its rating.** The draw is 40 W for the
   board and the case's fans, plus the watts of every seated part. (rules/flags.stet)
 - **The checkup has every problem, and no false one:** each flag with its culprit's name, an
@@ -65,9 +77,10 @@ These are proved for every build, including one that's read from storage or a li
 - **"Ready to build" comes just when it's true,** and then comes alone. That takes a processor, a
   cooler, memory, a drive and graphics, with an empty bench, no overload and no flag. Then no socket,
   share, processor or cooler in the build holds a part back. (reports/notices.stet)
-- **The list has every part,** and gives a seated one's socket, its price, and each of its flags
-  with the culprit's name. The supply's line warns just when it's overloaded. Every warning is also
-  in the text that's copied or downloaded. (reports/shopping.stet)
+- **The list has every part,** and gives a seated one's socket, the socket or plug for each of its
+  cables, its price, and each of its flags with the culprit's name. The supply's line warns just
+  when it's overloaded. Every warning is also in the text that's copied or downloaded.
+  (reports/shopping.stet)
 
 This is where the proofs stop:
 
@@ -90,10 +103,12 @@ These are only tested:
   and that it names the other stick only once. The tests try every way to fill each board's memory
   slots.
 - Choosing other sockets and suggesting moves, and that no change loses a part. These look one move
-  ahead, so they can miss a better arrangement.
+  ahead, and only suggest moving a part or its culprit, so they can miss a better arrangement.
+- That a suggested move helps the flagged part, and that a new case or supply keeps parts in place.
 - Why a part is on the bench, that the page leaves none there that has room, and which parts an
   unfinished build is asked for.
-- The list's order, its total, what it says of each cable, and that it has each part only once.
+- The list's order and total, its lines for the case, the board and SATA cables, and that it has
+  each part only once. So is all of the copied text but its warnings.
 - The forecasts, the lane map, the cables' routes, saving, links and Undo.
 - All that the page draws, how names and speeds are written, and the words for what a culprit did.
 
@@ -106,16 +121,17 @@ These are only tested:
   leaves a part there that has room, the checkup and the list say so.
 - A new part moves others only if it can't be seated otherwise, and never onto the bench. A move by
   hand, or a new case, board or supply, may put parts there, and says so first.
+- A new case or supply leaves each part the sockets that it can keep, even where it's slowed.
+- A move is only offered for a flag if it leaves that part running, and either faster, or as fast
+  with fewer flags.
 - A board that's too large for the case brings a larger case, and a smaller case a smaller board.
 - A part that's switched off still fills its socket, and its watts still count.
-- An overload is flagged once, for the whole computer, and names the supply. Each part still shows
-  the speed that it would have with enough power.
-- A processor with no cooler yet isn't flagged for heat. The build is unfinished until it has one.
 - An M.2 socket under a card counts as covered, though on many real boards a flat drive fits there.
 - A card's or a drive's speed is that of its link. Half the lanes is shown as 50%, though a real
   card seldom loses that much.
 - Tabs share one build, and a change in one clears the others' Undo. A link asks before it replaces
-  a saved build. If a saved build can't be read, the first example is shown.
+  a saved build. So do the examples and Start empty, unless the build is one of those, unchanged. If
+  a saved build can't be read, the first example is shown.
 
 ## The code
 
