@@ -139,6 +139,19 @@ pub proof fn one_channel_never_counts_twice(machine: Machine, one: Seated, other
   prove speed_of(machine, other).rate <= one.item.part.full_speed().rate / 2
 }
 
+// No lane is given out twice. M.2 A isn't counted, since it has four lanes of its own.
+pub proof fn lanes_never_count_twice(machine: Machine, cpu: Seated, chip: Processor) {
+  require machine.chassis.board == :continent
+  require machine.seated.has(cpu) and cpu.item.part == :processor(chip)
+  require every one in machine.seated { flags_on(machine, one) returns _ }
+  claim lanes_used(machine, :slot1) + lanes_used(machine, :slot3) + lanes_used(machine, :m2b)
+    <= chip.lanes.width
+}
+
+spec fn lanes_used(machine: Machine, socket: Socket) -> Int {
+  if machine.holder_of(socket) is some(one) { speed_of(machine, one).width } else { 0 }
+}
+
 // A processor keeps its cores, and gives up 10 MHz for each watt that its cooler can't take away.
 spec fn is_throttled(speed: Speed, chip: Processor, cooler: Cooler) -> Bool {
   speed.width == chip.cores and chip.mhz - speed.rate == 10 * max(0, chip.watts - cooler.cools)

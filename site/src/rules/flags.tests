@@ -1,7 +1,7 @@
 import ../catalog/boards { Board }
 import ../catalog/speed { channel, off, pcie, sata }
 import ./chassis { Chassis }
-import ./helpers { built, continent, harbor, mainland, memory_layouts, seat }
+import ./helpers { built, continent, continent_layouts, harbor, mainland, memory_layouts, seat }
 
 fn speeds(machine: Machine) -> List<Speed> { machine.seated.map(one => speed_of(machine, one)) }
 
@@ -46,6 +46,48 @@ test "a slow socket is the board's doing, and a processor limits only the socket
   seat(edit machine, :processor(:ember), [:cpu])
   expect causes(machine, 0) == [:processor(Item { part: :processor(:ember) })]
   expect causes(machine, 1) == [:wiring]
+}
+
+// The lanes of PCIe 1, PCIe 3 and M.2 B, by which of them are filled.
+table manual_lanes(has_ember: Bool, slot1: Bool, slot3: Bool, m2b: Bool) -> List<Int> {
+  true  | true  | true  | true  => [4, 2, 2]
+  true  | true  | true  | false => [4, 4, 0]
+  true  | true  | false | true  => [4, 0, 4]
+  true  | true  | false | false => [8, 0, 0]
+  false | true  | true  | true  => [8, 4, 4]
+  false | true  | true  | false => [8, 8, 0]
+  false | true  | false | true  => [8, 0, 4]
+  false | true  | false | false => [16, 0, 0]
+  _     | false | _     | true  => [0, 4, 4]
+  _     | false | _     | false => [0, 8, 0]
+}
+
+test "in every layout of a Continent Pro, a part has its lanes, and names each culprit once" {
+  ember = Item { part: :processor(:ember) }
+  for machine in continent_layouts() {
+    has_ember = machine.find(ember) is not none
+    holders = [Socket.slot1, :slot3, :m2b].map(socket => machine.holder_of(socket)?.item)
+    filled = holders.map(item => item is not none)
+    for i, lanes in manual_lanes(has_ember, filled[0], filled[1], filled[2]) {
+      one = machine.find(holders[i] else continue) else panic("a holder isn't seated")
+      full = one.item.part.full_speed()
+      expect speed_of(machine, one).width == min(full.width, lanes)
+      expect speed_of(machine, one).rate == min(full.rate, if has_ember { 2000 } else { 4000 })
+
+      others = holders.filter_map(it => it).filter(item => item != one.item)
+      named = flags_on(machine, one).filter_map(flag => flag.cause.item())
+      if full.width <= lanes {
+        expect named == if has_ember and full.rate > 2000 { [ember] } else { [] }
+      } else if has_ember and filled[0] {
+        expect named == [ember] + others
+      } else {
+        // The board's own shares take from PCIe 1 for either of the others, and from PCIe 3 for M.2
+        // B.
+        takers = holders[i + 1..].filter_map(it => it)
+        expect named == if has_ember and full.width > 8 { [ember] + takers } else { takers }
+      }
+    }
+  }
 }
 
 test "two sticks on one channel slow each other" {

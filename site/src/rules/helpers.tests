@@ -40,6 +40,22 @@ pub fn memory_layouts(board: Board) -> List<Machine> {
   layouts
 }
 
+// Every way to fill some of a Continent Pro's CPU socket, PCIe 1, PCIe 3 and M.2 B.
+pub fn continent_layouts() -> List<Machine> {
+  var layouts: List<Machine> = [Machine(continent)]
+  for socket in [Socket.cpu, :slot1, :slot3, :m2b] {
+    for layout in copy layouts {
+      for part in all_parts.filter(it => it.seat_kind() == socket.kind) {
+        plugs = pick_hookups(layout, part, []) catch _ { continue }
+        var fuller = layout
+        if try_seat(edit fuller, part, [socket] + plugs.map(it => it.socket)) { layouts.push(fuller) }
+      }
+    }
+  }
+
+  layouts
+}
+
 pub fn built(chassis: Chassis, parts: [Part]) -> Build {
   var build = Build(chassis)
   for part in parts { build.add(part) }
