@@ -13,9 +13,6 @@ only been tried in Chromium.
 
 ## Open questions
 
-- **Should a processor's lanes be shared out among its sockets?** Today its limit is for each socket
-  alone. So an Ember 6G ("up to Gen 4 ×8") on a Continent Pro gives two Minnow 50s eight lanes each,
-  and that build is ready. If eight is all that it has, those cards should be flagged.
 - **Should an overload flag every part?** Today it's flagged once, for the whole computer, and names
   the supply. Each part still reads as it would with enough power, as in "It runs at its full
   Gen 4 ×16". Marking them all as off would follow the brief to the letter, but hide their speeds.
@@ -48,6 +45,18 @@ Slots A1 and A2 are on channel A, and B1 and B2 are on channel B.
 - With three or four sticks, two on one channel are held to 4800 MT/s, or 5600 on a Continent Pro.
   Only a stick that could go faster is flagged.
 
+## The processor's lanes
+
+On a Continent Pro, PCIe 1, PCIe 3 and M.2 B share the processor's stated lanes. On every board, M.2 A
+has four of its own besides. The board's own shares keep those three within sixteen lanes, and an
+Ember 6G, which has eight, splits them further.
+
+- If PCIe 1 and one of the others are filled, each has four lanes. If all three are, PCIe 1 has four,
+  and the others two each. If PCIe 1 is empty, or is the only one filled, there's no split. Any part
+  fills a socket, however few lanes it needs.
+- A part that needs more lanes than the split leaves it is flagged, and names the Ember and each
+  other part in those sockets, once each. One that only loses a generation names only the Ember.
+
 ## The rules that it keeps
 
 These are proved for every build, including one that's read from storage or a link:
@@ -63,6 +72,9 @@ These are proved for every build, including one that's read from storage or a li
   That covers five causes: a shared socket, a socket that the board wires for less, a processor with
   too few or too old lanes, a weak cooler, and memory sticks that take turns. No part is flagged or
   blamed without cause. (rules/flags.stet, reports/findings.stet)
+- **With a processor seated on a Continent Pro, the parts in PCIe 1, PCIe 3 and M.2 B never use more
+  lanes between them than it has.** One that needs more than an Ember's split leaves it is flagged
+  with the Ember and with each other part in those sockets. (rules/flags.stet, rules/split.stet)
 - **Two sticks on one channel, with the other channel empty, are each flagged along with the
   other,** and neither runs at more than half the full speed of the slower. (rules/flags.stet)
 - **A processor loses 10 MHz for each watt that its cooler falls short,** keeps its cores, and is
@@ -102,6 +114,8 @@ These are only tested:
   uncovered slot, and that the checkup offers the move that mends it. So are a stick's exact speed,
   and that it names the other stick only once. The tests try every way to fill each board's memory
   slots.
+- That a part in a split names each culprit only once. The tests try every way to fill those three
+  sockets, under each processor and none.
 - Choosing other sockets and suggesting moves, and that no change loses a part. These look one move
   ahead, and only suggest moving a part or its culprit, so they can miss a better arrangement.
 - That a suggested move helps the flagged part, and that a new case or supply keeps parts in place.

@@ -31,3 +31,46 @@ test "two cards have four lanes each, until a larger processor is chosen" {
     == ["Minnow 50 is back to full speed.", "Minnow 50 #2 is back to full speed."]
   expect checkup(tab) == ["Ready to build"]
 }
+
+test "with all three filled, each part that's short of lanes names the Ember and the other two" {
+  tab = open_build("{base}_minnow.1.slot1_heron.1.slot3_gazelle.1.m2b")
+  expect checkup(tab) == [
+    "Minnow 50 is slowed from Gen 4 ×8 to Gen 4 ×4",
+    "Ember 6G feeds PCIe 1, and can only give it Gen 4 ×4.",
+    "Heron 4K is in PCIe 3, which cuts PCIe 1 to Gen 4 ×4.",
+    "Gazelle 2 TB is in M.2 B, which cuts PCIe 1 to Gen 4 ×4.",
+    "Heron 4K is slowed from Gen 3 ×4 to Gen 3 ×2",
+    "Ember 6G feeds PCIe 3, and can only give it Gen 4 ×2.",
+    "Minnow 50 is in PCIe 1, which cuts PCIe 3 to Gen 4 ×2.",
+    "Gazelle 2 TB is in M.2 B, which cuts PCIe 3 to Gen 4 ×2.",
+    "Gazelle 2 TB is slowed from Gen 4 ×4 to Gen 4 ×2",
+    "Ember 6G feeds M.2 B, and can only give it Gen 4 ×2.",
+    "Minnow 50 is in PCIe 1, which cuts M.2 B to Gen 4 ×2.",
+    "Heron 4K is in PCIe 3, which cuts M.2 B to Gen 4 ×2.",
+  ]
+}
+
+test "a card that needs one lane fills its socket all the same, and has no flag" {
+  tab = open_build("{base}_minnow.1.slot1_pigeon.1.slot3_gazelle.1.m2b")
+  expect tab.texts(css(".finding h3")) == [
+    "Minnow 50 is slowed from Gen 4 ×8 to Gen 4 ×4",
+    "Gazelle 2 TB is slowed from Gen 4 ×4 to Gen 4 ×2",
+  ]
+}
+
+test "a drive that has all of its lanes, but of an older generation, names only the Ember" {
+  expect checkup(open_build("{base}_marlin.1.slot1.eight1_cheetah.1.m2b")) == [
+    "Marlin 70 is slowed from Gen 4 ×16 to Gen 4 ×4",
+    "Ember 6G feeds PCIe 1, and can only give it Gen 4 ×4.",
+    "Cheetah 4 TB is in M.2 B, which cuts PCIe 1 to Gen 4 ×4.",
+    "Cheetah 4 TB is slowed from Gen 5 ×4 to Gen 4 ×4",
+    "Ember 6G feeds M.2 B, and can only give it Gen 4 ×4.",
+  ]
+}
+
+test "with PCIe 1 empty, only the board's own share applies" {
+  expect checkup(open_build("{base}_minnow.1.slot3_gazelle.1.m2b")) == [
+    "Minnow 50 is slowed from Gen 4 ×8 to Gen 4 ×4",
+    "Gazelle 2 TB is in M.2 B, which cuts PCIe 3 to Gen 5 ×4.",
+  ]
+}

@@ -27,6 +27,8 @@ table plug_width(kind: Kind) -> Int {
 
 // The plugs are in a row along the top of the supply's `body`.
 pub fn Supply.spots(self, body: Rect) -> List<Spot> {
+  claim every spot in result { @plug_count(spot.socket.kind) > 0 }
+
   var spots = List<Spot>(), x = body.x + 4
   for socket in Socket.all {
     if spots.count(spot => spot.socket.kind == socket.kind) < @plug_count(socket.kind) {

@@ -15,13 +15,13 @@ test "a slowed part names each of the parts that slow it" {
     "lighthouse.continent.thunder_ember.1.cpu_marlin.1.slot1.eight1_hare.1.m2b_cheetah.1.m2c"
   )
   expect tab.texts(css(".finding h3")) == [
-    "Marlin 70 is slowed from Gen 4 ×16 to Gen 4 ×8",
+    "Marlin 70 is slowed from Gen 4 ×16 to Gen 4 ×4",
     "Cheetah 4 TB is slowed from Gen 5 ×4 to Gen 4 ×4",
     "Not finished yet",
   ]
   expect tab.texts(css(".finding > p")) == [
-    "Ember 6G feeds PCIe 1, and can only give it Gen 4 ×8.",
-    "Hare 1 TB is in M.2 B, which cuts PCIe 1 to Gen 5 ×8.",
+    "Ember 6G feeds PCIe 1, and can only give it Gen 4 ×4.",
+    "Hare 1 TB is in M.2 B, which cuts PCIe 1 to Gen 4 ×4.",
     "Continent Pro only wires M.2 C for Gen 4 ×4.",
     "It still needs a cooler and memory.",
   ]

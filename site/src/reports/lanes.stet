@@ -4,11 +4,12 @@ import ../catalog/sockets { Socket, Spot }
 import ../catalog/speed { Speed }
 import ../rules/flags { speed_of }
 import ../rules/machine { Item, Machine }
+import ../rules/split { split_cap, split_sockets }
 import ./words { Tone, distinct, link_text, listed }
 import ./findings { tone_of }
 
 // Of the lanes in its `wiring`, a socket still has `left`, and its part has `used` of those. Any
-// one of its `takers` would leave it that few.
+// one of its `takers` would leave it that few, except in a split, where they do so together.
 pub data Lanes {
   key socket: Socket,
   spot: Spot,
@@ -41,6 +42,11 @@ pub fn all_lanes(machine: Machine) -> List<Lanes> {
 
 // The parts that limit this socket, each with the lanes that it leaves.
 fn caps(machine: Machine, spot: Spot) -> List<(Item, Size)> {
+  if split_cap(machine, spot.socket) is some(cap) {
+    others = [Socket.cpu] + split_sockets.filter(socket => socket != spot.socket)
+    return others.filter_map(socket => (try machine.holder_of(socket)?.item, cap.width))
+  }
+
   var found = List<(Item, Size)>()
   shares = machine.chassis.board.shares().filter(share => share.affected == spot.socket)
   for one in machine.seated {

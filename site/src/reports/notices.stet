@@ -2,7 +2,7 @@
 // only loops over it.
 import ../catalog/speed { Speed }
 import ../rules/build { Build }
-import ../rules/flags { demand, flags_on, is_overloaded, watts_drawn }
+import ../rules/flags { demand, flags_on, is_overloaded, split_hides_no_share, watts_drawn }
 import ../rules/machine { Item, Machine, Seated }
 import ./findings { Finding, condition, findings, is_complete, missing, tone_of }
 import ./places { why_benched }
@@ -106,6 +106,11 @@ pub proof fn ready_means_full_speed(build: Build, one: Seated, other: Seated) {
   }
 
   prove flags_on(machine, one).is_empty()
+  prove every share in machine.chassis.board.shares() {
+    if other.uses(share.filled) and one.uses(share.affected) { is_enough(share.cap, one) }
+  } by {
+    split_hides_no_share(machine, one, share)
+  }
 }
 
 spec fn is_enough(link: Speed, one: Seated) -> Bool {

@@ -1,8 +1,11 @@
 // Works out how fast each seated part runs, and what's responsible when it's held back.
+import ../catalog/boards { Board, Share }
 import ../catalog/parts { Cooler, Part, Processor }
 import ../catalog/sockets { Socket, Spot }
-import ../catalog/speed { Speed, channel }
+import ../catalog/speed { Speed, channel, pcie }
+import ./chassis { Chassis }
 import ./machine { Item, Machine, Seated }
+import ./split { split_cap, split_leaves, split_sockets }
 
 part proofs/flags
 
@@ -51,16 +54,18 @@ pub fn flags_on(machine: Machine, one: Seated) -> List<Limit> {
   spec item = one.item
   spec shares = machine.chassis.board.shares()
 
-  // A part that loses lanes to another is flagged, with that other. Sticks that take turns get the
-  // next claim's flag instead.
+  // A part that loses lanes to another is flagged, with that other. Sticks that take turns, and
+  // parts in a split, get the next two claims' flags instead.
   claim every share in shares, other in machine.seated {
     if other.uses(share.filled) and one.uses(share.affected) and is_felt(item, share.cap) {
-      take_turns(machine, one, other) or result.has(Limit {
-        item,
-        socket: share.affected,
-        cap: share.cap,
-        cause: :sharing(other.item, share.filled),
-      })
+      take_turns(machine, one, other)
+        or split_leaves(machine, share.affected) is not none
+        or result.has(Limit {
+          item,
+          socket: share.affected,
+          cap: share.cap,
+          cause: :sharing(other.item, share.filled),
+        })
     }
   }
 
@@ -73,6 +78,21 @@ pub fn flags_on(machine: Machine, one: Seated) -> List<Limit> {
     }
   }
 
+  // A part that needs more lanes than a split leaves it is flagged with each other part in the
+  // split.
+  claim every other in machine.seated {
+    if is_beside(other.seat.socket, one.seat.socket)
+        and split_leaves(machine, one.seat.socket) is some(cap)
+        and cap.width < item.part.full_speed().width {
+      result.has(Limit {
+        item,
+        socket: one.seat.socket,
+        cap,
+        cause: :sharing(other.item, other.seat.socket),
+      })
+    }
+  }
+
   // A part is flagged if its socket is too slow for it, or is fed by a processor that's too slow.
   claim every spot in one.spots() {
     if spot.wiring is some(cap) and is_felt(item, cap) {
@@ -81,11 +101,13 @@ pub fn flags_on(machine: Machine, one: Seated) -> List<Limit> {
   }
 
   claim every other in machine.seated {
-    if other.item.part is :processor(chip) and one.seat.is_direct and is_felt(item, chip.lanes) {
+    if other.item.part is :processor(chip)
+        and one.seat.is_direct
+        and is_felt(item, feed(machine, chip, one)) {
       result.has(Limit {
         item,
         socket: one.seat.socket,
-        cap: chip.lanes,
+        cap: feed(machine, chip, one),
         cause: :processor(other.item),
       })
     }
@@ -109,8 +131,19 @@ pub fn flags_on(machine: Machine, one: Seated) -> List<Limit> {
   limits = wiring_limits(one)
     + neighbor_limits(machine, one)
     + sharing_limits(machine, one)
+    + split_limits(machine, one)
     + channel_limits(machine, one)
   limits.filter(limit => is_felt(limit.item, limit.cap))
+}
+
+// Whether `filled` is one of the other sockets in a split.
+spec fn is_beside(filled: Socket, socket: Socket) -> Bool {
+  filled != socket and filled is :slot1 | :slot3 | :m2b
+}
+
+// The most that a processor can give a part in a socket that it feeds.
+spec fn feed(machine: Machine, chip: Processor, one: Seated) -> Speed {
+  split_leaves(machine, one.seat.socket) else chip.lanes
 }
 
 // Whether these two fill one memory channel, while the other channel is empty.
@@ -146,10 +179,32 @@ pub proof fn lanes_never_count_twice(machine: Machine, cpu: Seated, chip: Proces
   require every one in machine.seated { flags_on(machine, one) returns _ }
   claim lanes_used(machine, :slot1) + lanes_used(machine, :slot3) + lanes_used(machine, :m2b)
     <= chip.lanes.width
+
+  keeps_to_its_limits(machine, cpu, chip, :slot1)
+  keeps_to_its_limits(machine, cpu, chip, :slot3)
+  keeps_to_its_limits(machine, cpu, chip, :m2b)
+  prove cpu.uses(:cpu)
 }
 
 spec fn lanes_used(machine: Machine, socket: Socket) -> Int {
   if machine.holder_of(socket) is some(one) { speed_of(machine, one).width } else { 0 }
+}
+
+// A split takes the place of the board's shares, but never lets off a part that one of them slows.
+pub proof fn split_hides_no_share(machine: Machine, one: Seated, share: Share) {
+  require machine.chassis.board.shares().has(share)
+  require machine.seated.has(one) and flags_on(machine, one) returns _
+  claim if one.uses(share.affected) and split_leaves(machine, share.affected) is not none {
+    not is_felt(one.item, share.cap) or not flags_on(machine, one).is_empty()
+  }
+
+  if one.uses(share.affected) and split_leaves(machine, share.affected) is some(cap) {
+    prove machine.chassis.board == :continent and share.affected is :slot1 | :slot3 | :m2b
+    prove cap.width <= share.cap.width and cap.rate <= share.cap.rate
+    is_fed_by_processor(machine, one, share.affected)
+    prove any it in machine.seated { it.item.part == :processor(:ember) }
+    prove feed(machine, :ember, one) == cap
+  }
 }
 
 // A processor keeps its cores, and gives up 10 MHz for each watt that its cooler can't take away.
@@ -194,12 +249,18 @@ spec fn is_guilty(machine: Machine, one: Seated, flag: Limit) -> Bool {
     :processor(by) => machine.find(by) is not none
       and one.seat.is_direct
       and by.part is :processor(chip)
-      and chip.lanes == flag.cap
+      and feed(machine, chip, one) == flag.cap
     :sharing(by, filled) => (any other in machine.seated {
       other.item == by and other.uses(filled)
     })
-      and machine.chassis.board.shares()
-        .any(share => (share.filled, share.affected, share.cap) == (filled, flag.socket, flag.cap))
+      and match split_leaves(machine, flag.socket) {
+        some(cap) => is_beside(filled, flag.socket)
+          and flag.cap == cap
+          and cap.width < one.item.part.full_speed().width
+        none => machine.chassis.board.shares().any(
+          share => (share.filled, share.affected, share.cap) == (filled, flag.socket, flag.cap)
+        )
+      }
     :heat(by) => machine.find(by) is not none
       and by.part is :cooler(cooler)
       and one.item.part is :processor(chip)
@@ -223,19 +284,22 @@ fn wiring_limits(one: Seated) -> List<Limit> {
 fn neighbor_limits(machine: Machine, one: Seated) -> List<Limit> {
   claim every limit in result { is_fair(machine, one, limit) }
   claim every other in machine.seated {
-    if neighbor_limit(one, other.item) is some(limit) { result.has(limit) }
+    if neighbor_limit(one, other.item, split_leaves(machine, one.seat.socket)) is some(limit) {
+      result.has(limit)
+    }
   }
 
-  machine.seated.filter_map(other => neighbor_limit(one, other.item))
+  split = split_cap(machine, one.seat.socket)
+  machine.seated.filter_map(other => neighbor_limit(one, other.item, split))
 }
 
-fn neighbor_limit(one: Seated, other: Item) -> Limit? {
+fn neighbor_limit(one: Seated, other: Item, split: Speed?) -> Limit? {
   (item, socket) = (one.item, one.seat.socket)
   match (item.part, other.part) {
     (_, :processor(chip)) if one.seat.is_direct => Limit {
       item,
       socket,
-      cap: chip.lanes,
+      cap: split else chip.lanes,
       cause: :processor(other),
     }
     (:processor(chip), :cooler(cooler)) if cooler.cools < chip.watts => Limit {
@@ -261,12 +325,14 @@ fn sharing_limits(machine: Machine, one: Seated) -> List<Limit> {
   claim every limit in result { is_fair(machine, one, limit) }
   claim every share in machine.chassis.board.shares() {
     if one.uses(share.affected) and machine.holder_of(share.filled) is some(other) {
-      take_turns(machine, one, other) or result.has(Limit {
-        item: one.item,
-        socket: share.affected,
-        cap: share.cap,
-        cause: :sharing(other.item, share.filled),
-      })
+      take_turns(machine, one, other)
+        or split_leaves(machine, share.affected) is not none
+        or result.has(Limit {
+          item: one.item,
+          socket: share.affected,
+          cap: share.cap,
+          cause: :sharing(other.item, share.filled),
+        })
     }
   }
 
@@ -276,12 +342,41 @@ fn sharing_limits(machine: Machine, one: Seated) -> List<Limit> {
 
     // Their channel sets a lower limit, which already names the other stick.
     if share_only_channel(machine, one, other) { return none }
+
+    // And so does a split.
+    if split_cap(machine, share.affected) is not none { return none }
     Limit {
       item: one.item,
       socket: share.affected,
       cap: share.cap,
       cause: :sharing(other.item, share.filled),
     }
+  })
+}
+
+// The other parts in a split only take lanes. Its generation is the processor's doing alone.
+fn split_limits(machine: Machine, one: Seated) -> List<Limit> {
+  claim every limit in result { is_fair(machine, one, limit) }
+  claim every other in machine.seated {
+    if is_beside(other.seat.socket, one.seat.socket)
+        and split_leaves(machine, one.seat.socket) is some(cap)
+        and cap.width < one.item.part.full_speed().width {
+      result.has(Limit {
+        item: one.item,
+        socket: one.seat.socket,
+        cap,
+        cause: :sharing(other.item, other.seat.socket),
+      })
+    }
+  }
+
+  (item, socket) = (one.item, one.seat.socket)
+  cap = split_cap(machine, socket) else return []
+  if item.part.full_speed().width <= cap.width { return [] }
+  split_sockets.filter_map(filled => {
+    if filled == socket { return none }
+    other = try machine.holder_of(filled)
+    Limit { item, socket, cap, cause: :sharing(other.item, filled) }
   })
 }
 

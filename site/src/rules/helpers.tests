@@ -48,7 +48,9 @@ pub fn continent_layouts() -> List<Machine> {
       for part in all_parts.filter(it => it.seat_kind() == socket.kind) {
         plugs = pick_hookups(layout, part, []) catch _ { continue }
         var fuller = layout
-        if try_seat(edit fuller, part, [socket] + plugs.map(it => it.socket)) { layouts.push(fuller) }
+        if try_seat(edit fuller, part, [socket] + plugs.map(it => it.socket)) {
+          layouts.push(fuller)
+        }
       }
     }
   }

@@ -1,0 +1,52 @@
+// On a Continent Pro, three sockets share the processor's stated lanes. The board's own shares keep
+// them within sixteen. An Ember has only eight, so it splits them further.
+import ../catalog/boards { Board }
+import ../catalog/parts { Part }
+import ../catalog/sockets { Socket }
+import ../catalog/speed { Speed, pcie }
+import ./machine { Machine }
+
+pub const split_sockets: List<Socket> = [:slot1, :slot3, :m2b]
+
+pub fn splits_lanes(part: Part, board: Board) -> Bool {
+  part == :processor(:ember) and board == :continent
+}
+
+// What the split leaves a socket, by which of the others are filled. It's none if there's no split,
+// which takes PCIe 1 and at least one more.
+pub table split(socket: Socket, has_slot1: Bool, has_slot3: Bool, has_m2b: Bool) -> Speed? {
+  :slot1         | _    | false | false => none
+  :slot1         | _    | _     | _     => pcie(:gen4, 4)
+  :slot3         | true | _     | false => pcie(:gen4, 4)
+  :m2b           | true | false | _     => pcie(:gen4, 4)
+  :slot3 or :m2b | true | _     | _     => pcie(:gen4, 2)
+  else                                  => none
+}
+
+// The same for a socket of this machine. An empty one gets what it would have if it were filled.
+pub fn split_cap(machine: Machine, socket: Socket) -> Speed? {
+  claim result == split_leaves(machine, socket)
+
+  cpu = try machine.holder_of(:cpu)
+  if not splits_lanes(cpu.item.part, machine.chassis.board) { return none }
+  split(
+    socket,
+    machine.holder_of(:slot1) is not none,
+    machine.holder_of(:slot3) is not none,
+    machine.holder_of(:m2b) is not none,
+  )
+}
+
+// With an Ember on a Continent Pro, PCIe 1 and one other have four lanes each. With all three
+// filled, PCIe 1 has four, and the others two each. This takes `socket` itself to be filled.
+pub spec fn split_leaves(machine: Machine, socket: Socket) -> Speed? {
+  opaque
+
+  has_ember = any it in machine.seated { it.uses(:cpu) and it.item.part == :processor(:ember) }
+  slot1 = socket == :slot1 or (any it in machine.seated { it.uses(:slot1) })
+  slot3 = socket == :slot3 or (any it in machine.seated { it.uses(:slot3) })
+  m2b = socket == :m2b or (any it in machine.seated { it.uses(:m2b) })
+  is_split = machine.chassis.board == :continent and has_ember and slot1 and (slot3 or m2b)
+  if not is_split or socket is not :slot1 | :slot3 | :m2b { return none }
+  pcie(:gen4, if socket != :slot1 and slot3 and m2b { 2 } else { 4 })
+}
