@@ -56,6 +56,9 @@ Ember 6G, which has eight, splits them further.
   fills a socket, however few lanes it needs.
 - A part that needs more lanes than the split leaves it is flagged, and names the Ember and each
   other part in those sockets, once each. One that only loses a generation names only the Ember.
+- On the lane map, an empty socket shows the lanes that it would get if it were filled. With an Ember,
+  each of the three tells what filling it takes from the other two as they now stand, so it doesn't
+  mention a cut that another part has already made.
 
 ## The rules that it keeps
 

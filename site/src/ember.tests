@@ -74,3 +74,17 @@ test "with PCIe 1 empty, only the board's own share applies" {
     "Gazelle 2 TB is in M.2 B, which cuts PCIe 3 to Gen 5 ×4.",
   ]
 }
+
+test "a lone card has all eight lanes, and the map tells what a second part would cost" {
+  tab = open_build("{base}_minnow.1.slot1")
+  expect checkup(tab) == ["Ready to build"]
+  expect tab.attribute(css("[data-seat=slot1]"), "aria-label")
+    == "Minnow 50, in PCIe 1, runs at its full Gen 4 ×8"
+  expect tab.texts(css("[data-lanes=slot3] :is(.holder, .small-print)")) == [
+    "Empty, cut to ×4 by Ember 6G and Minnow 50",
+    "Filling it cuts PCIe 1 to Gen 4 ×4 and cuts M.2 B to Gen 4 ×2.",
+  ]
+  expect tab.count(css("[data-lanes=slot3] .lost")) == 4
+  expect tab.texts(css("[data-lanes=m2b] :is(.holder, .small-print)"))
+    == ["Empty", "Filling it cuts PCIe 1 to Gen 4 ×4 and cuts PCIe 3 to Gen 4 ×2."]
+}

@@ -43,7 +43,7 @@ view Source(title: Str, rows: [Lanes]) {
 
 view SocketLanes(row: Lanes) {
   (tone, status) = row.status(workshop.machine)
-  warning = small_print(workshop.machine.chassis.board.shares(), row.socket)
+  warning = small_print(workshop.machine, row.socket)
 
   <li data-lanes={row.socket.name} data-tone={tone.name}>
     <div><b>{row.socket.label}</b>" "<small>{link_text(row.wiring)}</small></div>

@@ -1,10 +1,11 @@
 // Accounts for each data socket's lanes, including those of the sockets that are still empty.
 import ../catalog/boards { Share }
+import ../catalog/parts { Processor }
 import ../catalog/sockets { Socket, Spot }
 import ../catalog/speed { Speed }
 import ../rules/flags { speed_of }
 import ../rules/machine { Item, Machine }
-import ../rules/split { split_cap, split_sockets }
+import ../rules/split { can_split, split, split_cap, split_sockets }
 import ./words { Tone, distinct, link_text, listed }
 import ./findings { tone_of }
 
@@ -87,17 +88,52 @@ pub fn Lanes.status(self, machine: Machine) -> (Tone, Text) {
 
 // All that the map says about a data socket, in a few sentences.
 pub fn Lanes.summary(self, machine: Machine) -> Text {
-  warning = small_print(machine.chassis.board.shares(), @socket)
+  warning = small_print(machine, @socket)
   "{@socket.label}, {link_text(@wiring)}. {@status(machine).1}. {warning}".trim()
 }
 
 // What filling a socket does to the others, or nothing if it shares with none.
-pub fn small_print(shares: [Share], socket: Socket) -> Text {
-  own = shares.filter(share => share.filled == socket)
+pub fn small_print(machine: Machine, socket: Socket) -> Text {
+  own = if can_split(machine) and split_sockets.has(socket) {
+    split_shares(machine, socket)
+  } else {
+    machine.chassis.board.shares().filter(share => share.filled == socket)
+  }
+
   lost = own.filter(share => share.cap.is_off()).map(share => "{share.affected.label}")
   var effects = own
     .filter(share => not share.cap.is_off())
     .map(share => { "cuts {share.affected.label} to {link_text(share.cap)}" })
   if not lost.is_empty() { effects.push("switches off {listed(lost)}") }
   if effects.is_empty() { "" } else { "Filling it {listed(effects)}." }
+}
+
+// With an Ember, what one socket takes from another depends on whether the third is filled.
+fn split_shares(machine: Machine, filled: Socket) -> List<Share> {
+  others = split_sockets.filter(socket => socket != filled)
+  before = others.filter(socket => machine.holder_of(socket) is not none)
+  after = before + [filled]
+  others.filter_map(affected => {
+    cap = ember_link(machine, affected, after)
+    if cap == ember_link(machine, affected, before) {
+      none
+    } else {
+      Share { filled, affected, cap }
+    }
+  })
+}
+
+// What a socket that an Ember feeds would carry, if just these were `filled`.
+fn ember_link(machine: Machine, socket: Socket, filled: [Socket]) -> Speed {
+  if split(socket, filled.has(:slot1), filled.has(:slot3), filled.has(:m2b)) is some(cap) {
+    return cap
+  }
+
+  wiring = machine.spot(socket)?.wiring else panic("a data socket has no wiring")
+  var link = wiring.held_to(Processor.ember.lanes)
+  for share in machine.chassis.board.shares() {
+    if share.affected == socket and filled.has(share.filled) { link = link.held_to(share.cap) }
+  }
+
+  link
 }

@@ -75,6 +75,22 @@ test "an empty socket shows the lanes that a part gets in it" {
   }
 }
 
+test "with an Ember, a socket's small print tells just what filling it does to the map" {
+  for machine in continent_layouts()
+      .filter(it => it.holder_of(:cpu)?.item.part == :processor(:ember)) {
+    for one in machine.seated.filter(it => it.seat.socket != :cpu) {
+      var emptied = copy machine
+      emptied.unseat(one.item)
+      cuts = all_lanes(machine)
+        .filter(row => row.left != left_in(emptied, row.socket))
+        .map(row => "cuts {row.socket.label} to Gen 4 ×{row.left}")
+      expected = if cuts.is_empty() { "" } else { "Filling it {listed(cuts)}." }
+      expect small_print(emptied, one.seat.socket) == expected
+      expect small_print(machine, one.seat.socket) == expected
+    }
+  }
+}
+
 fn left_in(machine: Machine, socket: Socket) -> Int {
   all_lanes(machine).first_where(row => row.socket == socket)?.left else panic("no such socket")
 }

@@ -12,6 +12,10 @@ pub fn splits_lanes(part: Part, board: Board) -> Bool {
   part == :processor(:ember) and board == :continent
 }
 
+pub fn can_split(machine: Machine) -> Bool {
+  machine.holder_of(:cpu) is some(cpu) and splits_lanes(cpu.item.part, machine.chassis.board)
+}
+
 // What the split leaves a socket, by which of the others are filled. It's none if there's no split,
 // which takes PCIe 1 and at least one more.
 pub table split(socket: Socket, has_slot1: Bool, has_slot3: Bool, has_m2b: Bool) -> Speed? {
@@ -27,8 +31,7 @@ pub table split(socket: Socket, has_slot1: Bool, has_slot3: Bool, has_m2b: Bool)
 pub fn split_cap(machine: Machine, socket: Socket) -> Speed? {
   claim result == split_leaves(machine, socket)
 
-  cpu = try machine.holder_of(:cpu)
-  if not splits_lanes(cpu.item.part, machine.chassis.board) { return none }
+  if not can_split(machine) { return none }
   split(
     socket,
     machine.holder_of(:slot1) is not none,
