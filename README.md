@@ -56,6 +56,8 @@ Ember 6G, which has eight, splits them further.
   fills a socket, however few lanes it needs.
 - A part that needs more lanes than the split leaves it is flagged, and names the Ember and each
   other part in those sockets, once each. One that only loses a generation names only the Ember.
+- A part in a split is only offered a move that leaves the whole build faster. Of two that are equally
+  good, it's offered the one to an empty socket.
 - On the lane map, an empty socket shows the lanes that it would get if it were filled. With an Ember,
   each of the three tells what filling it takes from the other two as they now stand, so it doesn't
   mention a cut that another part has already made.

@@ -1,6 +1,6 @@
 // An Ember on a Continent Pro has eight lanes for PCIe 1, PCIe 3 and M.2 B between them.
-import test_tabs { BrowserTab, css }
-import ./page_helpers { open_build }
+import test_tabs { BrowserTab, css, open_tab }
+import ./page_helpers { news, open_build, part_in }
 
 with test_tabs
 
@@ -87,4 +87,55 @@ test "a lone card has all eight lanes, and the map tells what a second part woul
   expect tab.count(css("[data-lanes=slot3] .lost")) == 4
   expect tab.texts(css("[data-lanes=m2b] :is(.holder, .small-print)"))
     == ["Empty", "Filling it cuts PCIe 1 to Gen 4 ×4 and cuts PCIe 3 to Gen 4 ×2."]
+}
+
+test "a new drive keeps out of the split, and a card that can't is forecast to slow both" {
+  tab = open_build("{base}_minnow.1.slot1")
+  tab.click("Add Gazelle 2 TB")
+  expect part_in(tab, "m2c") == "Gazelle 2 TB" and checkup(tab) == ["Ready to build"]
+  tab.click("Graphics")
+  expect tab.texts(css(".forecast"))[0]
+    == "It goes in PCIe 3. It is slowed by Ember 6G and Minnow 50. "
+      + "Minnow 50 is slowed by Ember 6G and Minnow 50 #2."
+}
+
+test "on a change of board, cards keep out of the split if there's room" {
+  tab = open_build("lighthouse.mainland.turbine_ember.1.cpu_minnow.1.slot1_minnow.2.slot3")
+  tab.click("Boards")
+  tab.click("Choose Continent Pro")
+  expect part_in(tab, "slot1") == "Minnow 50" and part_in(tab, "slot4") == "Minnow 50 #2"
+}
+
+test "a link opens with its split, and the checkup offers the free socket that mends it" {
+  tab = open_tab("/?build={base}_minnow.1.slot1_gazelle.1.m2b")
+  expect part_in(tab, "slot1") == "Minnow 50" and part_in(tab, "m2b") == "Gazelle 2 TB"
+  expect checkup(tab) == [
+    "Minnow 50 is slowed from Gen 4 ×8 to Gen 4 ×4",
+    "Ember 6G feeds PCIe 1, and can only give it Gen 4 ×4.",
+    "Gazelle 2 TB is in M.2 B, which cuts PCIe 1 to Gen 4 ×4.",
+  ]
+  expect tab.texts(css(".fix")) == ["Move Gazelle 2 TB to M.2 C"]
+  tab.click("Move Gazelle 2 TB to M.2 C")
+  expect checkup(tab) == ["Ready to build"]
+}
+
+test "a card isn't offered a move out of a split that makes nothing faster" {
+  tab = open_build("{base}_minnow.1.slot1_gazelle.1.m2b_hare.2.m2c")
+  expect tab.texts(css(".finding h3, .fix")) == ["Minnow 50 is slowed from Gen 4 ×8 to Gen 4 ×4"]
+}
+
+test "a culprit in a split isn't named again for having the faster slot" {
+  expect checkup(open_build("{base}_pigeon.1.slot1_marlin.1.slot3.eight1")) == [
+    "Marlin 70 is slowed from Gen 4 ×16 to Gen 4 ×4",
+    "Continent Pro only wires PCIe 3 for Gen 5 ×8.",
+    "Ember 6G feeds PCIe 3, and can only give it Gen 4 ×4.",
+    "Pigeon 7 is in PCIe 1, which cuts PCIe 3 to Gen 4 ×4.",
+  ]
+}
+
+test "two culprits that change places aren't said to slow a part afresh" {
+  tab = open_build("{base}_pigeon.1.slot1_lark.1.slot3_lark.2.slot2_lark.3.slot4_gazelle.1.m2b")
+  tab.press_in(css("[data-seat=slot1]"), "enter")
+  tab.press_in(css("[data-place=slot3]"), "enter")
+  expect news(tab) == "Pigeon 7 moves to PCIe 3. Lark Studio moves to PCIe 1."
 }

@@ -66,7 +66,8 @@ fn seated_effects(before: Machine, after: Machine, now: Seated, name: Str) -> Li
 
   (speed, culprits) = (speed_of(after, now), culprits_of(after, now))
   is_as_before = match was {
-    some(one) => speed_of(before, one) == speed and culprits_of(before, one) == culprits
+    some(one) =>
+      speed_of(before, one) == speed and culprits_of(before, one).sorted() == culprits.sorted()
     none => true
   }
 

@@ -80,11 +80,12 @@ pub fn condition(machine: Machine, one: Seated) -> Text {
 }
 
 // A slow socket is the board's doing, but another part may be why this one isn't in a faster one.
-// These are the parts that have such a socket.
+// These are the parts that have such a socket, and that its flags don't already name.
 pub fn rivals(build: Build, finding: Finding) -> List<Seated> {
   if finding.flags.all(flag => flag.cause != :wiring) { return [] }
   here = speed_of(build.machine, finding.seated).total()
   build.machine.seated.filter(other => {
+    if finding.flags.any(flag => flag.cause.item() == other.item) { return false }
     swapped = build.after(:move(finding.item, other.seat.socket)) catch _ { return false }
     swapped.machine.find(finding.item) is some(there)
       and speed_of(swapped.machine, there).total() > here

@@ -3,6 +3,8 @@ import ../catalog/sockets { Socket }
 import ../rules/build { Build }
 import ../rules/flags { Limit, flags_on, speed_of }
 import ../rules/machine { Item, Machine }
+import ../rules/seating { loss }
+import ../rules/split { split_cap }
 import ./places { destinations }
 
 pub data Fix { item: Item, to: Socket, after: Build }
@@ -10,7 +12,11 @@ pub data Fix { item: Item, to: Socket, after: Build }
 // Either the flagged part or its culprit may move, but no part may be put on the bench.
 pub fn fix_flag(build: Build, flag: Limit) -> Fix? {
   movers = [some(flag.item), flag.cause.item()].filter_map(it => it)
-  best_move(build, movers, fix => {
+  is_split = split_cap(build.machine, flag.socket) is not none
+  best_move(build, movers, prefers_empty: is_split, fix => {
+    // Leaving a split sheds the processor's flag, even for a socket that's just as slow.
+    if is_split and loss(fix.after.machine) >= loss(build.machine) { return false }
+
     // Taking the other stick's slot would push that one across, but reads as if it mended nothing.
     if flag.cause is :one_channel(_) and fix.to.channel() == flag.socket.channel() { return false }
     fix.after.machine.find(flag.item) is some(one)
@@ -33,16 +39,23 @@ pub fn fix_benched(build: Build, item: Item) -> Fix? {
   best_move(build, [item], fix => not fix.after.bench.has(item))
 }
 
-fn best_move(build: Build, movers: [Item], is_mended: fn(Fix) -> Bool) -> Fix? {
-  var best: Fix? = none, least = build.trouble()
+// Of equally good moves this takes the first, or if it `prefers_empty`, the first to an empty
+// socket.
+fn best_move(
+  build: Build,
+  movers: [Item],
+  prefers_empty: Bool = false,
+  is_mended: fn(Fix) -> Bool,
+) -> Fix? {
+  var best: Fix? = none, least = (build.trouble(), false)
   for item in movers {
     for spot in destinations(build.machine, item) {
       after = build.after(:move(item, spot.socket)) catch _ { continue }
       fix = Fix { item, to: spot.socket, after }
-      if is_mended(fix)
-          and fix.after.bench.all(it => build.bench.has(it))
-          and fix.after.trouble() < least {
-        least = fix.after.trouble()
+      if not is_mended(fix) or fix.after.bench.any(it => not build.bench.has(it)) { continue }
+      cost = (fix.after.trouble(), prefers_empty and not build.machine.is_free(spot))
+      if cost < least {
+        least = cost
         best = fix
       }
     }

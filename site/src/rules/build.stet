@@ -1,11 +1,13 @@
 // A build is all that someone has chosen: a machine, and a bench for the parts that have no room in
 // it. These are the changes that they can make.
+import ../catalog/boards { Board }
 import ../catalog/parts { Part }
 import ../catalog/sockets { Socket, Spot }
 import ./chassis { Chassis, misfit }
 import ./flags { flags_on }
 import ./machine { Item, Machine, Seated }
 import ./seating { Obstacle, loss, pick_hookups, seat_again, seat_best, spots_of }
+import ./split { splits_lanes }
 
 // No case seats more than 20 parts. The limit keeps a doctored link from freezing the page.
 pub const max_parts = 30
@@ -99,7 +101,7 @@ pub fn Build.refit(edit self, chassis: Chassis) {
   }
 
   // Parts that were seated go first, so that one from the bench can't take their place.
-  loose.sort_by(item => (before.bench.has(item), priority(item.part)))
+  loose.sort_by(item => (before.bench.has(item), priority(item.part, chassis.board)))
   for item in loose {
     had = staying.first_where(one => one.item == item)?.sockets() else []
     if not seat_again(edit @machine, item, had) { @push_in(item) }
@@ -113,9 +115,14 @@ pub fn Build.seat_at(edit self, item: Item, sockets: [Socket]) -> Bool {
   @machine.seat(Seated { item, seat: spots[0], hookups: spots[1..] })
 }
 
-// The bulkiest parts choose first, and then the fastest.
-fn priority(part: Part) -> (Bool, Int) {
-  (not (part.is_graphics() or part is :cooler(_)), -part.full_speed().total())
+// The bulkiest parts choose first, and then the fastest. But a processor that splits its lanes goes
+// before them all, since it changes which sockets are best.
+fn priority(part: Part, board: Board) -> (Bool, Bool, Int) {
+  (
+    not splits_lanes(part, board),
+    not (part.is_graphics() or part is :cooler(_)),
+    -part.full_speed().total(),
+  )
 }
 
 fn Build.take_out(edit self, item: Item) {
