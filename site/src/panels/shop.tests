@@ -65,3 +65,12 @@ test "a cooler that doesn't fit isn't said to bring the processor back to full s
   tab.click(css("[data-seat=cpu]"))
   expect tab.texts(css(".inspector > p")) == ["It can't run until it has a cooler."]
 }
+
+test "the processors' shelf says that M.2 A has lanes of its own" {
+  tab = open_tab("/")
+  tab.click("CPUs")
+  expect tab.has_text(
+    css(".advice"),
+    "On every board, M.2 A has four lanes of its own, apart from those stated here.",
+  )
+}

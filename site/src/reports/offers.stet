@@ -25,7 +25,7 @@ pub table Shelf.advice(self) -> Str {
   :cases      => "The case limits how long a card and how tall a cooler can be."
   :boards     => "Everything plugs into the main board. Changing it seats every part afresh."
   :supplies   => "A power supply needs enough watts, and enough of each kind of plug."
-  :processors => "The processor feeds the fastest sockets itself, so a cheap one can slow them."
+  :processors => "The processor feeds the fastest sockets itself, so a cheap one can slow them. On every board, M.2 A has four lanes of its own, apart from those stated here."
   :coolers    => "A cooler has to take away as many watts as the processor draws."
   :memory     => "Memory sticks run fastest with a channel each: one in A, and one in B."
   :graphics   => "A thick card covers the sockets below it, and a long one reaches the bays."
