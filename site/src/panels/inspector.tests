@@ -1,5 +1,5 @@
 import test_tabs { css, open_tab }
-import ../page_helpers { news, open_example, part_in }
+import ../page_helpers { news, open_build, open_example, part_in }
 
 with test_tabs
 
@@ -38,4 +38,22 @@ test "a part on the bench says why, and is seated once its plug is free" {
   tab.click(css("[data-seat=slot4]"))
   tab.click(css(".inspector button", text: "Remove"))
   expect news(tab) == "Octopus 8 comes out. Granary 12 TB goes in Bay 2, on SATA 1."
+}
+
+test "a part's details tell of an overload, until there's enough power" {
+  tab = open_build(
+    "townhouse.mainland.spark_furnace.1.cpu_breeze.1.mount.fan1_ledger.1.a2_ledger.2.b2"
+      + "_marlin.1.slot1.eight1_hare.1.m2a"
+  )
+  expect tab.texts(css(".power .figure")) == ["490 of 450 W"] and tab.count(css(".finding")) == 2
+  warning = "It would switch off under load, since Spark 450 is overloaded."
+  tab.press_in(css("[data-seat=cpu]"), "enter")
+  expect tab.texts(css(".inspector > p"))
+    == ["{warning} With enough power, it would be slowed from 5.6 GHz to 4.9 GHz."]
+  tab.press_in(css("[data-seat=slot1]"), "enter")
+  expect tab.texts(css(".inspector > p[data-tone=off]"))
+    == ["{warning} With enough power, it would run at its full Gen 4 ×16."]
+  tab.click(css("[role=tab]", text: "Power"))
+  tab.click("Choose Dynamo 650")
+  expect tab.texts(css(".inspector > p[data-tone=good]")) == ["It runs at its full Gen 4 ×16."]
 }
