@@ -62,6 +62,14 @@ fn expect_power_and_tags(tab: BrowserTab, build: Build) {
   expect tab.count(css(".cutaway .tag")) == findings(machine).size + overloads
 }
 
+fn expect_labels(tab: BrowserTab, build: Build) {
+  machine = build.machine
+  warned = if is_overloaded(machine) { machine.seated.size } else { 0 }
+  for words in ["would switch off under load", machine.chassis.supply.title, "enough power"] {
+    expect tab.count(css(".part[aria-label*='{words}']")) == warned
+  }
+}
+
 test "the sample builds have every kind of notice and flag, and a part with several flags" {
   said = sample_builds().flat_map(notices)
   flags = sample_builds().flat_map(build => findings(build.machine)).flat_map(it => it.flags)
@@ -85,6 +93,7 @@ test "as one build follows another, the page draws all of its notices and lines"
     expect_checkup(tab, build)
     expect_list(tab, build)
     expect_power_and_tags(tab, build)
+    expect_labels(tab, build)
   }
 }
 

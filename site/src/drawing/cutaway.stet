@@ -2,7 +2,7 @@
 import page
 import ../catalog/geometry { Point }
 import ../catalog/parts { Part }
-import ../reports/findings { condition, tone_of }
+import ../reports/findings { details, tone_of }
 import ../reports/lanes { all_lanes }
 import ../rules/build { Change }
 import ../rules/machine { Seated }
@@ -132,7 +132,7 @@ view SeatedPart(one: Seated, ...g) {
     data-tone={tone_of(machine, one).name}
     role="button"
     tabindex="0"
-    aria-label="{one.item.title()}, in {one.place()}, {condition(machine, one)}"
+    aria-label="{one.item.title()}, in {one.place()}, {details(machine, one).text}"
     aria-pressed={workshop.selected == one.item}
     on.click={workshop.select(one.item)}
     on.keydown.enter={workshop.select(one.item)}

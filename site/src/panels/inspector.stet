@@ -1,6 +1,6 @@
 // The selected part, and each place that it could move to.
 import icons { Icon }
-import ../reports/findings { condition, tone_of }
+import ../reports/findings { details }
 import ../reports/offers { part_specs }
 import ../reports/places { Place, places }
 import ../rules/machine { Item }
@@ -29,7 +29,8 @@ pub view Inspector(item: Item) {
     </header>
     <small>{part_specs(item.part).join(" · ")}</small>
     if machine.find(item) is some(one) {
-      <p class="remark" data-tone={tone_of(machine, one).name}>"It {condition(machine, one)}."</p>
+      said = details(machine, one)
+      <p class="remark" data-tone={said.tone.name}>"It {said.text}."</p>
     } else {
       <p class="remark" data-tone="off">"It's waiting on the bench."</p>
     }

@@ -1,9 +1,9 @@
 // What's wrong with a build, as it's shown beside the drawing.
 import ../catalog/parts { Part }
 import ../rules/build { Build }
-import ../rules/flags { Limit, flags_on, speed_of }
+import ../rules/flags { Limit, demand, flags_on, speed_of }
 import ../rules/machine { Item, Machine, Seated }
-import ./words { Tone, speed_text }
+import ./words { Remark, Tone, speed_text }
 
 // A part that's held back, with everything that holds it back.
 pub data Finding { key item: Item, seated: Seated, flags: List<Limit> }
@@ -77,6 +77,24 @@ pub fn condition(machine: Machine, one: Seated) -> Text {
     :good if part is :cooler(_) => "gives {full}"
     :good => "runs at its full {full}"
   }
+}
+
+// What a part says of itself, in its details and to a screen reader. This too follows its name.
+pub fn details(machine: Machine, one: Seated) -> Remark {
+  spec supply = machine.chassis.supply
+  claim if demand(machine) > supply.watts {
+    result.tone == :off
+      and result.text.starts_with("would switch off under load, since {supply.title} is overloaded. ")
+  } else {
+    result.tone == tone_of(machine, one) and result.text == condition(machine, one)
+  }
+
+  // No part is shown in green unless it has both the power and the speed that it needs.
+  claim if result.tone == :good {
+    demand(machine) <= supply.watts and speed_of(machine, one) == one.item.part.full_speed()
+  }
+
+  Remark { tone: tone_of(machine, one), text: condition(machine, one) }
 }
 
 // A slow socket is the board's doing, but another part may be why this one isn't in a faster one.
