@@ -13,9 +13,6 @@ only been tried in Chromium.
 
 ## Open questions
 
-- **Should an overload flag every part?** Today it's flagged once, for the whole computer, and names
-  the supply. Each part still reads as it would with enough power, as in "It runs at its full
-  Gen 4 ×16". Marking them all as off would follow the brief to the letter, but hide their speeds.
 - **Should a processor with no cooler be flagged as switched off?** Today it has no flag, since no
   part is to blame. It says that it can't run until it has a cooler, and the build is unfinished.
 
@@ -88,6 +85,9 @@ These are proved for every build, including one that's read from storage or a li
   (rules/flags.stet, reports/findings.stet)
 - **The supply is overloaded just when the draw is more than its rating.** The draw is 40 W for the
   board and the case's fans, plus the watts of every seated part. (rules/flags.stet)
+- **While the supply is overloaded, every seated part's details say that it would switch off under
+  load, and name the supply.** They aren't green, and still give the speed of a part that would
+  otherwise run. (reports/findings.stet)
 - **The checkup has every problem, and no false one:** each flag with its culprit's name, an
   overload with the supply's name and both figures, each part on the bench, and whether anything is
   missing. (reports/notices.stet)
@@ -105,8 +105,9 @@ This is where the proofs stop:
   sockets, wiring and shares, every part's watts, speed and cables, and every supply's watts and
   plugs. That catches a slip in a later change, though not a figure that was always wrong.
 - **They end at the text that the views are given.** That the page draws it is tested, by reading
-  back the checkup, the list and the power gauge for 50 varied builds. Each share of data lanes is
-  also tried on the page, against wording that's written by hand.
+  back the checkup, the list, the power gauge and the labels' warning of an overload for 50 varied
+  builds. Each share of data lanes, and each kind of part's details in an overload, is also tried on
+  the page, against wording that's written by hand.
 - **They say nothing about a call that panics,** except that adding up the watts and working out
   heat's limit can't. Other sums and indexes are checked at run time, where the compiler can't prove
   them safe, and so is the rule that a case is large enough for its board.
@@ -144,6 +145,9 @@ These are only tested:
 - A move is only offered for a flag if it leaves that part running, and either faster, or as fast
   with fewer flags.
 - A board that's too large for the case brings a larger case, and a smaller case a smaller board.
+- An overload has one notice in the checkup, and one warning on the supply's line of the list. Each
+  seated part tells of it in its details and its label for a screen reader, and then says how it would
+  do with enough power. The drawing, the lane map and the forecasts give speeds as with enough power.
 - A part that's switched off still fills its socket, and its watts still count.
 - An M.2 socket under a card counts as covered, though on many real boards a flat drive fits there.
 - A card's or a drive's speed is that of its link. Half the lanes is shown as 50%, though a real

@@ -57,3 +57,26 @@ test "a part's details tell of an overload, until there's enough power" {
   tab.click("Choose Dynamo 650")
   expect tab.texts(css(".inspector > p[data-tone=good]")) == ["It runs at its full Gen 4 ×16."]
 }
+
+test "in an overload, each kind of part still says how it would do, and the drawing keeps its colors" {
+  tab = open_build(
+    "townhouse.mainland.spark_furnace.1.cpu_gale.1.mount.fan1_ledger.1.a2_marlin.1.slot1.eight1"
+      + "_hare.1.m2b_satchel.1.bay1.sata1.power1"
+  )
+  warning = "would switch off under load, since Spark 450 is overloaded."
+  for (seat, name, rest) in [
+    ("a2", "Ledger 16 GB, in Memory A2", "With enough power, it would run at its full 6000 MT/s"),
+    ("bay1", "Satchel 2 TB, in Bay 1, on SATA 1", "Even with enough power, it is switched off"),
+    ("mount", "Gale Twin, in Cooler mount", "With enough power, it would give 240 W of cooling"),
+  ] {
+    tab.press_in(css("[data-seat={seat}]"), "enter")
+    expect tab.texts(css(".inspector > p[data-tone=off]")) == ["It {warning} {rest}."]
+    expect tab.attribute(css("[data-seat={seat}]"), "aria-label") == "{name}, {warning} {rest}"
+  }
+
+  expect tab.texts(css(".part[data-tone=off] .name")) == ["Satchel 2 TB"]
+  tab.press("delete")
+  tab.press_in(css("[data-seat=cpu]"), "enter")
+  expect tab.texts(css(".inspector > p"))
+    == ["It {warning} Even with enough power, it can't run until it has a cooler."]
+}

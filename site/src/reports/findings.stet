@@ -1,7 +1,7 @@
 // What's wrong with a build, as it's shown beside the drawing.
 import ../catalog/parts { Part }
 import ../rules/build { Build }
-import ../rules/flags { Limit, demand, flags_on, speed_of }
+import ../rules/flags { Limit, demand, flags_on, is_overloaded, speed_of }
 import ../rules/machine { Item, Machine, Seated }
 import ./words { Remark, Tone, speed_text }
 
@@ -64,7 +64,7 @@ pub fn condition(machine: Machine, one: Seated) -> Text {
   claim (result == "is switched off") == (tone_of(machine, one) == :off)
   claim result.starts_with("is slowed") == (tone_of(machine, one) == :slow)
   claim if result.starts_with("runs") { tone_of(machine, one) == :good }
-  claim if tone_of(machine, one) == :slow {
+  claim if tone_of(machine, one) is :good | :slow {
     result.ends_with(speed_text(one.item.part, speed_of(machine, one)))
   }
 
@@ -89,12 +89,30 @@ pub fn details(machine: Machine, one: Seated) -> Remark {
     result.tone == tone_of(machine, one) and result.text == condition(machine, one)
   }
 
+  // An overload doesn't hide the speed.
+  claim if tone_of(machine, one) is :good | :slow {
+    result.text.ends_with(speed_text(one.item.part, speed_of(machine, one)))
+  }
+
   // No part is shown in green unless it has both the power and the speed that it needs.
   claim if result.tone == :good {
     demand(machine) <= supply.watts and speed_of(machine, one) == one.item.part.full_speed()
   }
 
-  Remark { tone: tone_of(machine, one), text: condition(machine, one) }
+  (tone, text) = (tone_of(machine, one), condition(machine, one))
+  if not is_overloaded(machine) { return Remark { tone, text } }
+
+  part = one.item.part
+  (full, speed) = (speed_text(part, part.full_speed()), speed_text(part, speed_of(machine, one)))
+  otherwise = match tone {
+    :off | :plain => "Even with enough power, it {text}"
+    :slow => "With enough power, it would be slowed from {full} to {speed}"
+    :good if part is :cooler(_) => "With enough power, it would give {speed}"
+    :good => "With enough power, it would run at its full {speed}"
+  }
+
+  warning = "would switch off under load, since {machine.chassis.supply.title} is overloaded. "
+  Remark { tone: :off, text: warning + otherwise }
 }
 
 // A slow socket is the board's doing, but another part may be why this one isn't in a faster one.
