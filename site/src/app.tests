@@ -1,11 +1,16 @@
 import test_tabs { css, open_tab }
-import ./page_helpers { open_build, part_in }
+import ./page_helpers { news, open_build, part_in }
 
 with test_tabs
 
-test "a saved build that breaks a rule gives way to the first example" {
+const unread = "Your saved build couldn't be read, so this is an example."
+
+test "a saved build that breaks a rule gives way to the first example, and the page says so" {
   tab = open_build("cottage.harbor.dynamo_hare.1.m2a_hare.2.m2a")
   expect tab.count(css(".part")) == 9
+  expect news(tab) == unread
+  newcomer = open_tab("/", browser: "newcomer")
+  expect newcomer.texts(css(".entry")) == tab.texts(css(".entry")) and news(newcomer) != unread
 }
 
 test "a change can be undone and redone by the keyboard, and outlasts a reload" {
