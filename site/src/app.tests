@@ -1,5 +1,7 @@
-import test_tabs { css, open_tab }
+import test_tabs { css, open_blank_tab, open_tab }
 import ./page_helpers { news, open_build, part_in }
+import ./rules/build_code
+import ./rules/examples { Example }
 
 with test_tabs
 
@@ -11,6 +13,33 @@ test "a saved build that breaks a rule gives way to the first example, and the p
   expect news(tab) == unread
   newcomer = open_tab("/", browser: "newcomer")
   expect newcomer.texts(css(".entry")) == tab.texts(css(".entry")) and news(newcomer) != unread
+}
+
+test "however the page is opened, it says so just when an example stands in for a saved build" {
+  set_time_limit(3m)
+  example = build_code.write(Example.vanishing_drive.build())
+  (saved, is_lost) =
+    each<(Text?, Bool)>((none, false), (example, false), ("", true), ("not a build", true))
+  (address, has_own_build) = each(
+    ("/", false),
+    ("/?build=nonsense", false),
+    ("/?build=thimble.islet.spark", true),
+    ("/?build={example}", true),
+  )
+  tab = open_blank_tab()
+  if saved is some(text) { tab.store(:local, "build", text) }
+  tab.visit(address)
+  expect tab.screen().contains(unread) == (is_lost and not has_own_build)
+}
+
+test "it says so too if another tab saves what can't be read, and stops once there's a new build" {
+  tab = open_build("thimble.islet.spark")
+  tab.store(:local, "build", "shoebox.islet.spark")
+  expect news(tab) == unread
+  tab.click("Add Hare 1 TB")
+  expect not tab.screen().contains(unread)
+  tab.reload()
+  expect not tab.screen().contains(unread)
 }
 
 test "a change can be undone and redone by the keyboard, and outlasts a reload" {
