@@ -153,8 +153,9 @@ These are only tested:
 - A card's or a drive's speed is that of its link. Half the lanes is shown as 50%, though a real
   card seldom loses that much.
 - Tabs share one build, and a change in one clears the others' Undo. A link asks before it replaces
-  a saved build. So do the examples and Start empty, unless the build is one of those, unchanged. If
-  a saved build can't be read, the first example is shown.
+  a saved build. So do the examples and Start empty, unless the build is one of those, unchanged.
+- If a saved build can't be read, the first example is shown, and the line above the drawing says so
+  until the next change. A link that opens its own build shows no such message.
 
 ## The code
 

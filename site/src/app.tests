@@ -32,9 +32,11 @@ test "however the page is opened, it says so just when an example stands in for 
   expect tab.screen().contains(unread) == (is_lost and not has_own_build)
 }
 
-test "it says so too if another tab saves what can't be read, and stops once there's a new build" {
+test "an open tab keeps its build if the saved one is spoiled, and only says so after a reload" {
   tab = open_build("thimble.islet.spark")
   tab.store(:local, "build", "shoebox.islet.spark")
+  expect tab.count(css(".part")) == 0 and not tab.screen().contains(unread)
+  tab.reload()
   expect news(tab) == unread
   tab.click("Add Hare 1 TB")
   expect not tab.screen().contains(unread)

@@ -37,6 +37,9 @@ pub live has_saved_build = @saved.found is not none
 pub live can_undo = @history.can_undo()
 pub live can_redo = @history.can_redo()
 
+// Whether the first example is standing in for a saved build that couldn't be read.
+pub live is_stand_in = @saved.is_unreadable and not @has_saved_build
+
 fn checked_code(text: Str) -> Text? {
   if build_code.read(text) is none { none } else { text }
 }
@@ -66,7 +69,9 @@ pub fn consider(change: Change?) { @considered = change }
 
 pub fn start_from(next: Build, message: Str) {
   select(none)
-  if next != @build { save(next, [Remark { tone: :plain, text: message }]) }
+
+  // A stand-in isn't saved, so choosing that very build is still a change.
+  if next != @build or @is_stand_in { save(next, [Remark { tone: :plain, text: message }]) }
 }
 
 fn save(next: Build, take remarks: List<Remark>) {

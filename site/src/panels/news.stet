@@ -11,6 +11,10 @@ pub view News() {
         :blocked(reason) => <span class="remark" data-tone="off">{reason}</span>
         :open(remarks) => <Remarks remarks={remarks}/>
       }
+    } else if workshop.news.is_empty() and workshop.is_stand_in {
+      <span class="remark" data-tone="off">
+        "Your saved build couldn't be read, so this is an example."
+      </span>
     } else if workshop.news.is_empty() {
       <span class="muted">
         "Add parts from the shelves. Click or drag one in the case to move it."
