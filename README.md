@@ -11,11 +11,6 @@ only been tried in Chromium.
     stet prove
     stet test           # The page tests need Chromium.
 
-## Open questions
-
-- **Should a processor with no cooler be flagged as switched off?** Today it has no flag, since no
-  part is to blame. It says that it can't run until it has a cooler, and the build is unfinished.
-
 ## Using it
 
 - **Choose parts** from the shelves. Each says beforehand where it would go, and what it would
@@ -129,7 +124,8 @@ These are only tested:
   unfinished build is asked for.
 - The list's order and total, its lines for the case, the board and SATA cables, and that it has
   each part only once. So is all of the copied text but its warnings.
-- The forecasts, the lane map, the cables' routes, saving, links and Undo.
+- The forecasts, the lane map, the cables' routes, saving, links and Undo, and the message that a saved
+  build couldn't be read.
 - All that the page draws, how names and speeds are written, and the words for what a culprit did.
 
 ## Where the brief is silent
@@ -148,6 +144,8 @@ These are only tested:
 - An overload has one notice in the checkup, and one warning on the supply's line of the list. Each
   seated part tells of it in its details and its label for a screen reader, and then says how it would
   do with enough power. The drawing, the lane map and the forecasts give speeds as with enough power.
+- A processor with no cooler has no flag, since no part is to blame. It says that it can't run, and
+  the build is unfinished.
 - A part that's switched off still fills its socket, and its watts still count.
 - An M.2 socket under a card counts as covered, though on many real boards a flat drive fits there.
 - A card's or a drive's speed is that of its link. Half the lanes is shown as 50%, though a real
