@@ -84,7 +84,9 @@ pub fn details(machine: Machine, one: Seated) -> Remark {
   spec supply = machine.chassis.supply
   claim if demand(machine) > supply.watts {
     result.tone == :off
-      and result.text.starts_with("would switch off under load, since {supply.title} is overloaded. ")
+      and result.text.starts_with(
+        "would switch off under load, since {supply.title} is overloaded. "
+      )
   } else {
     result.tone == tone_of(machine, one) and result.text == condition(machine, one)
   }

@@ -143,6 +143,8 @@ spec fn is_beside(filled: Socket, socket: Socket) -> Bool {
 
 // The most that a processor can give a part in a socket that it feeds.
 spec fn feed(machine: Machine, chip: Processor, one: Seated) -> Speed {
+  opaque
+
   split_leaves(machine, one.seat.socket) else chip.lanes
 }
 
@@ -199,10 +201,8 @@ pub proof fn split_hides_no_share(machine: Machine, one: Seated, share: Share) {
   }
 
   if one.uses(share.affected) and split_leaves(machine, share.affected) is some(cap) {
-    prove machine.chassis.board == :continent and share.affected is :slot1 | :slot3 | :m2b
     prove cap.width <= share.cap.width and cap.rate <= share.cap.rate
     is_fed_by_processor(machine, one, share.affected)
-    prove any it in machine.seated { it.item.part == :processor(:ember) }
     prove feed(machine, :ember, one) == cap
   }
 }
@@ -244,6 +244,8 @@ spec fn is_fair(machine: Machine, one: Seated, limit: Limit) -> Bool {
 }
 
 spec fn is_guilty(machine: Machine, one: Seated, flag: Limit) -> Bool {
+  opaque
+
   match flag.cause {
     :wiring => any spot in one.spots() { spot.socket == flag.socket and spot.wiring == flag.cap }
     :processor(by) => machine.find(by) is not none
@@ -284,8 +286,24 @@ fn wiring_limits(one: Seated) -> List<Limit> {
 fn neighbor_limits(machine: Machine, one: Seated) -> List<Limit> {
   claim every limit in result { is_fair(machine, one, limit) }
   claim every other in machine.seated {
-    if neighbor_limit(one, other.item, split_leaves(machine, one.seat.socket)) is some(limit) {
-      result.has(limit)
+    if other.item.part is :processor(chip) and one.seat.is_direct {
+      result.has(Limit {
+        item: one.item,
+        socket: one.seat.socket,
+        cap: feed(machine, chip, one),
+        cause: :processor(other.item),
+      })
+    }
+  }
+
+  claim every other in machine.seated {
+    if (one.item.part, other.item.part) is (:processor(chip), :cooler(cooler))
+        and cooler.cools < chip.watts {
+      any limit in result {
+        limit.cause == :heat(other.item)
+          and is_throttled(limit.cap, chip, cooler)
+          and is_felt(limit.item, limit.cap)
+      }
     }
   }
 
