@@ -63,6 +63,12 @@ test "a cooler that doesn't fit isn't said to bring the processor back to full s
       + "Furnace 16 is left with no cooler. Puff 80 comes out."
   tab.click("Choose Gale Twin")
   tab.click(css("[data-seat=cpu]"))
+  expect tab.texts(css(".inspector > p")) == [
+    "It would switch off under load, since Spark 450 is overloaded. "
+      + "Even with enough power, it can't run until it has a cooler.",
+  ]
+  tab.click(css("[role=tab]", text: "Power"))
+  tab.click("Choose Dynamo 650")
   expect tab.texts(css(".inspector > p")) == ["It can't run until it has a cooler."]
 }
 
