@@ -119,6 +119,11 @@ test "a link opens with its split, and the checkup offers the free socket that m
   expect checkup(tab) == ["Ready to build"]
 }
 
+test "a culprit is offered an empty slot, before the card is offered the culprit's" {
+  tab = open_build("{base}_minnow.1.slot1_pigeon.1.slot3")
+  expect tab.texts(css(".fix")) == ["Move Pigeon 7 to PCIe 2"]
+}
+
 test "a card isn't offered a move out of a split that makes nothing faster" {
   tab = open_build("{base}_minnow.1.slot1_gazelle.1.m2b_hare.2.m2c")
   expect tab.texts(css(".finding h3, .fix")) == ["Minnow 50 is slowed from Gen 4 ×8 to Gen 4 ×4"]

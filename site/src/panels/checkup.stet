@@ -43,7 +43,7 @@ view FlagAdvice(finding: Finding) {
   for rival in rivals(workshop.build, finding) key rival.item {
     <p><b>{rival.item.title()}</b>" has {rival.seat.socket.label}, which is faster."</p>
   }
-  if @fixes.min_by(fix => fix.after.trouble()) is some(fix) {
+  if @fixes.min_by(fix => fix.cost()) is some(fix) {
     <FixButton fix={fix}/>
   } else {
     <small>"There's no easy move that mends this. Try different parts."</small>

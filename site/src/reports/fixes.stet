@@ -7,7 +7,10 @@ import ../rules/seating { loss }
 import ../rules/split { split_cap }
 import ./places { destinations }
 
-pub data Fix { item: Item, to: Socket, after: Build }
+// `is_second_choice` settles a tie between two moves that leave the same trouble.
+pub data Fix { item: Item, to: Socket, after: Build, is_second_choice: Bool }
+
+pub fn Fix.cost(self) -> ((Int, Int, Int), Bool) { (@after.trouble(), @is_second_choice) }
 
 // Either the flagged part or its culprit may move, but no part may be put on the bench.
 pub fn fix_flag(build: Build, flag: Limit) -> Fix? {
@@ -51,11 +54,10 @@ fn best_move(
   for item in movers {
     for spot in destinations(build.machine, item) {
       after = build.after(:move(item, spot.socket)) catch _ { continue }
-      fix = Fix { item, to: spot.socket, after }
-      if not is_mended(fix) or fix.after.bench.any(it => not build.bench.has(it)) { continue }
-      cost = (fix.after.trouble(), prefers_empty and not build.machine.is_free(spot))
-      if cost < least {
-        least = cost
+      is_second_choice = prefers_empty and not build.machine.is_free(spot)
+      fix = Fix { item, to: spot.socket, after, is_second_choice }
+      if is_mended(fix) and fix.after.bench.all(it => build.bench.has(it)) and fix.cost() < least {
+        least = fix.cost()
         best = fix
       }
     }
