@@ -20,8 +20,34 @@ only been tried in Chromium.
   Delete removes it, Escape puts it down, and Ctrl+Z undoes.
 - **Read the checkup.** It names what's responsible for each problem, and offers a move if it finds
   one that helps. Below the drawing is a map of the data lanes.
+- **Make it work** shows priced plans that mend the whole build, when single moves aren't enough.
 - **Take the list** by copying, downloading or printing it. The build is saved in your browser, and
   Share copies a link to it.
+
+## Make it work
+
+While a build has a flag, an overload or a part on the bench, the checkup offers Make it work. It
+shows plans, each of which seats every part, with no flag and no overload.
+
+- A plan may move any part or cable, and may swap the case, board, supply, cooler and processor. It
+  never swaps memory, cards or drives, and adds and removes nothing.
+- A processor is only swapped for one with more cores. One with graphics stays, unless the build has
+  a graphics card, seated or benched. A supply that's swapped in carries the draw at 90% of its rating
+  or less.
+- "Fewest swaps" has the fewest, and then the lowest total. "Lowest price" has the lowest total, and
+  then the fewest swaps. A plan that's both is shown once. Other ties go by the catalog's order.
+- Of the ways to arrange its parts, a plan takes one that moves the fewest parts, and then the fewest
+  cables. On a new board or in a new case, keeping a socket of the same name counts as not moving.
+- A plan's prices add up from the list's total. So a benched cooler or processor that's swapped adds
+  its own price as a benched part, and its swap adds the difference.
+- Looking changes nothing, and Use this plan is one step of Undo.
+- No plan swaps a part that has a Keep tick. Ticks aren't saved, shared or undone. One lasts while the
+  plans are closed, and clears when its part is replaced or removed, by any means.
+- If there's no plan, the page names each model of card, drive or stick of which leaving out one would
+  allow a plan, or leave no problem. That's judged on the build as it would then be, so without its
+  only graphics card, a processor with graphics stays.
+- Plans on show follow the ticks and the build. If another tab mends it, they give way to a line that
+  says so.
 
 ## Memory channels
 
@@ -40,8 +66,8 @@ Slots A1 and A2 are on channel A, and B1 and B2 are on channel B.
 ## The processor's lanes
 
 On a Continent Pro, PCIe 1, PCIe 3 and M.2 B share the processor's stated lanes. On every board, M.2 A
-has four of its own besides. The board's own shares keep those three within sixteen lanes, and an
-Ember 6G, which has eight, splits them further.
+has four of its own besides, so an Ember 6G says that it can only give M.2 A Gen 4 ×4. The board's own
+shares keep those three within sixteen lanes, and an Ember, which has eight, splits them further.
 
 - If PCIe 1 and one of the others are filled, each has four lanes. If all three are, PCIe 1 has four,
   and the others two each. If PCIe 1 is empty, or is the only one filled, there's no split. Any part
