@@ -144,3 +144,12 @@ test "two culprits that change places aren't said to slow a part afresh" {
   tab.press_in(css("[data-place=slot3]"), "enter")
   expect news(tab) == "Pigeon 7 moves to PCIe 3. Lark Studio moves to PCIe 1."
 }
+
+test "an Ember gives M.2 A four lanes, on any board" {
+  board = each("mainland", "continent")
+  expect checkup(open_build("townhouse.{board}.dynamo_ember.1.cpu_cheetah.1.m2a")) == [
+    "Cheetah 4 TB is slowed from Gen 5 ×4 to Gen 4 ×4",
+    "Ember 6G feeds M.2 A, and can only give it Gen 4 ×4.",
+    "Not finished yet",
+  ]
+}

@@ -141,10 +141,12 @@ spec fn is_beside(filled: Socket, socket: Socket) -> Bool {
   filled != socket and filled is :slot1 | :slot3 | :m2b
 }
 
-// The most that a processor can give a part in a socket that it feeds.
+// The most that a processor can give a part in a socket that it feeds. M.2 A has four lanes of its
+// own, of the processor's generation.
 spec fn feed(machine: Machine, chip: Processor, one: Seated) -> Speed {
   opaque
 
+  if one.seat.socket == :m2a { return Speed { width: 4, rate: chip.lanes.rate } }
   split_leaves(machine, one.seat.socket) else chip.lanes
 }
 
@@ -317,7 +319,7 @@ fn neighbor_limit(one: Seated, other: Item, split: Speed?) -> Limit? {
     (_, :processor(chip)) if one.seat.is_direct => Limit {
       item,
       socket,
-      cap: split else chip.lanes,
+      cap: split else lanes_for(chip, socket),
       cause: :processor(other),
     }
     (:processor(chip), :cooler(cooler)) if cooler.cools < chip.watts => Limit {
@@ -328,6 +330,11 @@ fn neighbor_limit(one: Seated, other: Item, split: Speed?) -> Limit? {
     }
     else => none
   }
+}
+
+// What a processor gives a socket that it feeds, outside a split.
+fn lanes_for(chip: Processor, socket: Socket) -> Speed {
+  if socket == :m2a { Speed { ..chip.lanes, width: 4 } } else { chip.lanes }
 }
 
 fn throttled(chip: Processor, cooler: Cooler) -> Speed {
