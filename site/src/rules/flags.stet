@@ -26,7 +26,7 @@ pub table Cause.item(self) -> Item? {
 // feel is called a flag.
 pub data Limit { item: Item, socket: Socket, cap: Speed, cause: Cause }
 
-fn is_felt(item: Item, cap: Speed) -> Bool {
+pub fn is_felt(item: Item, cap: Speed) -> Bool {
   claim result == (item.part.full_speed().held_to(cap) != item.part.full_speed())
 
   cap.width < item.part.full_speed().width or cap.rate < item.part.full_speed().rate
@@ -333,7 +333,7 @@ fn neighbor_limit(one: Seated, other: Item, split: Speed?) -> Limit? {
 }
 
 // What a processor gives a socket that it feeds, outside a split.
-fn lanes_for(chip: Processor, socket: Socket) -> Speed {
+pub fn lanes_for(chip: Processor, socket: Socket) -> Speed {
   if socket == :m2a { Speed { ..chip.lanes, width: 4 } } else { chip.lanes }
 }
 
