@@ -3,7 +3,7 @@ import fields
 import ../catalog/parts { Part }
 import ../catalog/sockets { Socket }
 import ../rules/build { Build }
-import ../rules/chassis { board_plugs }
+import ../rules/chassis { Chassis, board_plugs }
 import ../rules/flags { demand, flags_on, is_overloaded, watts_drawn }
 import ../rules/machine { Item, Machine, Seated }
 import ./findings { condition, missing }
@@ -81,6 +81,19 @@ spec fn lists_supply(line: Line, machine: Machine) -> Bool {
 }
 
 pub fn total(lines: [Line]) -> Int { lines.sum(line => line.price else 0) }
+
+// What a part adds to the total once it's seated.
+pub fn price_with_cables(part: Part) -> Int {
+  part.facts().price + data_cable_price * part.hookup_kinds().count(kind => kind == :sata)
+}
+
+// What the total would be, with all of these seated.
+pub fn total_with(chassis: Chassis, items: [Item]) -> Int {
+  chassis.case.price
+    + chassis.board.price
+    + chassis.supply.price
+    + items.sum(item => price_with_cables(item.part))
+}
 
 // Cards go in last, since they get in the way of everything else.
 table turn(part: Part) -> Int {

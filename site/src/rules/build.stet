@@ -125,7 +125,7 @@ fn priority(part: Part, board: Board) -> (Bool, Bool, Int) {
   )
 }
 
-fn Build.take_out(edit self, item: Item) {
+pub fn Build.take_out(edit self, item: Item) {
   @machine.unseat(item)
   @bench.retain(other => other != item)
 }

@@ -106,12 +106,12 @@ pub fn crowded_then(steps: [Step]) -> Build {
 
 // The page seats parts where they do no harm. This drops them anywhere, as a link may, and so has
 // far more flags. A part goes to the bench if the first seat that it tries won't do.
-pub fn scattered(seed: u32) -> Build {
+pub fn scattered(seed: u32, most: Int = 19) -> Build {
   var rng = random.new(seed)
   (case, supply) = (Case.all[rng.below(Case.all.size)], Supply.all[rng.below(Supply.all.size)])
   board = Board.all[rng.below(Board.all.size)]
   var build = Build(Chassis { case, board: :islet, supply }.with_board(board))
-  for _ in 0..rng.below(20) {
+  for _ in 0..rng.below(most + 1) {
     part = all_parts[rng.below(all_parts.size)]
     if build.items().any(item => replaces(part, item.part)) { continue }
     var liked: List<Socket> = Socket.all
