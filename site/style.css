@@ -2,6 +2,7 @@
 @import "./styles/frame.css";
 @import "./styles/cutaway.css";
 @import "./styles/panels.css";
+@import "./styles/planner.css";
 @import "./styles/sheets.css";
 
 @palette { color: #4fd1b5; gray: cool }

@@ -8,6 +8,7 @@ import ./panels/checkup { Checkup }
 import ./panels/inspector { Inspector }
 import ./panels/lane_map { LaneMap }
 import ./panels/news { News }
+import ./panels/planner { Planner }
 import ./panels/power { Power }
 import ./panels/shop { Shop }
 import ./panels/shopping_list { ShoppingList }
@@ -59,6 +60,7 @@ view Page() {
       <LaneMap/>
       <ShoppingList/>
     </main>
+    <Planner/>
     <dialog.ConfirmDialog/>
     <toasts.ToastList/>
     <tooltips.Tooltips/>

@@ -48,6 +48,10 @@ fn plain_text(code: Text) -> Text { code }
 
 pub fn make(change: Change) {
   next = @build.after(change) catch _ { return }
+  change_to(next)
+}
+
+pub fn change_to(next: Build) {
   if next != @build { save(next, effects(@build, next)) }
 }
 

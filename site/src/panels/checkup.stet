@@ -6,13 +6,15 @@ import ../reports/fixes { Fix, fix_benched, fix_flag }
 import ../reports/notices { Notice, notices }
 import ../rules/machine { Item }
 import ../workshop
+import ./planner { PlannerButton }
 import ./remarks { Remarks }
 
 pub view Checkup() {
   live shown = notices(workshop.build)
 
-  <section class="checkup" aria-label="Checkup" tabindex="-1">
+  <section class="checkup" id="checkup" aria-label="Checkup" tabindex="-1">
     <h2>"Checkup"</h2>
+    <PlannerButton/>
     for notice in @shown key (notice.topic.name, notice.topic.item()) {
       <NoticeCard notice={notice}/>
     }
@@ -46,7 +48,7 @@ view FlagAdvice(finding: Finding) {
   if @fixes.min_by(fix => fix.cost()) is some(fix) {
     <FixButton fix={fix}/>
   } else {
-    <small>"There's no easy move that mends this. Try different parts."</small>
+    <small>"There's no easy move that mends this. Try “Make it work”, above."</small>
   }
 }
 

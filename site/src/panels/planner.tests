@@ -1,0 +1,220 @@
+import test_tabs { BrowserTab, css, open_tab }
+import ../page_helpers { open_build, open_example, part_in }
+import ../rules/build_code
+import ../rules/examples { Example }
+
+with test_tabs
+
+const ledgers = "ledger.1.a2_ledger.2.b2"
+const orca = "orca.1.slot1.eight1.eight2.eight3"
+const both = "Fewest swaps and lowest price"
+const no_plan = "There's no plan that makes all of these parts work together."
+
+fn asked(take tab: BrowserTab) -> BrowserTab {
+  tab.click("Make it work")
+  tab
+}
+
+fn figures(tab: BrowserTab) -> List<Text> { tab.texts(css(".plan h3, .plan dl > div")) }
+
+fn steps(tab: BrowserTab, title: Str) -> List<Text> {
+  tab.texts(css(".plan[aria-label='{title}'] li"))
+}
+
+fn said(tab: BrowserTab) -> Text { tab.texts(css(".planner .summary")).join("") }
+fn checkup(tab: BrowserTab) -> List<Text> { tab.texts(css(".finding h3, .make-it-work")) }
+fn use_plan(tab: BrowserTab, title: Str) { tab.click(css(".plan[aria-label='{title}'] button")) }
+
+test "it's offered for a flag, an overload or a benched part, and for nothing else" {
+  (code, count) = each(
+    ("cottage.harbor.spark_cheetah.1.m2a", 1),
+    ("cottage.harbor.spark_furnace.1.cpu_marlin.1.slot1.eight1", 1),
+    ("cottage.harbor.spark_hare.1", 1),
+    ("cottage.harbor.spark_furnace.1.cpu", 0),
+  )
+  expect open_build(code).count(css(".make-it-work")) == count
+}
+
+test "a flag that no move mends points to it" {
+  expect open_example(:small_and_hot).texts(css(".finding small"))
+    == ["There's no easy move that mends this. Try “Make it work”, above."]
+}
+
+test "two plans are shown, and using one is one step of Undo" {
+  tab = asked(open_example(:small_and_hot))
+  expect figures(tab) == [
+    "Fewest swaps",
+    "Thimble to Cottage −$30",
+    "Spark 450 to Dynamo 650 +$30",
+    "Puff 80 to Brook 240 +$84",
+    "New total $1,804",
+    "Draw 506 W",
+    "Lowest price",
+    "Thimble to Cottage −$30",
+    "Islet Mini to Harbor Micro −$60",
+    "Spark 450 to Dynamo 650 +$30",
+    "Puff 80 to Brook 240 +$84",
+    "New total $1,744",
+    "Draw 506 W",
+  ]
+  expect steps(tab, "Lowest price") == [
+    "Brook 240 goes in Front mount, and connects to Fan 1 and Fan 2.",
+    "Everything else goes in the socket of the same name as now.",
+  ]
+  expect tab.texts(css(".total b")) == ["$1,720"]
+  use_plan(tab, "Lowest price")
+  expect checkup(tab) == ["Ready to build"] and figures(tab) == []
+  expect tab.texts(css(".total b")) == ["$1,744"]
+  tab.click("Undo")
+  expect tab.stored(:local, "build") == build_code.write(Example.small_and_hot.build())
+  expect tab.is_disabled("Undo") and figures(tab) == []
+}
+
+test "a plan that's best both ways is shown once, with what the bench adds" {
+  tab = asked(open_example(:out_of_plugs))
+  expect said(tab).starts_with("One plan has both the fewest swaps and the lowest price.")
+  expect figures(tab) == [
+    both,
+    "Spark 450 to Dynamo 650 +$30",
+    "From the bench: Granary 12 TB, with 1 SATA cable +$213",
+    "New total $871",
+    "Draw 168 W",
+  ]
+  expect steps(tab, both) == [
+    "Granary 12 TB goes in Bay 2, and connects to SATA 1 and Drive plug 3.",
+    "Everything else stays where it is.",
+  ]
+}
+
+test "two moves at once can mend what no one move does, with no swaps" {
+  tab = open_build(
+    "townhouse.mainland.thunder_blaze.1.cpu_breeze.1.mount.fan1_{ledgers}_{orca}_pigeon.1.slot4"
+      + "_courier.1.slot5_cheetah.1.m2a_gazelle.1.m2c_granary.1.bay3.sata4.power6"
+  )
+  expect tab.count(css(".fix")) == 0
+  tab.click("Make it work")
+  expect figures(tab) == [
+    "Fewest swaps", "No swaps $0", "New total $2,713", "Draw 556 W",
+    "Lowest price", "Thunder 1200 to Dynamo 650 −$160", "New total $2,553", "Draw 556 W",
+  ]
+  expect steps(tab, "Fewest swaps") == [
+    "Pigeon 7 moves from PCIe 4 to PCIe 3.",
+    "Gazelle 2 TB moves from M.2 C to M.2 B.",
+    "Everything else stays where it is.",
+  ]
+  expect steps(tab, "Lowest price")[2]
+    == "Granary 12 TB's cable moves from Drive plug 6 to Drive plug 1."
+  use_plan(tab, "Fewest swaps")
+  expect part_in(tab, "slot3") == "Pigeon 7" and part_in(tab, "m2b") == "Gazelle 2 TB"
+  expect checkup(tab) == ["Ready to build"]
+}
+
+test "a supply that's swapped in has a tenth to spare" {
+  tab = asked(
+    open_build(
+      "townhouse.mainland.spark_furnace.1.cpu_gale.1.mount.fan1_{ledgers}_hare.1.m2a_orca.1"
+    )
+  )
+  expect figures(tab) == [
+    "Fewest swaps",
+    "Spark 450 to Turbine 850 +$80",
+    "From the bench: Orca 80 +$899",
+    "New total $2,149",
+    "Draw 630 W",
+    "Lowest price",
+    "Mainland Plus to Harbor Micro −$90",
+    "Spark 450 to Turbine 850 +$80",
+    "From the bench: Orca 80 +$899",
+    "New total $2,059",
+    "Draw 630 W",
+  ]
+}
+
+test "a supply that stays need only not be overloaded" {
+  tab = asked(
+    open_build(
+      "townhouse.mainland.dynamo_furnace.1.cpu_breeze.1.mount.fan1_{ledgers}_hare.1.m2a_{orca}"
+    )
+  )
+  expect figures(tab)[..4]
+    == ["Fewest swaps", "Breeze Tower to Gale Twin +$56", "New total $2,099", "Draw 630 W"]
+}
+
+const ember = "cottage.harbor.dynamo_ember.1.cpu_puff.1.mount.fan1_{ledgers}"
+
+test "an Ember gives way if there's a graphics card" {
+  tab = asked(open_build("{ember}_marlin.1.slot1.eight1_gazelle.1.m2a"))
+  expect figures(tab) == [
+    "Fewest swaps",
+    "Puff 80 to Breeze Tower +$14",
+    "Ember 6G to Blaze 8 +$160",
+    "New total $1,291",
+    "Draw 382 W",
+    "Lowest price",
+    "Dynamo 650 to Spark 450 −$30",
+    "Puff 80 to Breeze Tower +$14",
+    "Ember 6G to Blaze 8 +$160",
+    "New total $1,261",
+    "Draw 382 W",
+  ]
+}
+
+test "an Ember stays if there's none, so a Cheetah has to be left out" {
+  tab = asked(open_build("{ember}_cheetah.1.m2a"))
+  expect said(tab) == "{no_plan} Leaving out one Cheetah 4 TB would be enough."
+    and figures(tab) == []
+  expect tab.texts(css(".finding > p")).has("Ember 6G feeds M.2 A, and can only give it Gen 4 ×4.")
+}
+
+test "what's on show follows another tab" {
+  (first, second) = (asked(open_example(:giant_card)), open_tab("/"))
+  expect said(first)
+    == "{no_plan} Leaving out any one of these would be enough: "
+      + "Leviathan 90, Courier 10G and Lark Studio."
+  second.click("Examples")
+  second.click("A sensible first build")
+  expect said(first) == "This build has nothing left to mend." and figures(first) == []
+  second.click("Examples")
+  second.click("One plug short")
+  use_plan(first, both)
+  expect second.texts(css(".total b")) == ["$871"]
+}
+
+test "a missing part stays missing" {
+  tab = asked(open_build("cottage.harbor.spark_leviathan.1"))
+  expect figures(tab) == [
+    both,
+    "Cottage to Townhouse +$36",
+    "Harbor Micro to Continent Pro +$320",
+    "Spark 450 to Turbine 850 +$80",
+    "From the bench: Leviathan 90 +$1,799",
+    "New total $2,452",
+    "Draw 600 W",
+  ]
+  expect steps(tab, both) == ["Leviathan 90 goes in PCIe 1, and connects to 16-pin plug."]
+  use_plan(tab, both)
+  expect checkup(tab) == ["Not finished yet"]
+}
+
+test "it works by keyboard, and the focus is never lost" {
+  tab = open_example(:out_of_plugs)
+  tab.press_in("Make it work", "enter")
+  tab.press("escape")
+  expect figures(tab) == [] and tab.is_focused("Make it work") and tab.is_disabled("Undo")
+  tab.press("enter")
+  tab.press_in("Use this plan", "enter")
+  expect checkup(tab) == ["Ready to build"] and tab.is_focused(css(".checkup"))
+  tab.press("ctrl+z")
+  expect tab.texts(css(".total b")) == ["$628"]
+}
+
+test "the plans fit a phone" {
+  tab = open_example(:small_and_hot)
+  tab.resize(360, 640)
+  tab.click("Make it work")
+  box = tab.bounding_box(css(".planner"))
+  expect box.x >= 0.0 and box.x + box.width <= 360.0 and box.y + box.height <= 640.0
+  expect not tab.overflows_horizontally(css(".planner"))
+  use_plan(tab, "Lowest price")
+  expect checkup(tab) == ["Ready to build"]
+}
