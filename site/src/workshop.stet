@@ -8,6 +8,7 @@ import ./reports/words { Remark }
 import ./rules/build { Build, Change }
 import ./rules/build_code
 import ./rules/examples { Example }
+import ./rules/kits { Piece, kit_of }
 import ./rules/machine { Item }
 
 const first_build = build_code.write(Example.vanishing_drive.build())
@@ -29,6 +30,9 @@ var picked: Item? = none
 
 // The change that the pointer is resting on, which the drawing previews.
 pub var considered: Change? = none
+
+// The parts that no plan may swap. Each is in the build.
+pub var kept = List<Piece>()
 
 pub live build = build_code.read(@saved.value) else panic("an unchecked code was saved")
 pub live machine = @build.machine
@@ -71,6 +75,10 @@ pub fn select(item: Item?) {
 
 pub fn consider(change: Change?) { @considered = change }
 
+pub fn keep(piece: Piece, is_kept: Bool) {
+  @kept = kit_of(@build).pieces().filter(it => if it == piece { is_kept } else { @kept.has(it) })
+}
+
 pub fn start_from(next: Build, message: Str) {
   select(none)
 
@@ -89,6 +97,9 @@ fn announce(take remarks: List<Remark>) {
 
   // A later part may get the number of one that has gone, and mustn't come up selected.
   select(@selected)
+
+  // Nor may a part that has been replaced come back ticked.
+  @kept = kit_of(@build).pieces().filter(piece => @kept.has(piece))
 }
 
 pub fn step_back() {

@@ -18,3 +18,7 @@
 .plan .totals > :first-child > * { font-size: 1.1rem; font-weight: 700 }
 .plan ul { flex: 1; font-size: .88rem }
 .plan li + li { margin-top: .25rem }
+
+.ticks { display: flex; flex-flow: row wrap; gap: .4rem; margin: .6rem 0 0; padding: 0; border: 0 }
+.ticks legend { margin-bottom: .4rem; padding: 0; font-size: .88rem; font-weight: 400; color: var(--soft) }
+.ticks label { margin: 0; padding: .45rem .6rem; border-radius: 7px; font-size: .88rem; background: var(--panel) }

@@ -3,6 +3,7 @@ import icons { Icon }
 import widgets/dialog
 import ../reports/plan_words { Figure, costs, moves, summary, the_rest, titled_plans, totals }
 import ../reports/plans { Plan, answer, has_problem }
+import ../rules/kits { kit_of }
 import ../workshop
 
 var is_open = false
@@ -32,7 +33,7 @@ fn choose(plan: Plan) {
 }
 
 view PlanDialog() {
-  live shown = answer(workshop.build, [])
+  live shown = answer(workshop.build, workshop.kept)
 
   <dialog.Dialog class="planner" aria-label="Plans for this build" on.close={close()}>
     <header>
@@ -41,11 +42,28 @@ view PlanDialog() {
         <Icon name={icons.x}/>
       </button>
     </header>
-    <p class="summary" role="status">{summary(@shown, []).join(" ")}</p>
+    if @shown is not :nothing_to_mend { <Ticks/> }
+    <p class="summary" role="status">{summary(@shown, workshop.kept).join(" ")}</p>
     <div class="plans">
       for entry in titled_plans(@shown) key entry.0 { <PlanCard title={entry.0} plan={entry.1}/> }
     </div>
   </dialog.Dialog>
+}
+
+view Ticks() {
+  <fieldset class="ticks">
+    <legend>"Set on a part? No plan swaps one that's ticked."</legend>
+    for piece in kit_of(workshop.build).pieces() key piece.name {
+      <label>
+        <input
+          type="checkbox"
+          checked={workshop.kept.has(piece)}
+          on.change={workshop.keep(piece, checked)}
+        />
+        "Keep {piece.title()}"
+      </label>
+    }
+  </fieldset>
 }
 
 view PlanCard(title: Str, plan: Plan) {

@@ -218,3 +218,61 @@ test "the plans fit a phone" {
   use_plan(tab, "Lowest price")
   expect checkup(tab) == ["Ready to build"]
 }
+
+fn ticked(tab: BrowserTab) -> List<Text> {
+  tab.texts(css(".ticks label")).filter(label => tab.is_checked(label))
+}
+
+test "the plans follow the ticks, which change nothing else" {
+  tab = asked(open_example(:small_and_hot))
+  expect tab.texts(css(".ticks label"))
+    == ["Keep Thimble", "Keep Islet Mini", "Keep Spark 450", "Keep Puff 80", "Keep Furnace 16"]
+  expect ticked(tab) == []
+  tab.click("Keep Islet Mini")
+  expect tab.texts(css(".plan h3, .plan .totals dd")) == [both, "$1,804", "506 W"]
+  tab.press_in("Keep Thimble", "space")
+  expect figures(tab) == [] and tab.is_focused("Keep Thimble")
+  expect said(tab)
+    == "{no_plan} Leaving out one part isn't enough. "
+      + "Thimble and Islet Mini are ticked to keep, so no plan may swap them."
+  expect tab.stored(:local, "build") == build_code.write(Example.small_and_hot.build())
+  tab.click("Close the plans")
+  expect tab.is_disabled("Undo")
+  tab.click("Make it work")
+  tab.click("Keep Thimble")
+  expect ticked(tab) == ["Keep Islet Mini"] and tab.count(css(".plan")) == 1
+  tab.reload()
+  expect ticked(asked(tab)) == []
+}
+
+test "the parts to leave out are found under the same ticks" {
+  tab = asked(open_example(:out_of_plugs))
+  tab.click("Keep Spark 450")
+  expect said(tab)
+    == "{no_plan} Leaving out any one of these would be enough: "
+      + "Octopus 8, Satchel 2 TB and Granary 12 TB. Spark 450 is ticked to keep, so no plan may swap it."
+}
+
+test "a tick clears when its part is replaced, and Undo doesn't bring it back" {
+  tab = asked(open_example(:small_and_hot))
+  for label in [
+    "Keep Puff 80", "Keep Thimble", "Close the plans", "Coolers", "Choose Gale Twin",
+    "Make it work",
+  ] {
+    tab.click(label)
+  }
+
+  expect ticked(tab) == ["Keep Thimble"] and tab.is_visible("Keep Gale Twin")
+  for label in ["Close the plans", "Undo", "Make it work"] { tab.click(label) }
+  expect ticked(tab) == ["Keep Thimble"] and tab.is_visible("Keep Puff 80")
+}
+
+test "ticks aren't shared with another tab, but clear when it replaces their part" {
+  (first, second) = (asked(open_example(:small_and_hot)), open_tab("/"))
+  first.click("Keep Thimble")
+  first.click("Keep Spark 450")
+  second.click("Examples")
+  second.click("One plug short")
+  second.click("Undo")
+  expect ticked(first) == ["Keep Spark 450"] and ticked(asked(second)) == []
+}
