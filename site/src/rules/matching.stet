@@ -14,12 +14,59 @@ data Footprint { filled: SocketSet = SocketSet(), barred: SocketSet = SocketSet(
 
 data Picks { sockets: List<Socket> = [], cost: Int = 0 }
 
+// A different socket from each menu, none of which bars another.
+pub spec fn is_way(menus: [List<Choice>], way: [Socket]) -> Bool {
+  way.size == menus.size
+    and way.all_distinct(socket => socket)
+    and (every at in 0..way.size { offers(menus[at], way[at], way) })
+}
+
+pub spec fn offers(menu: [Choice], socket: Socket, way: [Socket]) -> Bool {
+  any choice in menu {
+    choice.socket == socket and (every it in way { not choice.bars.has(it) })
+  }
+}
+
+// Whether the rest of this way, from `at` on, is still open.
+spec fn leads_to(footprint: Footprint, way: [Socket], at: Int) -> Bool {
+  (every i, socket in way {
+    not footprint.barred.has(socket) and (i < at or not footprint.filled.has(socket))
+  })
+    and (every socket: Socket {
+      if footprint.filled.has(socket) { way.has(socket) }
+    })
+}
+
 // A socket for each menu, in order, or none if there's no way.
 pub fn cheapest(menus: [List<Choice>]) -> List<Socket>? {
+  claim every way: List<Socket> {
+    if is_way(menus, way) { result is not none }
+  }
+
   var ways = Map<Footprint, Picks>()
   ways[Footprint {}] = Picks {}
   later = footprints_after(menus)
-  for at, menu in menus { ways = extended(ways, menu, later[at]) }
+  for at, menu in menus {
+    invariant every way: List<Socket> {
+      if is_way(menus, way) {
+        any footprint, _ in ways { leads_to(footprint, way, at) }
+      }
+    }
+
+    next = extended(ways, menu, later[at])
+    prove every way: List<Socket> {
+      every from, _ in ways {
+        if is_way(menus, way) and leads_to(from, way, at) {
+          any footprint, _ in next { leads_to(footprint, way, at + 1) }
+        }
+      }
+    } by {
+      no_way_is_lost(next, from, menu, later[at], way, at)
+    }
+
+    ways = next
+  }
+
   ways.values().min_by(picks => picks.cost)?.sockets
 }
 
@@ -28,9 +75,17 @@ fn extended(
   menu: [Choice],
   later: Footprint,
 ) -> Map<Footprint, Picks> {
+  claim every footprint, _ in ways { has_steps(result, footprint, menu, later) }
+
   var next = Map<Footprint, Picks>()
   for footprint, picks in ways {
-    for choice in menu {
+    invariant every done, _ in ways { _rest.has(done) or has_steps(next, done, menu, later) }
+
+    spec earlier = next
+    for at, choice in menu {
+      invariant every it, _ in earlier { next.has(it) }
+      invariant has_steps(next, footprint, menu[..at], later)
+
       if not footprint.allows(choice) { continue }
       (grown, cost) = (footprint.plus(choice).as_felt_by(later), picks.cost + choice.cost)
       if next.get(grown) is some(rival) and rival.cost <= cost { continue }
@@ -39,6 +94,36 @@ fn extended(
   }
 
   next
+}
+
+spec fn has_steps(
+  next: Map<Footprint, Picks>,
+  from: Footprint,
+  menu: [Choice],
+  later: Footprint,
+) -> Bool {
+  every choice in menu {
+    if from.allows(choice) { next.has(from.plus(choice).as_felt_by(later)) }
+  }
+}
+
+proof fn no_way_is_lost(
+  next: Map<Footprint, Picks>,
+  from: Footprint,
+  menu: [Choice],
+  later: Footprint,
+  way: [Socket],
+  at: Int,
+) {
+  require 0 <= at < way.size and way.all_distinct(socket => socket) and offers(menu, way[at], way)
+  require leads_to(from, way, at) and has_steps(next, from, menu, later)
+  claim any footprint, _ in next { leads_to(footprint, way, at + 1) }
+
+  prove every choice in menu {
+    if choice.socket == way[at] and (every it in way { not choice.bars.has(it) }) {
+      from.allows(choice) and leads_to(from.plus(choice).as_felt_by(later), way, at + 1)
+    }
+  }
 }
 
 // For each menu, all that the menus after it could fill or bar.
@@ -55,7 +140,7 @@ fn footprints_after(menus: [List<Choice>]) -> List<Footprint> {
 fn Footprint.allows(self, choice: Choice) -> Bool {
   not @filled.has(choice.socket)
     and not @barred.has(choice.socket)
-    and @filled.within(choice.bars) == SocketSet()
+    and @filled.within(choice.bars).is_empty()
 }
 
 fn Footprint.plus(self, choice: Choice) -> Footprint {

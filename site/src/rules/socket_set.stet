@@ -3,8 +3,13 @@ import ../catalog/sockets { Socket }
 
 // It has a bit for each socket. They're in two halves, since a u64 is slow in a browser.
 pub type SocketSet { low: u32, high: u32 }
+  claim @high < 1 << (Socket.all.size - 32)
 
-pub fn SocketSet.new() -> SocketSet { SocketSet { low: 0, high: 0 } }
+pub fn SocketSet.new() -> SocketSet {
+  claim every it: Socket { not result.has(it) }
+
+  SocketSet { low: 0, high: 0 }
+}
 
 pub fn SocketSet.has(self, socket: Socket) -> Bool {
   at = Int(socket)
@@ -12,6 +17,8 @@ pub fn SocketSet.has(self, socket: Socket) -> Bool {
 }
 
 pub fn SocketSet.plus(self, socket: Socket) -> SocketSet {
+  claim every it: Socket { result.has(it) == (@has(it) or it == socket) }
+
   at = Int(socket)
   if at < 32 {
     SocketSet { ..self, low: @low | (u32(1) << at) }
@@ -21,17 +28,29 @@ pub fn SocketSet.plus(self, socket: Socket) -> SocketSet {
 }
 
 pub fn SocketSet.of(sockets: [Socket]) -> SocketSet {
+  claim every it: Socket { result.has(it) == sockets.has(it) }
+
   var set = SocketSet()
   for socket in sockets { set = set.plus(socket) }
   set
 }
 
 pub fn SocketSet.union(self, other: SocketSet) -> SocketSet {
+  claim every it: Socket { result.has(it) == (@has(it) or other.has(it)) }
+
   SocketSet { low: @low | other.low, high: @high | other.high }
 }
 
 pub fn SocketSet.within(self, other: SocketSet) -> SocketSet {
+  claim every it: Socket { result.has(it) == (@has(it) and other.has(it)) }
+
   SocketSet { low: @low & other.low, high: @high & other.high }
+}
+
+pub fn SocketSet.is_empty(self) -> Bool {
+  claim result == (every it: Socket { not @has(it) })
+
+  @low == 0 and @high == 0
 }
 
 test "it agrees with lists of sockets" (ours: List<Socket>, theirs: List<Socket>) {
