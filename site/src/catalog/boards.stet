@@ -98,6 +98,9 @@ fn paired_memory(transfers: Size) -> List<Share> {
 
 // The top of every board is laid out alike.
 fn Board.common_spots(self, memory_slots: [Socket]) -> List<Spot> {
+  claim result.map(spot => spot.socket)
+    == [Socket.cpu, :mount, :fan1, :fan2, :sata1, :sata2] + memory_slots
+
   (center, edge) = (@processor_center(), @rect.right())
   var spots: List<Spot> = [
     Spot { socket: :cpu, rect: Rect.around(center, 44, 44) },

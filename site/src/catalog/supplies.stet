@@ -28,9 +28,13 @@ table plug_width(kind: Kind) -> Int {
 // The plugs are in a row along the top of the supply's `body`.
 pub fn Supply.spots(self, body: Rect) -> List<Spot> {
   claim every spot in result { @plug_count(spot.socket.kind) > 0 }
+  claim result.all_distinct(spot => spot.socket)
 
   var spots = List<Spot>(), x = body.x + 4
-  for socket in Socket.all {
+  for at, socket in Socket.all {
+    invariant spots.all_distinct(spot => spot.socket)
+      and (every spot in spots { Int(spot.socket) < at })
+
     if spots.count(spot => spot.socket.kind == socket.kind) < @plug_count(socket.kind) {
       spots.push(Spot { socket, rect: Rect(x, body.y + 3, plug_width(socket.kind), 12) })
       x += plug_width(socket.kind) + 2

@@ -15,6 +15,9 @@ pub const board_plugs: List<Socket> = [:main, :eps]
 pub fn Chassis.supply_body(self) -> Rect { Rect(-2, @case.inside.bottom() - 64, 194, 60) }
 
 pub fn Chassis.spots(self) -> List<Spot> {
+  // A socket's name stands for just one place.
+  claim result.all_distinct(spot => spot.socket)
+
   // No board holds its processor back.
   claim every spot in result {
     if spot.socket == :cpu { spot.wiring is none and not spot.is_direct }

@@ -209,6 +209,19 @@ pub proof fn split_hides_no_share(machine: Machine, one: Seated, share: Share) {
   }
 }
 
+// Nor does a split ever slow a part without a flag.
+pub proof fn split_is_never_hidden(machine: Machine, one: Seated, socket: Socket) {
+  require machine.seated.has(one) and one.uses(socket) and flags_on(machine, one) returns _
+  claim if split_leaves(machine, socket) is some(cap) and is_felt(one.item, cap) {
+    not flags_on(machine, one).is_empty()
+  }
+
+  if split_leaves(machine, socket) is some(cap) {
+    is_fed_by_processor(machine, one, socket)
+    prove feed(machine, :ember, one) == cap
+  }
+}
+
 // A processor keeps its cores, and gives up 10 MHz for each watt that its cooler can't take away.
 spec fn is_throttled(speed: Speed, chip: Processor, cooler: Cooler) -> Bool {
   speed.width == chip.cores and chip.mhz - speed.rate == 10 * max(0, chip.watts - cooler.cools)

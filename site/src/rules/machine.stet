@@ -58,6 +58,10 @@ pub type Machine {
   claim every one in @seated {
     every other in @seated { not one.lies_over(other) }
   }
+  // The same, a socket at a time, so that a proof about one needn't know about the rest.
+  claim every one in @seated, other in @seated {
+    not one.covers(other.seat) and (every spot in other.hookups { not one.covers(spot) })
+  }
   // Every part fits, and has all of its cables.
   claim every one in @seated { is_installed(one, @chassis, @spots) }
   // No part is seated twice, so a flag's culprit is just one of them.
