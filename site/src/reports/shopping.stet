@@ -37,6 +37,8 @@ pub fn shopping_list(build: Build) -> List<Line> {
     any line in result { line.title == item.title() and line.price is none }
   }
 
+  claim sum_of(result) == price_of(build.machine.chassis, build.machine.seated.map(one => one.item))
+
   machine = build.machine
   chassis_lines(machine)
     + seated_lines(machine)
@@ -80,15 +82,37 @@ spec fn lists_supply(line: Line, machine: Machine) -> Bool {
     }
 }
 
-pub fn total(lines: [Line]) -> Int { lines.sum(line => line.price else 0) }
+pub fn total(lines: [Line]) -> Int {
+  claim result == sum_of(lines)
+
+  lines.sum(line => line.price else 0)
+}
+
+spec fn sum_of(lines: [Line]) -> Int { lines.sum(line => line.price else 0) }
+
+// A computer costs what its case, board, supply and parts do, with $4 for each SATA drive's cable.
+pub spec fn price_of(chassis: Chassis, items: [Item]) -> Int {
+  chassis.case.price
+    + chassis.board.price
+    + chassis.supply.price
+    + items.sum(item => part_price(item.part))
+}
+
+spec fn part_price(part: Part) -> Int {
+  part.facts().price + if part is :drive(drive) and drive.shape != :stick { 4 } else { 0 }
+}
 
 // What a part adds to the total once it's seated.
 pub fn price_with_cables(part: Part) -> Int {
+  claim result == part_price(part)
+
   part.facts().price + data_cable_price * part.hookup_kinds().count(kind => kind == :sata)
 }
 
 // What the total would be, with all of these seated.
 pub fn total_with(chassis: Chassis, items: [Item]) -> Int {
+  claim result == price_of(chassis, items)
+
   chassis.case.price
     + chassis.board.price
     + chassis.supply.price
@@ -106,6 +130,7 @@ table turn(part: Part) -> Int {
 
 fn chassis_lines(machine: Machine) -> List<Line> {
   claim any line in result { lists_supply(line, machine) }
+  claim sum_of(result) == price_of(machine.chassis, [])
 
   (case, board, supply) = (machine.chassis.case, machine.chassis.board, machine.chassis.supply)
   overload = "It would switch off under load, since the parts draw {watts_drawn(machine)} W."
@@ -133,6 +158,8 @@ fn seated_lines(machine: Machine) -> List<Line> {
     any line in result { lists_part(line, machine, one) }
   }
 
+  claim sum_of(result) == machine.seated.sum(one => part_price(one.item.part))
+
   in_order = machine.seated.sorted_by(one => (turn(one.item.part), Int(one.seat.socket)))
   var lines = List<Line>()
   for at, one in in_order {
@@ -140,6 +167,9 @@ fn seated_lines(machine: Machine) -> List<Line> {
       any line in lines { lists_part(line, machine, done) }
     }
 
+    invariant sum_of(lines) == in_order[..at].sum(done => part_price(done.item.part))
+
+    proof pays_for_its_cable(machine, one)
     lines.push(seated_line(machine, one))
     lines += data_cable_lines(one)
   }
@@ -162,6 +192,8 @@ fn seated_line(machine: Machine, one: Seated) -> Line {
 }
 
 fn data_cable_lines(one: Seated) -> List<Line> {
+  claim sum_of(result) == 4 * one.hookups.count(spot => spot.socket.kind == :sata)
+
   one.hookups.filter(spot => spot.socket.kind == :sata).map(port => Line {
     title: "SATA data cable",
     noun: "for {one.item.title()}",

@@ -461,7 +461,7 @@ pub spec fn demand(machine: Machine) -> Int {
   40 + machine.seated.sum(one => rated_watts(one.item.part))
 }
 
-spec fn rated_watts(part: Part) -> Int {
+pub spec fn rated_watts(part: Part) -> Int {
   match part {
     :processor(chip) => chip.watts
     :cooler(cooler) => if cooler.is_liquid { 15 } else { 5 }

@@ -1,7 +1,8 @@
 import ./build_code
 
 fn kits(code: Str, kept: [Piece] = []) -> List<Kit> {
-  allowed_kits(build_code.read(code) else panic("a bad code"), kept)
+  build = build_code.read(code) else panic("a bad code")
+  allowed_kits(kit_of(build), build.items(), kept)
 }
 
 fn processors(code: Str) -> List<Processor> {
