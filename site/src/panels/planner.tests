@@ -276,3 +276,44 @@ test "ticks aren't shared with another tab, but clear when it replaces their par
   second.click("Undo")
   expect ticked(first) == ["Keep Spark 450"] and ticked(asked(second)) == []
 }
+
+// A Lighthouse with all of these on its bench.
+fn benched(models: Str) -> Text {
+  names = models.words().list()
+  var code = "lighthouse.continent.thunder"
+  for at, name in names {
+    code.add("_{name}.{names[..at + 1].count(it => it == name)}")
+  }
+
+  code
+}
+
+test "the largest and the slowest builds get their answers" {
+  set_time_limit(2m)
+  (models, ending) = each(
+    // There are 30 parts, and every model could be the one to leave out.
+    (
+      "minnow marlin pigeon lark heron courier octopus gazelle cheetah jotter ledger almanac satchel granary"
+        + " hare".repeat(14),
+      "Leaving out one part isn't enough.",
+    ),
+    // There are nearly enough sockets, so counting them rules out few kits.
+    (
+      "minnow marlin pigeon lark heron hare gazelle cheetah jotter ledger almanac satchel granary",
+      "Leaving out one part isn't enough.",
+    ),
+    // Every slot, bay, port and drive plug is needed.
+    (
+      "minnow pigeon heron courier hare gazelle"
+        + " jotter".repeat(4)
+        + " satchel granary".repeat(3),
+      "with enough power.",
+    ),
+  )
+  expect said(asked(open_build(benched("ember puff {models}")))).ends_with(ending)
+}
+
+test "random clicking among the plans never breaks the page" {
+  set_time_limit(3m)
+  asked(open_example(:small_and_hot)).run_random_steps(30)
+}
