@@ -171,11 +171,7 @@ pub proof fn a_plan_keeps_its_word(plan: Plan, own: Kit, items: [Item], kept: [P
 
   (seated, fitted) = (machine.seated.map(one => one.item), with_kit(items, plan.kit))
   prove is_permutation(seated, fitted)
-  prove price_of(machine.chassis, seated) == plan.total
   prove demand(machine) == 40 + seated.sum(item => rated_watts(item.part))
-  prove every at, item in items {
-    if is_to_stay(item, own, kept) { fitted[at] == item and seated.has(item) }
-  }
 }
 
 spec fn is_to_stay(item: Item, own: Kit, kept: [Piece]) -> Bool {

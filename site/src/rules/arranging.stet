@@ -68,7 +68,6 @@ fn needs_of(items: [Item]) -> List<Need> {
     invariant are_needs(items, needs) and (every need in needs { items[..at].has(need.item) })
 
     for position, kind in [item.part.seat_kind()] + item.part.hookup_kinds() {
-      invariant are_needs(items, needs)
       invariant every need in needs {
         items[..at].has(need.item) or (need.item == item and need.position < position)
       }

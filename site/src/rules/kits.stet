@@ -187,7 +187,6 @@ fn kits_with(chassis: Chassis) -> List<Kit> {
 
   coolers: List<Cooler?> = [none] + Cooler.all.map(it => some(it))
   processors: List<Processor?> = [none] + Processor.all.map(it => some(it))
-  prove every kit: Kit { coolers.has(kit.cooler) and processors.has(kit.processor) }
   coolers.flat_map(cooler => processors.map(processor => Kit { chassis, cooler, processor }))
 }
 

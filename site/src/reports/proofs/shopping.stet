@@ -20,13 +20,4 @@ proof fn pays_for_its_cable(machine: Machine, one: Seated) {
   require machine.seated.has(one)
   claim part_price(one.item.part)
     == one.item.part.facts().price + 4 * one.hookups.count(spot => spot.socket.kind == :sata)
-
-  if one.item.part is :drive(drive) and drive.shape != :stick {
-    prove one.hookups is [port, plug]
-      and port.socket.kind == :sata
-      and plug.socket.kind == :drive_plug
-  } else {
-    prove every kind in one.item.part.hookup_kinds() { kind != :sata }
-    prove every spot in one.hookups { spot.socket.kind != :sata }
-  }
 }

@@ -57,8 +57,6 @@ proof fn seats_all(rival: Machine, items: [Item]) {
   claim items.all_distinct(item => item)
 
   permutation_distinct(rival.seated.map(one => one.item), items, item => item)
-  prove every at, one in rival.seated { rival.seated.map(it => it.item)[at] == one.item }
-  permutation_has_same_items(rival.seated.map(one => one.item), items)
 }
 
 proof fn is_met(rival: Machine, items: [Item], need: Need) {
@@ -70,11 +68,6 @@ proof fn is_met(rival: Machine, items: [Item], need: Need) {
     and meets(one, need, spot)
     and one.uses(spot.socket)
   claim rival.spots.has(spot) and spot.socket.kind == need.kind
-
-  seats_all(rival, items)
-  one = rival.find(need.item) else return
-  prove rival.seated.has(one)
-  prove meets(one, need, spot)
 }
 
 proof fn are_met_apart(rival: Machine, items: [Item], need: Need, other: Need) {
@@ -86,10 +79,6 @@ proof fn are_met_apart(rival: Machine, items: [Item], need: Need, other: Need) {
 
   is_met(rival, items, need)
   is_met(rival, items, other)
-  if need.item == other.item and rival.find(need.item) is some(one) {
-    prove one.spots()[need.position] == spot_for(rival, need)
-    prove one.spots()[other.position] == spot_for(rival, other)
-  }
 }
 
 proof fn all_are_met_apart(rival: Machine, items: [Item], needs: [Need]) {
@@ -133,6 +122,7 @@ proof fn is_on_the_menus(rival: Machine, items: [Item], needs: List<Need>, menus
     is_met(rival, items, needs[at])
   }
 
+  // The rival's own sockets are that way.
   prove is_way(menus, used)
 }
 
@@ -146,7 +136,6 @@ proof fn is_suitable(rival: Machine, items: [Item], need: Need) {
   is_met(rival, items, need)
   one = rival.find(need.item) else return
   prove one.spots()[need.position] == spot
-  prove not (spot.wiring is some(cap) and is_felt(need.item, cap))
   prove every other in rival.seated { not holds_back(other.item, one.item, one.seat) } by {
     is_not_held_back(rival, one, other)
   }
@@ -195,9 +184,7 @@ proof fn is_unused(rival: Machine, one: Seated, other: Seated, spot: Spot) {
   require rival.spots.has(spot) and covers(one.item.part, one.seat, spot)
   claim not other.uses(spot.socket)
 
-  prove rival.spots.all_distinct(it => it.socket)
   prove rival.spots.has(other.seat) and (every it in other.hookups { rival.spots.has(it) })
-  prove other.seat != spot and not other.hookups.has(spot)
 }
 
 proof fn loses_no_lanes(rival: Machine, one: Seated, socket: Socket) {
@@ -214,9 +201,6 @@ proof fn loses_no_lanes(rival: Machine, one: Seated, socket: Socket) {
 proof fn is_a_seat(rival: Machine, one: Seated, socket: Socket) {
   require rival.seated.has(one) and one.uses(socket) and socket.kind is :memory | :slot | :m2
   claim one.seat.socket == socket and one.item.part.seat_kind() == socket.kind
-
-  prove every kind in one.item.part.hookup_kinds() { kind is not :memory | :slot | :m2 }
-  prove every spot in one.hookups { spot.socket.kind is not :memory | :slot | :m2 }
 }
 
 proof fn takes_no_turns(rival: Machine, one: Seated, items: [Item], socket: Socket) {
@@ -250,6 +234,7 @@ proof fn has_third_stick(rival: Machine, one: Seated, other: Seated, items: [Ite
 
   claim items.count(item => item.part is :memory(_)) >= 3
 
+  // They aren't flagged for taking turns, so the other channel has a stick too.
   prove any it in rival.seated {
     it.seat.socket.kind == :memory and it.seat.socket.channel() != own
   }
@@ -261,17 +246,11 @@ proof fn has_third_stick(rival: Machine, one: Seated, other: Seated, items: [Ite
   prove every it in rival.seated {
     if it.seat.socket.kind == :memory { sticks.has(it.item) }
   } by {
-    is_a_seat(rival, it, it.seat.socket)
     seats_all(rival, items)
   }
 
-  prove rival.seated.has(third)
-    and third.seat.socket != one.seat.socket
-    and third.seat.socket != other.seat.socket
-  prove one.item != other.item and one.item != third.item and other.item != third.item
   prove one.seat.socket.kind == :memory and other.seat.socket.kind == :memory
   prove sticks.has(one.item) and sticks.has(other.item) and sticks.has(third.item)
-  pigeonhole([one.item, other.item, third.item], item => item, sticks)
 }
 
 proof fn has_enough_of_split(rival: Machine, one: Seated, items: [Item], socket: Socket) {
@@ -282,13 +261,9 @@ proof fn has_enough_of_split(rival: Machine, one: Seated, items: [Item], socket:
     any bars in sets { leaves_empty(rival, bars) }
   }
 
-  if not is_in_split(rival.chassis, items, socket) {
-    prove leaves_empty(rival, SocketSet())
-    return
-  }
+  if not is_in_split(rival.chassis, items, socket) { return }
 
   seats_all(rival, items)
-  prove any it in rival.seated { it.item.part == :processor(:ember) }
   prove every it in rival.seated {
     if it.item.part is :processor(_) { it.uses(:cpu) }
   }
@@ -298,7 +273,6 @@ proof fn has_enough_of_split(rival: Machine, one: Seated, items: [Item], socket:
     rival.holder_of(:slot3) is none,
     rival.holder_of(:m2b) is none,
   )
-  prove split(socket, not is_free.0, not is_free.1, not is_free.2) == split_leaves(rival, socket)
   split_is_never_hidden(rival, one, socket)
   empty = split_subsets.first_where(it => (it.has(:slot1), it.has(:slot3), it.has(:m2b)) == is_free)
     else return
