@@ -13,10 +13,16 @@ pub fn has_no_flag(machine: Machine) -> Bool {
 
 // Tries every seat and SATA port for every part. Plugs and fan headers are all alike.
 pub fn can_be_arranged(chassis: Chassis, items: [Item]) -> Bool {
-  // If the memory alone fails, it would fail again after each way to seat the rest.
+  // What would fail anyway is tried first, or it would fail again after each way to seat the rest.
+  plugs = items.count(item => item.part.hookup_kinds().has(:drive_plug))
+  if plugs > chassis.supply.drive_plugs { return false }
   in_order = items.sorted_by(item => turn(item.part))
-  can_finish(Machine(chassis), in_order.filter(it => it.part is not :card(_) | :drive(_)))
-    and can_finish(Machine(chassis), in_order)
+  for group in 1..=4 {
+    alone = in_order.filter(item => turn(item.part) == 0 or turn(item.part) == group)
+    if not can_finish(Machine(chassis), alone) { return false }
+  }
+
+  can_finish(Machine(chassis), in_order)
 }
 
 table turn(part: Part) -> Int {
