@@ -117,8 +117,16 @@ These are proved for every build, including one that's read from storage or a li
   share, processor or cooler in the build holds a part back. (reports/notices.stet)
 - **The list has every part,** and gives a seated one's socket, the socket or plug for each of its
   cables, its price, and each of its flags with the culprit's name. The supply's line warns just
-  when it's overloaded. Every warning is also in the text that's copied or downloaded.
+  when it's overloaded. Every warning is also in the text that's copied or downloaded. The total is
+  the price of the case, the board, the supply, and each seated part with its SATA cable.
   (reports/shopping.stet)
+- **A plan makes only the swaps that are allowed. Its build totals what the plan says,** has an empty
+  bench and no overload, adds nothing, and keeps every stick, card, drive and ticked part. Like any
+  build, it gives no socket or plug to two parts, and seats nothing in a covered socket.
+  (rules/kits.stet, reports/plans.stet)
+- **No allowed plan, in any arrangement, beats one that's shown by its own measure, and "no plan" comes
+  only when there's none.** The models that are then named are just those of which leaving out one
+  allows a plan. (rules/matching.stet, rules/arranging.stet, reports/plans.stet)
 
 This is where the proofs stop:
 
@@ -129,6 +137,9 @@ This is where the proofs stop:
   back the checkup, the list, the power gauge and the labels' warning of an overload for 50 varied
   builds. Each share of data lanes, and each kind of part's details in an overload, is also tried on
   the page, against wording that's written by hand.
+- **That a plan has no flag is checked on every call.** Its parts are seated through the rules, and
+  it would panic if one were refused or flagged. That it doesn't is tested, against a slow model that
+  tries every swap and every arrangement.
 - **They say nothing about a call that panics,** except that adding up the watts and working out
   heat's limit can't. Other sums and indexes are checked at run time, where the compiler can't prove
   them safe, and so is the rule that a case is large enough for its board.
@@ -145,10 +156,14 @@ These are only tested:
   sockets, under each processor and none.
 - Choosing other sockets and suggesting moves, and that no change loses a part. These look one move
   ahead, and only suggest moving a part or its culprit, so they can miss a better arrangement.
+  Make it work doesn't use them.
 - That a suggested move helps the flagged part, and that a new case or supply keeps parts in place.
 - Why a part is on the bench, that the page leaves none there that has room, and which parts an
   unfinished build is asked for.
-- The list's order and total, its lines for the case, the board and SATA cables, and that it has
+- That a plan moves no part or cable needlessly, that one that's best both ways is shown once, and
+  that a model is named if leaving it out leaves no problem. So are the words for a plan's swaps,
+  prices, draw and moves, the Keep ticks, and that Use this plan saves that plan's build.
+- The list's order, its lines for the case, the board and SATA cables, and that it has
   each part only once. So is all of the copied text but its warnings.
 - The forecasts, the lane map, the cables' routes, saving, links and Undo, and the message that a saved
   build couldn't be read.
@@ -187,7 +202,12 @@ It's in site/src. catalog/ has the invented parts, rules/ seats them, and report
 into the checkup's notices, forecasts and the list. None of those has a var or a view. workshop.stet
 holds the state, and drawing/ and panels/ show it.
 
+Make it work goes through the allowed swaps from best to worst, until the parts can be arranged.
+rules/arranging.stet has its own account of each cause of a flag, so a new cause has to be added there
+too. Plans are only worked out while their dialog is open. The slowest build found, timed by hand in
+Chromium, takes under 0.7 s, and 1.2 s with the processor slowed fourfold. One of 30 parts takes 0.2 s.
+
 The page uses Stet's look, icons, tabs, menus, dialog, toasts, tooltips, shortcuts, undo and data
 table. It leaves out extra/zoomable, whose drag to pan would compete with dragging a part, so on a
 phone use the browser's own pinch. The lane map is a diagram with nothing to sort, so it isn't a
-data table.
+data table, and nor are a plan's few prices, which read as a receipt.
