@@ -24,6 +24,26 @@ only been tried in Chromium.
 - **Take the list** by copying, downloading or printing it. The build is saved in your browser, and
   Share copies a link to it.
 
+## Quantities on the list
+
+**A question for the owner: should parts on the bench share a line too?** For now, each keeps a line
+of its own, and isn't in any count. A shared line has to cost its count times the price of one, but a
+benched part has no price and isn't in the total, since it shouldn't be bought yet. So three Granaries
+with one on the bench read "2 × Granary 12 TB", and lower down "Granary 12 TB #3", "not counted".
+
+- Two or more seated parts of one model share a line, such as "2 × Ledger 16 GB" for "$98 ($49 each)".
+  It stands where the first of them would. Parts of different models never share one.
+- Its place gives their sockets in order. Their cables follow in that order, each beginning with its
+  part's socket, as in "Bay 1: Data from SATA 3".
+- Each of them that's flagged has its own warning, which begins with its socket too, as in "Bay 3: It
+  is switched off." A warning calls a culprit what the drawing and the checkup do, "#2" and all.
+- Two or more SATA cables share a line, just after the last seated drive's, whichever models they
+  serve. It gives each one's run, in the order of the bays.
+- A model that's seated only once has a line with no count, under the part's own name, such as
+  "Octopus 8 #2". A lone SATA cable's line names its drive.
+- Sorting by Part ignores the count, and sorting by Price goes by the whole line's price.
+- The list reads the same on the page, and when it's copied, downloaded or printed.
+
 ## Make it work
 
 While a build has a flag, an overload or a part on the bench, the checkup offers Make it work. It
