@@ -20,9 +20,11 @@ test "two cards have four lanes each, until a larger processor is chosen" {
     "Minnow 50 is in PCIe 1, which cuts PCIe 3 to Gen 4 ×4.",
   ]
   expect tab.texts(css(".entry em")) == [
-    "It is slowed from Gen 4 ×8 to Gen 4 ×4. Ember 6G feeds PCIe 1, and can only give it Gen 4 ×4. "
+    "PCIe 1: It is slowed from Gen 4 ×8 to Gen 4 ×4. "
+      + "Ember 6G feeds PCIe 1, and can only give it Gen 4 ×4. "
       + "Minnow 50 #2 is in PCIe 3, which cuts PCIe 1 to Gen 4 ×4.",
-    "It is slowed from Gen 4 ×8 to Gen 4 ×4. Ember 6G feeds PCIe 3, and can only give it Gen 4 ×4. "
+    "PCIe 3: It is slowed from Gen 4 ×8 to Gen 4 ×4. "
+      + "Ember 6G feeds PCIe 3, and can only give it Gen 4 ×4. "
       + "Minnow 50 is in PCIe 1, which cuts PCIe 3 to Gen 4 ×4.",
   ]
   tab.click("CPUs")

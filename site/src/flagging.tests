@@ -44,12 +44,8 @@ fn expect_checkup(tab: BrowserTab, build: Build) {
 }
 
 fn expect_list(tab: BrowserTab, build: Build) {
-  expected = shopping_list(build).flat_map(line => {
-    var texts: List<Text> = [line.title, line.place]
-    if not line.warnings.is_empty() { texts.push(line.warnings.join(" ")) }
-    texts + line.cables
-  })
-
+  expected =
+    shopping_list(build).flat_map(line => [line.title(), line.place] + line.warnings + line.cables)
   expect tab.texts(css(".entry b, .entry span, .entry em")) == expected
 }
 

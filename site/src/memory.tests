@@ -1,6 +1,6 @@
 // What the page does with memory sticks and their two channels.
 import test_tabs { BrowserTab, css, open_tab }
-import ./page_helpers { news, open_build, part_in }
+import ./page_helpers { news, open_build, part_in, remove_from }
 
 with test_tabs
 
@@ -20,11 +20,6 @@ fn turns_with(stick: Str) -> Text {
 
 fn add_two_jotters(tab: BrowserTab) {
   for label in ["Memory", "Add Jotter 8 GB", "Add Jotter 8 GB"] { tab.click(label) }
-}
-
-fn remove_from(tab: BrowserTab, slot: Str) {
-  tab.press_in(css("[data-seat={slot}]"), "enter")
-  tab.press("delete")
 }
 
 test "two new sticks get a channel each, and the build is ready" {
@@ -54,8 +49,8 @@ test "two sticks put on one channel by hand are flagged everywhere, and either m
   expect reasons(tab) == [turns_with("Jotter 8 GB #2"), turns_with("Jotter 8 GB")]
   expect tab.texts(css(".tag text")) == ["50%", "50%"]
   expect tab.texts(css(".entry em")) == [
-    "It is slowed from 4800 MT/s to 2400 MT/s. {turns_with("Jotter 8 GB")}",
-    "It is slowed from 4800 MT/s to 2400 MT/s. {turns_with("Jotter 8 GB #2")}",
+    "Memory B1: It is slowed from 4800 MT/s to 2400 MT/s. {turns_with("Jotter 8 GB")}",
+    "Memory B2: It is slowed from 4800 MT/s to 2400 MT/s. {turns_with("Jotter 8 GB #2")}",
   ]
   tab.click(each("Move Jotter 8 GB to Memory A1", "Move Jotter 8 GB #2 to Memory A1"))
   expect tab.texts(css(".finding h3")) == ["Ready to build"]
@@ -71,8 +66,8 @@ test "a link's two sticks stay on their one channel, and each names the other on
   expect reasons(tab) == [turns_with("Ledger 16 GB #2"), turns_with("Ledger 16 GB")]
   expect tab.count(css(".blame")) == 2
   expect tab.texts(css(".entry em")) == [
-    "It is slowed from 6000 MT/s to 3000 MT/s. {turns_with("Ledger 16 GB #2")}",
-    "It is slowed from 6000 MT/s to 3000 MT/s. {turns_with("Ledger 16 GB")}",
+    "Memory A1: It is slowed from 6000 MT/s to 3000 MT/s. {turns_with("Ledger 16 GB #2")}",
+    "Memory A2: It is slowed from 6000 MT/s to 3000 MT/s. {turns_with("Ledger 16 GB")}",
   ]
 }
 

@@ -19,3 +19,8 @@ pub fn news(tab: BrowserTab) -> Text { tab.texts(css(".news")).join("") }
 pub fn part_in(tab: BrowserTab, seat: Str) -> Text {
   tab.texts(css("[data-seat={seat}] .name")).join(", ")
 }
+
+pub fn remove_from(tab: BrowserTab, seat: Str) {
+  tab.press_in(css("[data-seat={seat}]"), "enter")
+  tab.press("delete")
+}

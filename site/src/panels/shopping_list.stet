@@ -11,13 +11,13 @@ import ../workshop
 pub view ShoppingList() {
   live lines = shopping_list(workshop.build)
   live columns = [
-    column("title", "Part"),
+    column("name", "Part"),
     column("place", "Where it goes"),
     column("cables", "Cables", sortable: false),
     column("price", "Price", numeric: true),
   ]
   live table =
-    data_table.table(@lines, line => "{line.title} {line.noun}", @columns, is_paged: false)
+    data_table.table(@lines, line => "{line.title()} {line.noun}", @columns, is_paged: false)
   live needs = missing(workshop.machine)
 
   <section class="sheet shopping" id="shopping-list" aria-label="Shopping list">
@@ -47,16 +47,16 @@ pub view ShoppingList() {
 view Cell(line: Line, field: Str) {
   <div class="entry" data-field={field}>
     match field {
-      "title" => {
-        <b>{line.title}</b>
+      "name" => {
+        <b>{line.title()}</b>
         <small>{line.noun}</small>
       }
       "place" => {
         <span>{line.place}</span>
-        if not line.warnings.is_empty() { <em>{line.warnings.join(" ")}</em> }
+        for warning in line.warnings { <em>{warning}</em> }
       }
       "cables" => for cable in line.cables { <span>{cable}</span> }
-      else => "{line.price.map(dollars) else "not counted"}"
+      else => "{line.price_text()}"
     }
   </div>
 }

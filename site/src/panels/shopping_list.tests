@@ -1,19 +1,32 @@
-import test_tabs { css, open_tab }
-import ../page_helpers { open_build, open_example }
+import test_tabs { BrowserTab, css, open_tab }
+import ../page_helpers { open_build, open_example, remove_from }
 
 with test_tabs
 
-test "the list has each part with its place, its cables, its flags and its price" {
-  tab = open_tab("/")
+fn rows(tab: BrowserTab) -> List<Text> {
   (titles, places) = (tab.texts(css(".entry b")), tab.texts(css(".entry[data-field=place] span")))
   prices = tab.texts(css(".entry[data-field=price]"))
-  expect List.filled_by(titles.size, i => "{titles[i]} | {places[i]} | {prices[i]}") == [
+  List.filled_by(titles.size, i => "{titles[i]} | {places[i]} | {prices[i]}")
+}
+
+fn cables(tab: BrowserTab) -> List<Text> { tab.texts(css(".entry[data-field=cables] span")) }
+fn total_shown(tab: BrowserTab) -> Text { tab.texts(css(".total b")).join("") }
+
+// The first is the text's heading, so an entry's index is its line's number.
+fn copied_entries(tab: BrowserTab) -> List<Text> {
+  tab.click("Copy")
+  text = tab.copied() else panic("nothing was copied")
+  text.split_text("\n\n").list().map(entry => "{entry}")
+}
+
+test "the list has each part with its place, its cables, its flags and its price" {
+  tab = open_tab("/")
+  expect rows(tab) == [
     "Townhouse | Your desk | $95",
     "Turbine 850 | The floor of the case | $129",
     "Mainland Plus | The side of the case | $199",
     "Blaze 8 | CPU socket | $299",
-    "Ledger 16 GB | Memory A2 | $49",
-    "Ledger 16 GB #2 | Memory B2 | $49",
+    "2 × Ledger 16 GB | Memory A2 and Memory B2 | $98 ($49 each)",
     "Brook 240 | Roof mount | $109",
     "Cheetah 4 TB | M.2 A | $379",
     "Gazelle 2 TB | M.2 B | $129",
@@ -22,7 +35,7 @@ test "the list has each part with its place, its cables, its flags and its price
     "Orca 80 | PCIe 1 | $899",
     "Pigeon 7 | PCIe 4 | $35",
   ]
-  expect tab.texts(css(".entry[data-field=cables] span")) == [
+  expect cables(tab) == [
     "Power from 24-pin plug", "Power from CPU plug", "Hoses to its pump, on the processor",
     "Pump lead to Fan 1", "Fan lead to Fan 2", "Data from SATA 1", "Power from Drive plug 1",
     "Power from 8-pin plug 1", "Power from 8-pin plug 2", "Power from 8-pin plug 3",
@@ -75,4 +88,69 @@ test "the list can be copied or downloaded as text" {
     """
   tab.click("Download")
   expect tab.downloads() is [file] and file.text() == tab.copied()
+}
+
+test "two sticks of one model share a line, on the page and in the text" {
+  tab = open_example(:sensible)
+  expect rows(tab) == [
+    "Cottage | Your desk | $59",
+    "Dynamo 650 | The floor of the case | $79",
+    "Harbor Micro | The side of the case | $109",
+    "Blaze 8 | CPU socket | $299",
+    "2 × Ledger 16 GB | Memory A2 and Memory B2 | $98 ($49 each)",
+    "Breeze Tower | Cooler mount | $39",
+    "Gazelle 2 TB | M.2 A | $129",
+    "Marlin 70 | PCIe 1 | $479",
+    "Pigeon 7 | PCIe 4 | $35",
+  ]
+  expect total_shown(tab) == "$1,326"
+  expect copied_entries(tab)[5]
+    == "2 × Ledger 16 GB (memory stick): $98 ($49 each)\n  Where: Memory A2 and Memory B2"
+}
+
+test "a count follows a removal and its Undo" {
+  tab = open_build("cottage.harbor.spark_jotter.1.b2_jotter.2.a2_jotter.3.a1_jotter.4.b1")
+  four = "4 × Jotter 8 GB | Memory A1, Memory A2, Memory B1 and Memory B2 | $88 ($22 each)"
+  expect rows(tab)[3..] == [four] and total_shown(tab) == "$305"
+  remove_from(tab, "a1")
+  expect rows(tab)[3..] == ["3 × Jotter 8 GB | Memory A2, Memory B1 and Memory B2 | $66 ($22 each)"]
+  expect total_shown(tab) == "$283"
+  tab.click("Undo")
+  expect rows(tab)[3..] == [four] and total_shown(tab) == "$305"
+}
+
+test "a shared line goes by the order of the sockets, and the last part left keeps its own name" {
+  tab = open_build("townhouse.mainland.dynamo_octopus.1.slot5.power1_octopus.2.slot3.power2")
+  expect rows(tab)[3..] == ["2 × Octopus 8 | PCIe 3 and PCIe 5 | $90 ($45 each)"]
+  expect cables(tab)[2..] == ["PCIe 3: Power from Drive plug 2", "PCIe 5: Power from Drive plug 1"]
+  expect total_shown(tab) == "$463"
+  remove_from(tab, "slot5")
+  expect rows(tab)[3..] == ["Octopus 8 #2 | PCIe 3 | $45"]
+  expect cables(tab)[2..] == ["Power from Drive plug 2"]
+}
+
+test "a part on the bench keeps its own line, and isn't in its model's count" {
+  tab = open_build("thimble.islet.spark_ledger.1_ledger.2.a1_ledger.3.b1_ledger.4")
+  expect rows(tab)[3..] == [
+    "2 × Ledger 16 GB | Memory A1 and Memory B1 | $98 ($49 each)",
+    "Ledger 16 GB | Nowhere yet, so don't buy it | not counted",
+    "Ledger 16 GB #4 | Nowhere yet, so don't buy it | not counted",
+  ]
+  expect total_shown(tab) == "${89 + 169 + 49 + 98}"
+}
+
+test "a shared line warns of just the parts that are flagged, each by its socket" {
+  tab = open_build("townhouse.continent.dynamo_ledger.1.a1_ledger.2.b1_ledger.3.b2")
+  slowed = "It is slowed from 6000 MT/s to 5600 MT/s."
+  warnings = [
+    "Memory B1: {slowed} Ledger 16 GB #3 is in Memory B2, which cuts Memory B1 to 5600 MT/s.",
+    "Memory B2: {slowed} Ledger 16 GB #2 is in Memory B1, which cuts Memory B2 to 5600 MT/s.",
+  ]
+  expect tab.texts(css(".entry em")) == warnings
+  expect copied_entries(tab)[4].lines() == [
+    "3 × Ledger 16 GB (memory stick): $147 ($49 each)",
+    "  Where: Memory A1, Memory B1 and Memory B2",
+    "  Warning: {warnings[0]}",
+    "  Warning: {warnings[1]}",
+  ]
 }

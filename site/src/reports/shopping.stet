@@ -14,9 +14,11 @@ part proofs/shopping
 
 const data_cable_price = 4
 
-// A part on the bench has no price, since it shouldn't be bought yet.
+// `price` is the whole line's. A part on the bench has none, since it shouldn't be bought yet, and
+// so it never shares a line.
 pub data Line {
-  title: Text,
+  name: Text,
+  count: Int = 1,
   noun: Text,
   place: Text,
   cables: List<Text> = [],
@@ -26,15 +28,26 @@ pub data Line {
 
 pub Line is fields.Fields
 
+pub fn Line.title(self) -> Text {
+  if @count == 1 { @name } else { "{@count} × {@name}" }
+}
+
+pub fn Line.price_text(self) -> Text {
+  price = @price else return "not counted"
+  if @count == 1 { dollars(price) } else { "{dollars(price)} ({dollars(price / @count)} each)" }
+}
+
 // The lines are in a good order for putting the computer together.
 pub fn shopping_list(build: Build) -> List<Line> {
   claim every one in build.machine.seated {
-    any line in result { lists_part(line, build.machine, one) }
+    any line in result { lists_model(line, build.machine, one.item.part) }
   }
 
   claim any line in result { lists_supply(line, build.machine) }
   claim every item in build.bench {
-    any line in result { line.title == item.title() and line.price is none }
+    any line in result {
+      line.name == item.title() and line.count == 1 and line.price is none
+    }
   }
 
   claim sum_of(result) == price_of(build.machine.chassis, build.machine.seated.map(one => one.item))
@@ -45,26 +58,20 @@ pub fn shopping_list(build: Build) -> List<Line> {
     + build.bench.map(item => benched_line(machine, item))
 }
 
-// The line says where the part and each of its cables go, and warns of each of its flags by its
-// culprit, and of no other.
-spec fn lists_part(line: Line, machine: Machine, one: Seated) -> Bool {
+// The line counts and prices the seated parts of this model, and no others. It says where each of
+// them and each of their cables go, and warns of each of their flags by its culprit, and of no
+// other.
+spec fn lists_model(line: Line, machine: Machine, part: Part) -> Bool {
   opaque
 
-  flags = flags_on(machine, one)
-  line.title == one.item.title()
-    and line.place == one.seat.socket.label
-    and line.price == one.item.part.facts().price
-    and line.cables.size == one.hookups.size
-    and (every i, spot in one.hookups { names_socket(line.cables[i], spot.socket) })
-    and if flags.is_empty() {
-      line.warnings.is_empty()
-    } else {
-      line.warnings.size == 1 + flags.size
-        and line.warnings[0] == "It {condition(machine, one)}."
-        and (every i, flag in flags {
-          line.warnings[i + 1] == "{culprit(machine, flag)} {deed(flag)}"
-        })
-    }
+  alike = in_order(machine).filter(one => one.item.part == part)
+  is_shared = alike.size > 1
+  line.count == machine.seated.count(one => one.item.part == part)
+    and line.name == (if alike is [only] { only.item.title() } else { part.facts().title })
+    and line.price == line.count * part.facts().price
+    and line.place == listed(alike.map(one => one.seat.socket.label))
+    and line.cables == alike.flat_map(one => cables_of(one, is_shared))
+    and line.warnings == alike.flat_map(one => warnings_of(machine, one, is_shared))
 }
 
 // A pump goes on the processor, which is plainer than the name of its mount.
@@ -73,7 +80,7 @@ spec fn names_socket(cable: Str, socket: Socket) -> Bool {
 }
 
 spec fn lists_supply(line: Line, machine: Machine) -> Bool {
-  line.title == machine.chassis.supply.title
+  line.title() == machine.chassis.supply.title
     and if demand(machine) > machine.chassis.supply.watts {
       line.warnings is [warning]
         and warning == "It would switch off under load, since the parts draw {demand(machine)} W."
@@ -128,6 +135,12 @@ table turn(part: Part) -> Int {
   :card(_)      => 5
 }
 
+fn in_order(machine: Machine) -> List<Seated> {
+  claim is_permutation(result, machine.seated)
+
+  machine.seated.sorted_by(one => (turn(one.item.part), Int(one.seat.socket)))
+}
+
 fn chassis_lines(machine: Machine) -> List<Line> {
   claim any line in result { lists_supply(line, machine) }
   claim sum_of(result) == price_of(machine.chassis, [])
@@ -135,16 +148,16 @@ fn chassis_lines(machine: Machine) -> List<Line> {
   (case, board, supply) = (machine.chassis.case, machine.chassis.board, machine.chassis.supply)
   overload = "It would switch off under load, since the parts draw {watts_drawn(machine)} W."
   [
-    Line { title: case.title, noun: "case", place: "Your desk", price: case.price },
+    Line { name: case.title, noun: "case", place: "Your desk", price: case.price },
     Line {
-      title: supply.title,
+      name: supply.title,
       noun: "power supply",
       place: "The floor of the case",
       warnings: if is_overloaded(machine) { [overload] } else { [] },
       price: supply.price,
     },
     Line {
-      title: board.title,
+      name: board.title,
       noun: "main board",
       place: "The side of the case",
       cables: board_plugs.map(power_lead),
@@ -155,47 +168,69 @@ fn chassis_lines(machine: Machine) -> List<Line> {
 
 fn seated_lines(machine: Machine) -> List<Line> {
   claim every one in machine.seated {
-    any line in result { lists_part(line, machine, one) }
+    any line in result { lists_model(line, machine, one.item.part) }
   }
 
   claim sum_of(result) == machine.seated.sum(one => part_price(one.item.part))
 
-  in_order = machine.seated.sorted_by(one => (turn(one.item.part), Int(one.seat.socket)))
   var lines = List<Line>()
-  for at, one in in_order {
-    invariant every done in in_order[..at] {
-      any line in lines { lists_part(line, machine, done) }
-    }
-
-    invariant sum_of(lines) == in_order[..at].sum(done => part_price(done.item.part))
-
-    proof pays_for_its_cable(machine, one)
-    lines.push(seated_line(machine, one))
-    lines += data_cable_lines(one)
+  for part, alike in in_order(machine).group_by(one => one.item.part) {
+    lines.push(model_line(machine, part, alike))
+    lines += alike.flat_map(data_cable_lines)
   }
 
   lines
 }
 
-fn seated_line(machine: Machine, one: Seated) -> Line {
-  claim lists_part(result, machine, one)
+fn model_line(machine: Machine, part: Part, alike: [Seated]) -> Line {
+  is_shared = alike.size > 1
+  Line {
+    name: if alike is [only] { only.item.title() } else { part.facts().title },
+    count: alike.size,
+    noun: part.facts().noun,
+    place: listed(alike.map(one => one.seat.socket.label)),
+    cables: alike.flat_map(one => cables_of(one, is_shared)),
+    warnings: alike.flat_map(one => warnings_of(machine, one, is_shared)),
+    price: alike.size * part.facts().price,
+  }
+}
+
+fn cables_of(one: Seated, is_shared: Bool) -> List<Text> {
+  claim result.size == one.hookups.size
+  claim every i, spot in one.hookups { names_socket(result[i], spot.socket) }
+  claim if is_shared {
+    every cable in result { cable.starts_with("{one.seat.socket.label}: ") }
+  }
+
+  one.hookups.map(spot => lead_in(one, is_shared) + cable_text(one, spot.socket))
+}
+
+// A part has one warning, however many flags it has.
+fn warnings_of(machine: Machine, one: Seated, is_shared: Bool) -> List<Text> {
+  spec flags = flags_on(machine, one)
+  spec socket = if is_shared { "{one.seat.socket.label}: " } else { "" }
+  spec blames = flags.map(flag => "{culprit(machine, flag)} {deed(flag)}")
+  claim if flags.is_empty() {
+    result.is_empty()
+  } else {
+    result is [warning] and warning == "{socket}It {condition(machine, one)}. {blames.join(" ")}"
+  }
 
   reasons = flags_on(machine, one).map(flag => "{culprit(machine, flag)} {deed(flag)}")
-  Line {
-    title: one.item.title(),
-    noun: one.item.part.facts().noun,
-    place: one.seat.socket.label,
-    cables: one.hookups.map(spot => cable_text(one, spot.socket)),
-    warnings: if reasons.is_empty() { [] } else { ["It {condition(machine, one)}."] + reasons },
-    price: one.item.part.facts().price,
-  }
+  if reasons.is_empty() { return [] }
+  ["{lead_in(one, is_shared)}It {condition(machine, one)}. {reasons.join(" ")}"]
+}
+
+// On a shared line, a part is known by its socket.
+fn lead_in(one: Seated, is_shared: Bool) -> Text {
+  if is_shared { "{one.seat.socket.label}: " } else { "" }
 }
 
 fn data_cable_lines(one: Seated) -> List<Line> {
   claim sum_of(result) == 4 * one.hookups.count(spot => spot.socket.kind == :sata)
 
   one.hookups.filter(spot => spot.socket.kind == :sata).map(port => Line {
-    title: "SATA data cable",
+    name: "SATA data cable",
     noun: "for {one.item.title()}",
     place: "{port.socket.label} to {one.seat.socket.label}",
     price: data_cable_price,
@@ -204,7 +239,7 @@ fn data_cable_lines(one: Seated) -> List<Line> {
 
 fn benched_line(machine: Machine, item: Item) -> Line {
   Line {
-    title: item.title(),
+    name: item.title(),
     noun: item.part.facts().noun,
     place: "Nowhere yet, so don't buy it",
     warnings: [why_benched(machine, item.part)],
@@ -246,11 +281,10 @@ pub fn as_text(build: Build) -> Text {
 fn line_text(line: Line) -> Text {
   claim every warning in line.warnings { mentions(result, warning) }
 
-  var text = "\n{line.title} ({line.noun}): {line.price.map(dollars) else "not counted"}\n"
+  var text = "\n{line.title()} ({line.noun}): {line.price_text()}\n"
   text.add("  Where: {line.place}\n")
   for cable in line.cables { text.add("  {cable}\n") }
-  proof join_keeps(line.warnings)
-  if not line.warnings.is_empty() { text.add("  Warning: {line.warnings.join(" ")}\n") }
+  for warning in line.warnings { text.add("  Warning: {warning}\n") }
   text
 }
 
