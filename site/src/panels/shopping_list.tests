@@ -154,3 +154,41 @@ test "a shared line warns of just the parts that are flagged, each by its socket
     "  Warning: {warnings[1]}",
   ]
 }
+
+const five_drives = "townhouse.mainland.turbine_hare.1.m2a"
+  + "_granary.1.bay5.sata2.power4_satchel.1.bay4.sata4.power3"
+  + "_granary.2.bay3.sata1.power2_satchel.2.bay1.sata3.power1"
+
+test "SATA cables share a line after the last drive's, whichever models they serve" {
+  tab = open_build(five_drives)
+  runs = "SATA 3 to Bay 1, SATA 1 to Bay 3, SATA 4 to Bay 4 and SATA 2 to Bay 5"
+  expect rows(tab)[3..] == [
+    "Hare 1 TB | M.2 A | $55",
+    "2 × Satchel 2 TB | Bay 1 and Bay 4 | $198 ($99 each)",
+    "2 × Granary 12 TB | Bay 3 and Bay 5 | $418 ($209 each)",
+    "4 × SATA data cable | {runs} | $16 ($4 each)",
+  ]
+  expect cables(tab)[2..] == [
+    "Bay 1: Data from SATA 3", "Bay 1: Power from Drive plug 1",
+    "Bay 4: Data from SATA 4", "Bay 4: Power from Drive plug 3",
+    "Bay 3: Data from SATA 1", "Bay 3: Power from Drive plug 2",
+    "Bay 5: Data from SATA 2", "Bay 5: Power from Drive plug 4",
+  ]
+  expect total_shown(tab) == "$1,110"
+  expect copied_entries(tab)[7].lines()
+    == ["4 × SATA data cable (for the drives in bays): $16 ($4 each)", "  Where: {runs}"]
+}
+
+test "a lone SATA cable names its drive, until a plan seats a second" {
+  tab = open_example(:out_of_plugs)
+  expect rows(tab)[4] == "2 × Jotter 8 GB | Memory A2 and Memory B2 | $44 ($22 each)"
+  expect copied_entries(tab)[9].lines()
+    == ["SATA data cable (for Satchel 2 TB): $4", "  Where: SATA 3 to Bay 1"]
+  expect total_shown(tab) == "$628"
+  tab.click("Make it work")
+  tab.click("Use this plan")
+  expect tab.texts(css(".entry b"))[7..]
+    == ["Satchel 2 TB", "Granary 12 TB", "2 × SATA data cable", "Octopus 8"]
+  expect tab.texts(css(".entry[data-field=price]"))[7..] == ["$99", "$209", "$8 ($4 each)", "$45"]
+  expect total_shown(tab) == "$871"
+}

@@ -173,13 +173,16 @@ fn seated_lines(machine: Machine) -> List<Line> {
 
   claim sum_of(result) == machine.seated.sum(one => part_price(one.item.part))
 
-  var lines = List<Line>()
-  for part, alike in in_order(machine).group_by(one => one.item.part) {
-    lines.push(model_line(machine, part, alike))
-    lines += alike.flat_map(data_cable_lines)
-  }
+  // The drives come just before the cards, so this puts their cables after the last of them.
+  seated = in_order(machine)
+  model_lines(machine, seated.filter(one => one.item.part is not :card(_)))
+    + data_cable_lines(seated)
+    + model_lines(machine, seated.filter(one => one.item.part is :card(_)))
+}
 
-  lines
+// Each model's line stands where its first part does.
+fn model_lines(machine: Machine, seated: [Seated]) -> List<Line> {
+  seated.group_by(one => one.item.part).map((part, alike) => model_line(machine, part, alike))
 }
 
 fn model_line(machine: Machine, part: Part, alike: [Seated]) -> Line {
@@ -226,15 +229,27 @@ fn lead_in(one: Seated, is_shared: Bool) -> Text {
   if is_shared { "{one.seat.socket.label}: " } else { "" }
 }
 
-fn data_cable_lines(one: Seated) -> List<Line> {
-  claim sum_of(result) == 4 * one.hookups.count(spot => spot.socket.kind == :sata)
+// All of the SATA cables are on one line, if there are any.
+fn data_cable_lines(seated: [Seated]) -> List<Line> {
+  claim sum_of(result)
+    == 4 * seated.sum(one => one.hookups.count(spot => spot.socket.kind == :sata))
 
-  one.hookups.filter(spot => spot.socket.kind == :sata).map(port => Line {
-    name: "SATA data cable",
-    noun: "for {one.item.title()}",
-    place: "{port.socket.label} to {one.seat.socket.label}",
-    price: data_cable_price,
-  })
+  runs = seated.flat_map(data_runs)
+  first = seated.first_where(one => not data_runs(one).is_empty()) else return []
+  [
+    Line {
+      name: "SATA data cable",
+      count: runs.size,
+      noun: if runs.size == 1 { "for {first.item.title()}" } else { "for the drives in bays" },
+      place: listed(runs),
+      price: runs.size * data_cable_price,
+    },
+  ]
+}
+
+fn data_runs(one: Seated) -> List<Text> {
+  ports = one.hookups.filter(spot => spot.socket.kind == :sata)
+  ports.map(port => "{port.socket.label} to {one.seat.socket.label}")
 }
 
 fn benched_line(machine: Machine, item: Item) -> Line {
