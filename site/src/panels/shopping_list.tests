@@ -192,3 +192,17 @@ test "a lone SATA cable names its drive, until a plan seats a second" {
   expect tab.texts(css(".entry[data-field=price]"))[7..] == ["$99", "$209", "$8 ($4 each)", "$45"]
   expect total_shown(tab) == "$871"
 }
+
+test "sorting by Part ignores the count, and sorting by Price goes by the whole line's" {
+  tab = open_build(five_drives)
+  tab.click("Part")
+  expect tab.texts(css(".entry b")) == [
+    "2 × Granary 12 TB", "Hare 1 TB", "Mainland Plus", "4 × SATA data cable", "2 × Satchel 2 TB",
+    "Townhouse", "Turbine 850",
+  ]
+  tab.click("Price")
+  expect tab.texts(css(".entry b")) == [
+    "4 × SATA data cable", "Hare 1 TB", "Townhouse", "Turbine 850", "2 × Satchel 2 TB",
+    "Mainland Plus", "2 × Granary 12 TB",
+  ]
+}
