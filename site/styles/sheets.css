@@ -23,6 +23,7 @@
 .entry { display: grid; padding-block: .2rem; white-space: normal }
 .entry:empty::before { content: "None"; color: var(--soft) }
 .entry em { max-width: 26rem; font-size: .82rem; font-style: normal; color: var(--slow) }
+.entry em + em { margin-top: .35rem }
 .total { margin: 1rem 0 0; font-size: 1.3rem; text-align: right }
 .needs { margin: 0; color: var(--soft); text-align: right }
 
