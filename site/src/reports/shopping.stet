@@ -29,10 +29,19 @@ pub data Line {
 pub Line is fields.Fields
 
 pub fn Line.title(self) -> Text {
+  claim result.ends_with(@name)
+  claim if @count == 1 { result == @name } else { result.starts_with("{@count} ") }
+
   if @count == 1 { @name } else { "{@count} × {@name}" }
 }
 
 pub fn Line.price_text(self) -> Text {
+  claim every price_of_one: Int {
+    if @count > 1 and @price is some(whole) and whole == @count * price_of_one {
+      result == "{dollars(whole)} ({dollars(price_of_one)} each)"
+    }
+  }
+
   price = @price else return "not counted"
   if @count == 1 { dollars(price) } else { "{dollars(price)} ({dollars(price / @count)} each)" }
 }
@@ -43,11 +52,10 @@ pub fn shopping_list(build: Build) -> List<Line> {
     any line in result { lists_model(line, build.machine, one.item.part) }
   }
 
+  claim every line in result { is_rightly_counted(line, build.machine) }
   claim any line in result { lists_supply(line, build.machine) }
   claim every item in build.bench {
-    any line in result {
-      line.name == item.title() and line.count == 1 and line.price is none
-    }
+    any line in result { line.title() == item.title() and line.price is none }
   }
 
   claim sum_of(result) == price_of(build.machine.chassis, build.machine.seated.map(one => one.item))
@@ -58,20 +66,38 @@ pub fn shopping_list(build: Build) -> List<Line> {
     + build.bench.map(item => benched_line(machine, item))
 }
 
-// The line counts and prices the seated parts of this model, and no others. It says where each of
-// them and each of their cables go, and warns of each of their flags by its culprit, and of no
-// other.
+// The line is for the seated parts of this model, and for no others.
 spec fn lists_model(line: Line, machine: Machine, part: Part) -> Bool {
+  lists_parts(line, machine, part, in_order(machine).filter(one => one.item.part == part))
+}
+
+// The line counts and prices these parts. It says where each of them and each of their cables go,
+// and warns of each of their flags by its culprit, and of no other.
+spec fn lists_parts(line: Line, machine: Machine, part: Part, alike: [Seated]) -> Bool {
   opaque
 
-  alike = in_order(machine).filter(one => one.item.part == part)
   is_shared = alike.size > 1
-  line.count == machine.seated.count(one => one.item.part == part)
+  line.count == alike.size
     and line.name == (if alike is [only] { only.item.title() } else { part.facts().title })
     and line.price == line.count * part.facts().price
     and line.place == listed(alike.map(one => one.seat.socket.label))
+    and (every one in alike { mentions(line.place, one.seat.socket.label) })
     and line.cables == alike.flat_map(one => cables_of(one, is_shared))
     and line.warnings == alike.flat_map(one => warnings_of(machine, one, is_shared))
+}
+
+// A shared line is for one model, or for the SATA cables. It has whoever shops from it buy just as
+// many as the computer uses, and costs that many times the price of one.
+spec fn is_rightly_counted(line: Line, machine: Machine) -> Bool {
+  line.count == 1
+    or counts_data_cables(line, machine.seated)
+    or (any one in machine.seated { lists_model(line, machine, one.item.part) })
+}
+
+spec fn counts_data_cables(line: Line, seated: [Seated]) -> Bool {
+  line.name == "SATA data cable"
+    and line.count == seated.sum(one => one.hookups.count(spot => spot.socket.kind == :sata))
+    and line.price == line.count * 4
 }
 
 // A pump goes on the processor, which is plainer than the name of its mount.
@@ -143,6 +169,7 @@ fn in_order(machine: Machine) -> List<Seated> {
 
 fn chassis_lines(machine: Machine) -> List<Line> {
   claim any line in result { lists_supply(line, machine) }
+  claim every line in result { line.count == 1 }
   claim sum_of(result) == price_of(machine.chassis, [])
 
   (case, board, supply) = (machine.chassis.case, machine.chassis.board, machine.chassis.supply)
@@ -171,27 +198,55 @@ fn seated_lines(machine: Machine) -> List<Line> {
     any line in result { lists_model(line, machine, one.item.part) }
   }
 
+  claim every line in result { is_rightly_counted(line, machine) }
   claim sum_of(result) == machine.seated.sum(one => part_price(one.item.part))
 
-  // The drives come just before the cards, so this puts their cables after the last of them.
+  // Each model's line stands where its first part does.
   seated = in_order(machine)
-  model_lines(machine, seated.filter(one => one.item.part is not :card(_)))
-    + data_cable_lines(seated)
-    + model_lines(machine, seated.filter(one => one.item.part is :card(_)))
-}
+  models = seated.group_by(one => one.item.part)
+  lines = models.map((part, alike) => model_line(machine, part, alike))
+  prove every part, alike in models {
+    alike.sum(one => one.item.part.facts().price) == alike.size * part.facts().price
+  } by {
+    cost_the_same(part, alike)
+  }
 
-// Each model's line stands where its first part does.
-fn model_lines(machine: Machine, seated: [Seated]) -> List<Line> {
-  seated.group_by(one => one.item.part).map((part, alike) => model_line(machine, part, alike))
+  proof sum_by_groups(seated, one => one.item.part, models, one => one.item.part.facts().price)
+  prove sum_of(lines) == seated.sum(one => one.item.part.facts().price)
+  prove every one in seated {
+    any line in lines { lists_model(line, machine, one.item.part) }
+  }
+
+  prove every part, alike in models { machine.seated.has(alike[0]) and alike[0].item.part == part }
+  prove every line in lines {
+    any part, _ in models { lists_model(line, machine, part) }
+  }
+
+  prove every line in lines {
+    any one in machine.seated { lists_model(line, machine, one.item.part) }
+  }
+
+  proof pay_for_their_cables(machine, seated)
+
+  // The drives come just before the cards.
+  after_drives = models.count((part, _) => part is not :card(_))
+  prove sum_of(lines[..after_drives]) + sum_of(lines[after_drives..]) == sum_of(lines)
+  lines[..after_drives] + data_cable_lines(seated) + lines[after_drives..]
 }
 
 fn model_line(machine: Machine, part: Part, alike: [Seated]) -> Line {
+  claim lists_parts(result, machine, part, alike)
+  claim result.price == alike.size * part.facts().price
+
   is_shared = alike.size > 1
+  sockets: List<Text> = alike.map(one => one.seat.socket.label)
+  place = listed(sockets)
+  proof listed_keeps(sockets)
   Line {
     name: if alike is [only] { only.item.title() } else { part.facts().title },
     count: alike.size,
     noun: part.facts().noun,
-    place: listed(alike.map(one => one.seat.socket.label)),
+    place,
     cables: alike.flat_map(one => cables_of(one, is_shared)),
     warnings: alike.flat_map(one => warnings_of(machine, one, is_shared)),
     price: alike.size * part.facts().price,
@@ -231,10 +286,12 @@ fn lead_in(one: Seated, is_shared: Bool) -> Text {
 
 // All of the SATA cables are on one line, if there are any.
 fn data_cable_lines(seated: [Seated]) -> List<Line> {
+  claim every line in result { counts_data_cables(line, seated) }
   claim sum_of(result)
     == 4 * seated.sum(one => one.hookups.count(spot => spot.socket.kind == :sata))
 
   runs = seated.flat_map(data_runs)
+  prove runs.size == seated.sum(one => one.hookups.count(spot => spot.socket.kind == :sata))
   first = seated.first_where(one => not data_runs(one).is_empty()) else return []
   [
     Line {
@@ -248,6 +305,8 @@ fn data_cable_lines(seated: [Seated]) -> List<Line> {
 }
 
 fn data_runs(one: Seated) -> List<Text> {
+  claim result.size == one.hookups.count(spot => spot.socket.kind == :sata)
+
   ports = one.hookups.filter(spot => spot.socket.kind == :sata)
   ports.map(port => "{port.socket.label} to {one.seat.socket.label}")
 }
