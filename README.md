@@ -136,10 +136,13 @@ These are proved for every build, including one that's read from storage or a li
   cooler, memory, a drive and graphics, with an empty bench, no overload and no flag. Then no socket,
   share, processor or cooler in the build holds a part back. (reports/notices.stet)
 - **The list has every part,** and gives a seated one's socket, the socket or plug for each of its
-  cables, its price, and each of its flags with the culprit's name. The supply's line warns just
-  when it's overloaded. Every warning is also in the text that's copied or downloaded. The total is
-  the price of the case, the board, the supply, and each seated part with its SATA cable.
-  (reports/shopping.stet)
+  cables, its price, and each of its flags with the culprit's name, even on a shared line. A benched
+  one is there with no price. The supply's line warns just when it's overloaded. Every warning is
+  also in the text that's copied or downloaded. The total is the price of the case, the board, the
+  supply, and each seated part with its SATA cable. (reports/shopping.stet)
+- **Parts of different models never share a line, and a shared line's price is its count times the
+  price of one.** It counts just the seated parts of its model, or else the seated drives' SATA
+  cables. (reports/shopping.stet)
 - **A plan makes only the swaps that are allowed. Its build totals what the plan says,** has an empty
   bench and no overload, adds nothing, and keeps every stick, card, drive and ticked part. Like any
   build, it gives no socket or plug to two parts, and seats nothing in a covered socket.
@@ -183,8 +186,9 @@ These are only tested:
 - That a plan moves no part or cable needlessly, that one that's best both ways is shown once, and
   that a model is named if leaving it out leaves no problem. So are the words for a plan's swaps,
   prices, draw and moves, the Keep ticks, and that Use this plan saves that plan's build.
-- The list's order, its lines for the case, the board and SATA cables, and that it has
-  each part only once. So is all of the copied text but its warnings.
+- The list's order and its sorting, the order of the sockets on a shared line, its lines for the case
+  and the board, the SATA cables' runs, and that it has each part only once. So is all of the copied
+  text but its warnings. A slow model writes out the seated parts' and the SATA cables' lines.
 - The forecasts, the lane map, the cables' routes, saving, links and Undo, and the message that a saved
   build couldn't be read.
 - All that the page draws, how names and speeds are written, and the words for what a culprit did.
