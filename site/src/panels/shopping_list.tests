@@ -206,3 +206,15 @@ test "sorting by Part ignores the count, and sorting by Price goes by the whole 
     "Mainland Plus", "2 × Granary 12 TB",
   ]
 }
+
+test "the longest shared lines fit a phone, in a build of 30 parts" {
+  sticks = "_ledger.1.a1_ledger.2.a2_ledger.3.b1_ledger.4.b2"
+  drives = List.filled_by(6, i => "_satchel.{i + 1}.bay{i + 1}.sata{i + 1}.power{i + 1}").join("")
+  benched = List.filled_by(20, i => "_satchel.{i + 7}").join("")
+  tab = open_build("lighthouse.continent.thunder{sticks}{drives}{benched}")
+  tab.resize(360, 800)
+  titles = tab.texts(css(".entry b"))
+  expect titles[3..6] == ["4 × Ledger 16 GB", "6 × Satchel 2 TB", "6 × SATA data cable"]
+  expect titles.size == 6 + 20 and not tab.overflows_horizontally(css("html"))
+  expect total_shown(tab) == "$1,671"
+}
