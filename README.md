@@ -102,33 +102,37 @@ shares keep those three within sixteen lanes, and an Ember, which has eight, spl
 
 ## The rules that it keeps
 
-These are proved for every build, including one that's read from storage or a link:
+These are proved for every build, including one that's read from storage or a link. A *flag* is the
+page's warning that a part is slowed or switched off, and its *culprit* is the part responsible.
 
 - **No socket or power plug is given to two parts,** or to a part and the board. Bays, ports and fan
   headers count as sockets. (rules/machine.stet)
 - **Nothing is seated in a covered socket, or plugged into one.** A socket is covered if any of it
   is under a part's outline. The processor's socket, the cooler's mount and the power plugs never
   count as covered. (rules/machine.stet, rules/chassis.stet)
-- **A seated part has a socket for each of its cables.** And a new part that fits isn't refused free
-  sockets, unless it would cover one that's in use. (rules/machine.stet)
+- **A seated part has a socket for each of its cables.** A part that fits may have any free
+  sockets, unless it would cover one that's in use. That the page finds those sockets is only tested.
+  (rules/machine.stet)
 - **A part that would run slower or be switched off is flagged, along with the part responsible.**
   That covers five causes: a shared socket, a socket that the board wires for less, a processor with
   too few or too old lanes, a weak cooler, and memory sticks that take turns. No part is flagged or
   blamed without cause. (rules/flags.stet, reports/findings.stet)
 - **With a processor seated on a Continent Pro, the parts in PCIe 1, PCIe 3 and M.2 B never use more
-  lanes between them than it has.** One that needs more than an Ember's split leaves it is flagged
-  with the Ember and with each other part in those sockets. (rules/flags.stet, rules/split.stet)
+  lanes between them than it has.** If an Ember's split leaves one of them short of lanes, it's
+  flagged, and names the Ember and each other part in those sockets. (rules/flags.stet,
+  rules/split.stet)
 - **Two sticks on one channel, with the other channel empty, are each flagged along with the
   other,** and neither runs at more than half the full speed of the slower. (rules/flags.stet)
 - **A processor loses 10 MHz for each watt that its cooler falls short,** keeps its cores, and is
   slowed by nothing else. Heat never stops it, and a stronger cooler never makes it slower.
   It only reads as running at full speed under a seated cooler that takes away all of its heat.
-  (rules/flags.stet, reports/findings.stet)
+  That's proved of its details and the checkup, but not of the forecasts or the plans, and a plan's
+  summary breaks it today (see REVIEWS.md). (rules/flags.stet, reports/findings.stet)
 - **The supply is overloaded just when the draw is more than its rating.** The draw is 40 W for the
   board and the case's fans, plus the watts of every seated part. (rules/flags.stet)
 - **While the supply is overloaded, every seated part's details say that it would switch off under
-  load, and name the supply.** They aren't green, and still give the speed of a part that would
-  otherwise run. (reports/findings.stet)
+  load, and name the supply.** They aren't green. If the part would run with enough power, they
+  still give its speed. (reports/findings.stet)
 - **The checkup has every problem, and no false one:** each flag with its culprit's name, an
   overload with the supply's name and both figures, each part on the bench, and whether anything is
   missing. (reports/notices.stet)
@@ -143,29 +147,33 @@ These are proved for every build, including one that's read from storage or a li
 - **Parts of different models never share a line, and a shared line's price is its count times the
   price of one.** It counts just the seated parts of its model, or else the seated drives' SATA
   cables. (reports/shopping.stet)
-- **A plan makes only the swaps that are allowed. Its build totals what the plan says,** has an empty
-  bench and no overload, adds nothing, and keeps every stick, card, drive and ticked part. Like any
-  build, it gives no socket or plug to two parts, and seats nothing in a covered socket.
+- **A plan makes only the swaps that are allowed, and costs the total that it gives.** It leaves an
+  empty bench and no overload, adds nothing, and keeps every stick, card, drive and ticked part.
   (rules/kits.stet, reports/plans.stet)
-- **No allowed plan, in any arrangement, beats one that's shown by its own measure, and "no plan" comes
-  only when there's none.** The models that are then named are just those of which leaving out one
-  allows a plan. (rules/matching.stet, rules/arranging.stet, reports/plans.stet)
+- **No allowed plan has fewer swaps than "Fewest swaps", or costs less than "Lowest price",** however
+  its parts are arranged. "No plan" comes only when there's none. A card, drive or stick is then named
+  just if leaving out one of that model would allow a plan. (rules/matching.stet, rules/arranging.stet,
+  reports/plans.stet)
 
 This is where the proofs stop:
 
 - **They take the catalog as given.** The tests in catalog/ hold a second copy of every board's
   sockets, wiring and shares, every part's watts, speed and cables, and every supply's watts and
   plugs. That catches a slip in a later change, though not a figure that was always wrong.
-- **They end at the text that the views are given.** That the page draws it is tested, by reading
-  back the checkup, the list, the power gauge and the labels' warning of an overload for 50 varied
-  builds. Each share of data lanes, and each kind of part's details in an overload, is also tried on
-  the page, against wording that's written by hand.
+- **They cover what's worked out, and not how it's shown.** Most wording is only tested, including
+  how a price is written, and which plan goes under which heading. Tests read back the checkup, the
+  list, the power gauge and the labels' warning of an overload for 50 varied builds. Each share of
+  data lanes, and each kind of part's details in an overload, is also tried on the page, against
+  wording that's written by hand.
+- **The plans' proofs start from the parts that the planner is given.** That it's given every part,
+  including those on the bench, is only tested. So is that Make it work is offered for every flag,
+  overload and benched part.
 - **That a plan has no flag is checked on every call.** Its parts are seated through the rules, and
   it would panic if one were refused or flagged. That it doesn't is tested, against a slow model that
   tries every swap and every arrangement.
-- **They say nothing about a call that panics,** except that adding up the watts and working out
-  heat's limit can't. Other sums and indexes are checked at run time, where the compiler can't prove
-  them safe, and so is the rule that a case is large enough for its board.
+- **They don't rule out a panic,** which is the page stopping a step with an error. Only adding up
+  the watts and working out a hot processor's speed are proved never to panic. That a case is large
+  enough for its board is checked as the page runs, as is any sum or index that isn't proved safe.
 
 These are only tested:
 
@@ -190,7 +198,7 @@ These are only tested:
   and the board, the SATA cables' runs, and that it has each part only once. So is all of the copied
   text but its warnings. A slow model writes out the seated parts' and the SATA cables' lines.
 - The forecasts, the lane map, the cables' routes, saving, links and Undo, and the message that a saved
-  build couldn't be read.
+  build couldn't be read. Share's link lacks the site's address today (see REVIEWS.md).
 - All that the page draws, how names and speeds are written, and the words for what a culprit did.
 
 ## Where the brief is silent
