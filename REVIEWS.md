@@ -58,3 +58,62 @@ that mends it.
 - Printing to PDF, for the first example and for 30 parts. Sorting with parts on the bench, and Copy.
 - Two tabs taking turns, Back after opening a link, full storage, a spoiled saved build, and ten
   broken links. Keys while a dialog is open, dragging in four sizes of window, and touch on a phone.
+
+## 2027-01-08, a second review, of d4efef7
+
+The code is the same as above, so those two bugs stand. Here are two more, both seen in the built
+page in Chromium. Each needs a part on the bench. In each the page says beforehand what will happen,
+and nothing is lost.
+
+### Bugs, worst first
+
+**1. To mend a Wi-Fi card, the checkup advises switching off the only graphics card, even when a
+harmless move would do.**
+
+- Input: open `cottage.harbor.dynamo_blaze.1.cpu_breeze.1.mount.fan1_ledger.1.a2_marlin.1.slot1.eight1_hare.1.m2b_lark.1.slot3_pigeon.1.slot4_lark.2`.
+  The Hare in M.2 B switches off the Pigeon, M.2 A is empty, and a spare sound card is on the bench.
+- Right answer: "Move Hare 1 TB to M.2 A", which mends the flag and harms nothing. The page offers just
+  that once the spare is removed. README.md says that the checkup offers a move "that helps", and a
+  Blaze has no graphics, so without the Marlin the computer gives no picture.
+- What it did: its one offer was "Move Pigeon 7 to PCIe 1", with "The catch: Marlin 70 is switched off
+  by Hare 1 TB."
+- From an example: open "A sensible first build", and add a Hare and then two Larks. The same move is
+  offered, where before the second Lark it rightly said that there's no easy move. Take it, and the
+  Marlin is off, with "There's no easy move that mends this."
+
+**2. A new supply or case moves parts out of sockets that they could keep, and can switch one off.**
+
+- Input: open `cottage.harbor.spark_blaze.1.cpu_breeze.1.mount.fan1_ledger.1.a2_hare.1.m2a_hare.2.m2b_minnow.1.slot1`,
+  which is "Ready to build". Add an Orca, which waits on the bench. Then choose the Turbine 850.
+- Right answer: the Minnow keeps PCIe 1, and the Orca waits. README.md says "A new case or supply leaves
+  each part the sockets that it can keep", with no exception for the bench.
+- What it did: the Orca took PCIe 1, and the Minnow went to PCIe 4, where it's switched off.
+- It also happens when the benched part gains nothing from the change. In
+  `townhouse.mainland.turbine_blaze.1.cpu_breeze.1.mount.fan1_ledger.1.a2_hare.1.m2a_marlin.1.slot1.eight1_courier.1.slot3_lark.1.slot4_pigeon.1.slot5_heron.1`,
+  choosing the weaker Dynamo 650 moves the Pigeon to PCIe 2, and seats the Heron, slowed.
+- The test of this rule leaves out the bench on purpose. So if the owner wants parts pushed aside,
+  it's README.md that's wrong.
+
+### For the owner to decide
+
+- **Should the checkup offer a move that helps a part, but leaves it flagged by the same culprit?** In
+  `cottage.harbor.dynamo_cheetah.1.m2b`, the empty M.2 A would double the Cheetah's speed. The checkup
+  says "There's no easy move that mends this", and the part's details say of M.2 A only "It is slowed by
+  Harbor Micro." Nothing says that it's a gain.
+- **Should a card move by a click to a slot that only it covers?** In
+  `lighthouse.continent.thunder_leviathan.1.slot1.sixteen`, click the Leviathan and then the outlined
+  PCIe 3. Nothing happens, though its details offer that move.
+
+### What was tried, and held
+
+- 11,866 random steps on the page, against a separate model of every part's speed. After each, it
+  checked the lane map's lanes and small print, the power gauge, the plugs left, and the drawing's tags
+  and cables. For 6,058 forecasts on the shelves and 3,098 places in a part's details, it compared what
+  was said beforehand with what happened. It did so too for the catches of 324 offered moves, and for the
+  prices, draw and listed moves of 220 plans.
+- Double clicks on Swap in, Choose, Remove and Use this plan. Undo and Redo by keys after the focused
+  part has gone, and Undo with a Russian keyboard.
+- A tab that comes back from the browser's Back cache, or from being frozen, after another has changed
+  the build. Storage that's blocked, and storage that's cleared while the page is open.
+- Download, the print styles with a dark theme, and forced colors.
+- A new case or board for 30 parts, with the processor slowed fourfold. It took under 0.5 s.
