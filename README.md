@@ -22,7 +22,7 @@ only been tried in Chromium.
   one that helps. Below the drawing is a map of the data lanes.
 - **Make it work** shows priced plans that mend the whole build, when single moves aren't enough.
 - **Take the list** by copying, downloading or printing it. The build is saved in your browser, and
-  Share copies a link to it.
+  Share copies a link to it, with the page's whole address. If the browser won't copy, it shows the link.
 
 ## Quantities on the list
 
@@ -198,7 +198,7 @@ These are only tested:
   and the board, the SATA cables' runs, and that it has each part only once. So is all of the copied
   text but its warnings. A slow model writes out the seated parts' and the SATA cables' lines.
 - The forecasts, the lane map, the cables' routes, saving, links and Undo, and the message that a saved
-  build couldn't be read. Share's link lacks the site's address today (see REVIEWS.md).
+  build couldn't be read.
 - All that the page draws, how names and speeds are written, and the words for what a culprit did.
 
 ## Where the brief is silent

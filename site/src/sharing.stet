@@ -1,4 +1,5 @@
 // A link holds a whole build, so sharing one needs no server.
+import browser
 import router
 import widgets/dialog
 import widgets/toasts
@@ -8,8 +9,8 @@ import ./workshop
 pub action copy_link() {
   skip if running
 
-  address = Window.address()
-  link = "{address.cut('#').0.cut('?').0}?build={build_code.write(workshop.build)}"
+  here = window.location
+  link = "{here.protocol}//{here.host}{here.pathname}?build={build_code.write(workshop.build)}"
   if await Clipboard.write(link) {
     toasts.show("A link to this build has been copied.", kind: :success)
   } else {

@@ -27,9 +27,9 @@ test "Share copies the page's whole address, and then the build and nothing else
   expect friend.texts(css(".total b")) == ["$1,326"]
 }
 
-test "any build's link opens that same build in another browser" (seed: u32) {
+test "the links of varied builds each open that same build in another browser" {
   set_time_limit(2m)
-  code = build_code.write(scattered(seed, most: 30))
+  code = build_code.write(scattered(u32(each(0..12)), most: 30))
   expect shared_with_friend(open_build(code)).stored(:local, "build") == code
 }
 

@@ -1,8 +1,14 @@
-import ./helpers { Step, crowded_then }
+import ./helpers { Step, crowded_then, scattered }
 
 test "any build reads back as it was" (steps: List<Step>) {
   build = crowded_then(steps)
   expect read(write(build)) == build
+}
+
+test "so does one with its parts anywhere, and its code needs no escapes in a link" (seed: u32) {
+  build = scattered(seed, most: 30)
+  expect read(write(build)) == build
+  expect write(build).bytes.all(it => it is 'a'..='z' | '0'..='9' | '.' | '_')
 }
 
 test "a code that's damaged, or that breaks a rule, isn't read" {
