@@ -1,6 +1,6 @@
 // What the page does with memory sticks and their two channels.
 import test_tabs { BrowserTab, css, open_tab }
-import ./page_helpers { news, open_build, part_in, remove_from }
+import ./page_helpers { news, open_build, open_example, part_in, remove_from }
 
 with test_tabs
 
@@ -134,4 +134,68 @@ test "two models on one channel both run at half the speed of the slower" {
     "Jotter 8 GB is slowed from 4800 MT/s to 2400 MT/s",
   ]
   expect reasons(tab) == [turns_with("Jotter 8 GB"), turns_with("Almanac 32 GB")]
+}
+
+fn held_by(stick: Str, rate: Int) -> Text {
+  "{stick} is a slower stick, which holds it to {rate} MT/s."
+}
+
+fn label(tab: BrowserTab, slot: Str) -> Text? {
+  tab.attribute(css("[data-seat={slot}]"), "aria-label")
+}
+
+fn plan_summary(tab: BrowserTab) -> Text {
+  tab.click("Make it work")
+  expect tab.count(css(".plan")) == 0
+  tab.texts(css(".planner .summary")).join("")
+}
+
+const no_plan = "There's no plan that makes all of these parts work together."
+
+test "a slower stick holds back a faster one, in the forecast, the checkup and the list" {
+  tab = open_example(:sensible)
+  remove_from(tab, "b2")
+  tab.click("Memory")
+  expect tab.texts(css(".forecast"))[0]
+    == "It goes in Memory B2. Ledger 16 GB is slowed by Jotter 8 GB."
+  tab.click("Add Jotter 8 GB")
+  expect tab.texts(css(".finding h3, .fix"))
+    == ["Ledger 16 GB is slowed from 6000 MT/s to 4800 MT/s"]
+  expect reasons(tab) == [held_by("Jotter 8 GB", 4800)]
+  expect label(tab, "b2") == "Jotter 8 GB, in Memory B2, runs at its full 4800 MT/s"
+  expect tab.texts(css(".entry em"))
+    == ["It is slowed from 6000 MT/s to 4800 MT/s. {held_by("Jotter 8 GB", 4800)}"]
+  expect tab.texts(css(".entry:has(em) b")) == ["Ledger 16 GB"]
+  expect tab.texts(css(".total b")) == ["$1,299"]
+  expect plan_summary(tab)
+    == "{no_plan} Leaving out any one of these would be enough: Jotter 8 GB and Ledger 16 GB."
+}
+
+test "a slower stick on the same channel is named once, for the lower of its two limits" {
+  tab = open_build("townhouse.continent.dynamo_almanac.1.a1_ledger.1.a2_ledger.2.b2")
+  expect slowed(tab) == [
+    "Almanac 32 GB is slowed from 6400 MT/s to 5600 MT/s",
+    "Ledger 16 GB is slowed from 6000 MT/s to 5600 MT/s",
+  ]
+  expect reasons(tab) == [
+    "Ledger 16 GB is in Memory A2, which cuts Memory A1 to 5600 MT/s.",
+    held_by("Ledger 16 GB #2", 6000),
+    "Almanac 32 GB is in Memory A1, which cuts Memory A2 to 5600 MT/s.",
+  ]
+  expect label(tab, "b2") == "Ledger 16 GB #2, in Memory B2, runs at its full 6000 MT/s"
+  expect plan_summary(tab) == "{no_plan} Leaving out one Almanac 32 GB would be enough."
+}
+
+test "two models that take turns are each offered the empty channel, where the slower sets the pace" {
+  tab = open_build("cottage.harbor.spark_jotter.1.a1_almanac.1.a2")
+  expect slowed(tab) == [
+    "Jotter 8 GB is slowed from 4800 MT/s to 2400 MT/s",
+    "Almanac 32 GB is slowed from 6400 MT/s to 2400 MT/s",
+  ]
+  expect reasons(tab) == [turns_with("Almanac 32 GB"), turns_with("Jotter 8 GB")]
+  expect tab.texts(css(".fix"))
+    == ["Move Jotter 8 GB to Memory B1", "Move Almanac 32 GB to Memory B1"]
+  tab.click("Move Almanac 32 GB to Memory B1")
+  expect slowed(tab) == ["Almanac 32 GB is slowed from 6400 MT/s to 4800 MT/s"]
+  expect reasons(tab) == [held_by("Jotter 8 GB", 4800)]
 }
