@@ -105,6 +105,10 @@ pub proof fn ready_means_full_speed(build: Build, one: Seated, other: Seated) {
     chip.watts <= cooler.cools
   }
 
+  claim if (one.item.part, other.item.part) is (:memory(own), :memory(theirs)) {
+    own.transfers <= theirs.transfers
+  }
+
   prove flags_on(machine, one).is_empty()
   prove every share in machine.chassis.board.shares() {
     if other.uses(share.filled) and one.uses(share.affected) { is_enough(share.cap, one) }

@@ -78,6 +78,15 @@ pub fn flags_on(machine: Machine, one: Seated) -> List<Limit> {
     }
   }
 
+  // A stick is held back by each slower one, wherever they are, to that one's speed or less.
+  claim every other in machine.seated {
+    if is_slower_stick(other.item, item) {
+      any flag in result {
+        flag.cause.item() == other.item and flag.cap.rate <= other.item.part.full_speed().rate
+      }
+    }
+  }
+
   // A part that needs more lanes than a split leaves it is flagged with each other part in the
   // split.
   claim every other in machine.seated {
@@ -161,6 +170,18 @@ spec fn take_turns(machine: Machine, one: Seated, other: Seated) -> Bool {
 
 spec fn is_half_of_slower(cap: Speed, one: Item, other: Item) -> Bool {
   cap.width == 1 and cap.rate == min(one.part.full_speed().rate, other.part.full_speed().rate) / 2
+}
+
+pub spec fn is_slower_stick(other: Item, than: Item) -> Bool {
+  (other.part, than.part) is (:memory(slow), :memory(fast)) and slow.transfers < fast.transfers
+}
+
+// Nobody is told of a speed for one stick that another in the computer couldn't keep up with.
+pub proof fn no_stick_outruns_another(machine: Machine, one: Seated, other: Seated) {
+  require machine.seated.has(one) and machine.seated.has(other) and flags_on(machine, one) returns _
+  claim if one.item.part is :memory(_) and other.item.part is :memory(stick) {
+    speed_of(machine, one).rate <= stick.transfers
+  }
 }
 
 // Nobody is told that two sticks on one channel, with the other empty, carry more between them than

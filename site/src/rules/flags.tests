@@ -96,7 +96,7 @@ test "two sticks on one channel slow each other" {
   expect speeds(machine) == [channel(4800), channel(4800), channel(6000)]
 }
 
-test "in every layout of memory, a stick has the right speed, and names its neighbor once if slowed" {
+test "in every layout of memory, a stick has the right speed, and names each culprit once" {
   board = each(Board.all)
   for machine in memory_layouts(board) {
     for one in machine.seated {
@@ -104,15 +104,19 @@ test "in every layout of memory, a stick has the right speed, and names its neig
       neighbor = machine.seated.first_where(
         it => it != one and it.seat.socket.name[0] == one.seat.socket.name[0]
       )
-      rate = match neighbor {
+      on_channel = match neighbor {
         none => full
         some(other) if machine.seated.size == 2 => min(full, other.item.part.full_speed().rate) / 2
         some(_) => min(full, if board == :continent { 5600 } else { 4800 })
       }
 
-      expect speed_of(machine, one) == channel(rate)
-      culprits = flags_on(machine, one).map(flag => flag.cause.item())
-      expect culprits == if rate == full { [] } else { [neighbor?.item] }
+      slowest = machine.seated.map(it => it.item.part.full_speed().rate).min() else full
+      expect speed_of(machine, one) == channel(min(on_channel, slowest))
+      named = flags_on(machine, one).map(flag => flag.cause.item()?.title() else "the board")
+      culprits = machine.seated.filter(
+        it => it.item.part.full_speed().rate < full or (it == neighbor and on_channel < full)
+      )
+      expect named.sorted() == culprits.map(it => it.item.title()).sorted()
     }
   }
 }
