@@ -69,9 +69,12 @@ shows plans, each of which seats every part, with no flag and no overload.
 - Plans on show follow the ticks and the build. If another tab mends it, they give way to a line that
   says so.
 
-## Memory channels
+## Memory
 
-Slots A1 and A2 are on channel A, and B1 and B2 are on channel B.
+No seated stick runs faster than the full speed of any other. One that's held back this way is flagged,
+and names each slower stick. No move mends that, and plans never swap memory, so mixed sticks have no plan.
+
+Slots A1 and A2 are on channel A, and B1 and B2 are on channel B. Where several limits apply, the lowest does.
 
 - Whenever the page chooses a slot for a second stick, it takes one on the empty channel, if one is
   free and uncovered. That includes adding a stick, changing the board, seating one from the bench,
@@ -82,6 +85,9 @@ Slots A1 and A2 are on channel A, and B1 and B2 are on channel B.
   move to the empty channel.
 - With three or four sticks, two on one channel are held to 4800 MT/s, or 5600 on a Continent Pro.
   Only a stick that could go faster is flagged.
+- A slower stick on the same channel is named once: for the channel's limit if that's lower than its
+  own speed, and otherwise for being slower.
+- If a new stick has to share a channel, and either loses as much speed, it joins the slower stick.
 
 ## The processor's lanes
 
@@ -114,15 +120,17 @@ page's warning that a part is slowed or switched off, and its *culprit* is the p
   sockets, unless it would cover one that's in use. That the page finds those sockets is only tested.
   (rules/machine.stet)
 - **A part that would run slower or be switched off is flagged, along with the part responsible.**
-  That covers five causes: a shared socket, a socket that the board wires for less, a processor with
-  too few or too old lanes, a weak cooler, and memory sticks that take turns. No part is flagged or
-  blamed without cause. (rules/flags.stet, reports/findings.stet)
+  That covers six causes: a shared socket, a socket that the board wires for less, a processor with
+  too few or too old lanes, a weak cooler, memory sticks that take turns, and a slower stick. No part
+  is flagged or blamed without cause. (rules/flags.stet, reports/findings.stet)
 - **With a processor seated on a Continent Pro, the parts in PCIe 1, PCIe 3 and M.2 B never use more
   lanes between them than it has.** If an Ember's split leaves one of them short of lanes, it's
   flagged, and names the Ember and each other part in those sockets. (rules/flags.stet,
   rules/split.stet)
 - **Two sticks on one channel, with the other channel empty, are each flagged along with the
   other,** and neither runs at more than half the full speed of the slower. (rules/flags.stet)
+- **No seated stick runs faster than the full speed of another,** and it's flagged along with each
+  one that's slower. (rules/flags.stet)
 - **A processor loses 10 MHz for each watt that its cooler falls short,** keeps its cores, and is
   slowed by nothing else. Heat never stops it, and a stronger cooler never makes it slower.
   It only reads as running at full speed under a seated cooler that takes away all of its heat.
@@ -138,7 +146,7 @@ page's warning that a part is slowed or switched off, and its *culprit* is the p
   missing. (reports/notices.stet)
 - **"Ready to build" comes just when it's true,** and then comes alone. That takes a processor, a
   cooler, memory, a drive and graphics, with an empty bench, no overload and no flag. Then no socket,
-  share, processor or cooler in the build holds a part back. (reports/notices.stet)
+  share, processor, cooler or slower stick in the build holds a part back. (reports/notices.stet)
 - **The list has every part,** and gives a seated one's socket, the socket or plug for each of its
   cables, its price, and each of its flags with the culprit's name, even on a shared line. A benched
   one is there with no price. The supply's line warns just when it's overloaded. Every warning is
@@ -181,7 +189,7 @@ These are only tested:
   is clear of every outline isn't called covered.
 - That the page never chooses to put two sticks on one channel while the empty channel has a free,
   uncovered slot, and that the checkup offers the move that mends it. So are a stick's exact speed,
-  and that it names the other stick only once. The tests try every way to fill each board's memory
+  and that it names each other stick only once. The tests try every way to fill each board's memory
   slots.
 - That a part in a split names each culprit only once. The tests try every way to fill those three
   sockets, under each processor and none.

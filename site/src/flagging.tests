@@ -73,7 +73,7 @@ test "the sample builds have every kind of notice and flag, and a part with seve
     expect said.any(notice => notice.topic.name == topic)
   }
 
-  for cause in ["wiring", "processor", "sharing", "heat", "one_channel"] {
+  for cause in ["wiring", "processor", "sharing", "heat", "one_channel", "slower_stick"] {
     expect flags.any(flag => flag.cause.name == cause)
   }
 

@@ -165,7 +165,7 @@ test "a slower stick holds back a faster one, in the forecast, the checkup and t
   expect label(tab, "b2") == "Jotter 8 GB, in Memory B2, runs at its full 4800 MT/s"
   expect tab.texts(css(".entry em"))
     == ["It is slowed from 6000 MT/s to 4800 MT/s. {held_by("Jotter 8 GB", 4800)}"]
-  expect tab.texts(css(".entry:has(em) b")) == ["Ledger 16 GB"]
+  expect tab.texts(css("tr:has(em) .entry b")) == ["Ledger 16 GB"]
   expect tab.texts(css(".total b")) == ["$1,299"]
   expect plan_summary(tab)
     == "{no_plan} Leaving out any one of these would be enough: Jotter 8 GB and Ledger 16 GB."
@@ -198,4 +198,12 @@ test "two models that take turns are each offered the empty channel, where the s
   tab.click("Move Almanac 32 GB to Memory B1")
   expect slowed(tab) == ["Almanac 32 GB is slowed from 6400 MT/s to 4800 MT/s"]
   expect reasons(tab) == [held_by("Jotter 8 GB", 4800)]
+}
+
+test "a third stick shares the slower one's channel, and so needs no move" {
+  tab = open_build("cottage.harbor.dynamo_jotter.1.a2_ledger.1.b2")
+  tab.click("Memory")
+  tab.click("Add Ledger 16 GB")
+  expect part_in(tab, "a1") == "Ledger 16 GB #2" and tab.count(css(".fix")) == 0
+  expect reasons(tab) == [held_by("Jotter 8 GB", 4800), held_by("Jotter 8 GB", 4800)]
 }

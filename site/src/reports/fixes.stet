@@ -20,12 +20,16 @@ pub fn fix_flag(build: Build, flag: Limit) -> Fix? {
     // Leaving a split sheds the processor's flag, even for a socket that's just as slow.
     if is_split and loss(fix.after.machine) >= loss(build.machine) { return false }
 
-    // Taking the other stick's slot would push that one across, but reads as if it mended nothing.
-    if flag.cause is :one_channel(_) and fix.to.channel() == flag.socket.channel() { return false }
-    fix.after.machine.find(flag.item) is some(one)
-      and flags_on(fix.after.machine, one).all(it => it.cause.item() != flag.cause.item())
-      and is_better_off(flag.item, build.machine, fix.after.machine)
+    ends_flag(fix, flag) and is_better_off(flag.item, build.machine, fix.after.machine)
   })
+}
+
+fn ends_flag(fix: Fix, flag: Limit) -> Bool {
+  // Sticks stop taking turns once one crosses over, though the slower still sets the pace. Taking
+  // the other's slot would push that one across, but reads as if it mended nothing.
+  if flag.cause is :one_channel(_) { return fix.to.channel() != flag.socket.channel() }
+  fix.after.machine.find(flag.item) is some(one)
+    and flags_on(fix.after.machine, one).all(it => it.cause.item() != flag.cause.item())
 }
 
 // Being rid of one culprit is no use if another takes its place. But where two each hold a part to

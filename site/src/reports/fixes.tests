@@ -2,17 +2,25 @@ import ../catalog/boards { Board }
 import ../rules/flags { speed_of }
 import ../rules/helpers { continent, memory_layouts, scattered, seat }
 
-test "any two sticks on one channel are each offered a free slot that mends both" {
+test "any two sticks on one channel are each offered a free slot that ends their turns" {
   board = each(Board.harbor, Board.mainland, Board.continent)
   for machine in memory_layouts(board).filter(it => it.seated.size == 2) {
     bare = Build { machine }
+    rates = machine.seated.map(one => one.item.part.full_speed().rate)
 
     // This cooler covers Memory A1.
     for build in [bare, bare.after(:add(:cooler(:gale)))] {
       for flag in build.machine.seated.flat_map(one => flags_on(build.machine, one)) {
+        if flag.cause is :slower_stick(_) {
+          expect fix_flag(build, flag) is none
+          continue
+        }
+
         fix = fix_flag(build, flag) else panic("no move was offered")
-        expect fix.after.trouble() == (0, 0, 0)
-        expect build.machine.holder_of(fix.to) is none
+        sticks = fix.after.machine.seated.filter(one => one.item.part is :memory(_))
+        expect sticks.map(one => speed_of(fix.after.machine, one).rate)
+          == [min(rates[0], rates[1]); 2]
+        expect fix.after.bench == [] and build.machine.holder_of(fix.to) is none
       }
     }
   }

@@ -42,7 +42,8 @@ pub fn speed_text(part: Part, speed: Speed) -> Text {
 pub fn culprit(machine: Machine, flag: Limit) -> Text {
   claim match flag.cause {
     :wiring => result == machine.chassis.board.title
-    :processor(by) | :sharing(by, _) | :heat(by) | :one_channel(by) => result == by.title()
+    :processor(by) | :sharing(by, _) | :heat(by) | :one_channel(by) | :slower_stick(by) =>
+      result == by.title()
   }
 
   flag.cause.item()?.title() else "{machine.chassis.board.title}"
@@ -57,6 +58,7 @@ pub fn deed(flag: Limit) -> Text {
     :heat(_) => "can't take away all of its heat."
     :one_channel(_) =>
       "shares a channel with it while the other channel is empty, so the two take turns."
+    :slower_stick(_) => "is a slower stick, which holds it to {cap}."
     :sharing(_, filled) if flag.cap.is_off() => "is in {filled.label}, which switches off {socket}."
     :sharing(_, filled) => "is in {filled.label}, which cuts {socket} to {cap}."
   }

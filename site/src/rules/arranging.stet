@@ -168,6 +168,7 @@ fn holds_back(other: Item, item: Item, seat: Spot) -> Bool {
   match (item.part, other.part) {
     (_, :processor(chip)) => seat.is_direct and is_felt(item, lanes_for(chip, seat.socket))
     (:processor(chip), :cooler(cooler)) => cooler.cools < chip.watts
+    (:memory(own), :memory(theirs)) => theirs.transfers < own.transfers
     else => false
   }
 }

@@ -15,11 +15,12 @@ pub type Cause =
   | sharing(by: Item, filled: Socket)
   | heat(cooler: Item)
   | one_channel(Item)  // This stick is on the same memory channel, and the other channel is empty.
+  | slower_stick(Item)
 
 // The part that's responsible, or none if that's the board.
 pub table Cause.item(self) -> Item? {
   :wiring => none
-  :processor(by) or :sharing(by, _) or :heat(by) or :one_channel(by) => by
+  :processor(by) or :sharing(by, _) or :heat(by) or :one_channel(by) or :slower_stick(by) => by
 }
 
 // Something that keeps `item`, in `socket`, from going faster than `cap`. A limit that a part would
@@ -54,11 +55,12 @@ pub fn flags_on(machine: Machine, one: Seated) -> List<Limit> {
   spec item = one.item
   spec shares = machine.chassis.board.shares()
 
-  // A part that loses lanes to another is flagged, with that other. Sticks that take turns, and
-  // parts in a split, get the next two claims' flags instead.
+  // A part that loses lanes to another is flagged, with that other. Sticks that take turns or
+  // follow a slower one, and parts in a split, get the next three claims' flags instead.
   claim every share in shares, other in machine.seated {
     if other.uses(share.filled) and one.uses(share.affected) and is_felt(item, share.cap) {
       take_turns(machine, one, other)
+        or is_outweighed(share, item, other.item)
         or split_leaves(machine, share.affected) is not none
         or result.has(Limit {
           item,
@@ -81,9 +83,7 @@ pub fn flags_on(machine: Machine, one: Seated) -> List<Limit> {
   // A stick is held back by each slower one, wherever they are, to that one's speed or less.
   claim every other in machine.seated {
     if is_slower_stick(other.item, item) {
-      any flag in result {
-        flag.cause.item() == other.item and flag.cap.rate <= other.item.part.full_speed().rate
-      }
+      any flag in result { holds_to_pace(flag, other.item) }
     }
   }
 
@@ -142,7 +142,7 @@ pub fn flags_on(machine: Machine, one: Seated) -> List<Limit> {
     + sharing_limits(machine, one)
     + split_limits(machine, one)
     + channel_limits(machine, one)
-  limits.filter(limit => is_felt(limit.item, limit.cap))
+  (limits + stick_limits(machine, one, limits)).filter(limit => is_felt(limit.item, limit.cap))
 }
 
 // Whether `filled` is one of the other sockets in a split.
@@ -172,8 +172,17 @@ spec fn is_half_of_slower(cap: Speed, one: Item, other: Item) -> Bool {
   cap.width == 1 and cap.rate == min(one.part.full_speed().rate, other.part.full_speed().rate) / 2
 }
 
-pub spec fn is_slower_stick(other: Item, than: Item) -> Bool {
+spec fn is_slower_stick(other: Item, than: Item) -> Bool {
   (other.part, than.part) is (:memory(slow), :memory(fast)) and slow.transfers < fast.transfers
+}
+
+spec fn holds_to_pace(flag: Limit, other: Item) -> Bool {
+  flag.cause.item() == other and flag.cap.rate <= other.part.full_speed().rate
+}
+
+// Whether the other stick's own speed holds this one back at least as much as their share does.
+spec fn is_outweighed(share: Share, item: Item, other: Item) -> Bool {
+  is_slower_stick(other, item) and other.part.full_speed().rate <= share.cap.rate
 }
 
 // Nobody is told of a speed for one stick that another in the computer couldn't keep up with.
@@ -306,6 +315,9 @@ spec fn is_guilty(machine: Machine, one: Seated, flag: Limit) -> Bool {
       and is_throttled(flag.cap, chip, cooler)
     :one_channel(by) => is_half_of_slower(flag.cap, one.item, by)
       and (any other in machine.seated { other.item == by and take_turns(machine, one, other) })
+    :slower_stick(by) => machine.find(by) is not none
+      and is_slower_stick(by, one.item)
+      and flag.cap == by.part.full_speed()
   }
 }
 
@@ -385,6 +397,7 @@ fn sharing_limits(machine: Machine, one: Seated) -> List<Limit> {
   claim every share in machine.chassis.board.shares() {
     if one.uses(share.affected) and machine.holder_of(share.filled) is some(other) {
       take_turns(machine, one, other)
+        or is_outweighed(share, one.item, other.item)
         or split_leaves(machine, share.affected) is not none
         or result.has(Limit {
           item: one.item,
@@ -402,7 +415,10 @@ fn sharing_limits(machine: Machine, one: Seated) -> List<Limit> {
     // Their channel sets a lower limit, which already names the other stick.
     if share_only_channel(machine, one, other) { return none }
 
-    // And so does a split.
+    // A slower stick is named for its own speed, unless the share is lower.
+    if pace_of(other.item, one.item) is some(pace) and pace.rate <= share.cap.rate { return none }
+
+    // A split sets a lower limit too.
     if split_cap(machine, share.affected) is not none { return none }
     Limit {
       item: one.item,
@@ -463,6 +479,30 @@ fn channel_limits(machine: Machine, one: Seated) -> List<Limit> {
       cause: :one_channel(other.item),
     }
   })
+}
+
+// Every stick runs at the pace of the slowest. This leaves out one that the `earlier` limits
+// already name for a lower speed, on its channel.
+fn stick_limits(machine: Machine, one: Seated, earlier: [Limit]) -> List<Limit> {
+  claim every limit in result { is_fair(machine, one, limit) }
+  claim every other in machine.seated {
+    if is_slower_stick(other.item, one.item) {
+      result.any(it => holds_to_pace(it, other.item))
+        or earlier.any(it => holds_to_pace(it, other.item))
+    }
+  }
+
+  machine.seated.filter_map(other => {
+    cap = try pace_of(other.item, one.item)
+    if earlier.any(it => it.cause.item() == other.item and it.cap.rate < cap.rate) { return none }
+    Limit { item: one.item, socket: one.seat.socket, cap, cause: :slower_stick(other.item) }
+  })
+}
+
+// The speed that `other` holds `item` to, if they're both sticks and it's the slower.
+fn pace_of(other: Item, item: Item) -> Speed? {
+  (:memory(theirs), :memory(own)) = (other.part, item.part) else return none
+  if theirs.transfers < own.transfers { other.part.full_speed() } else { none }
 }
 
 fn share_only_channel(machine: Machine, one: Seated, other: Seated) -> Bool {

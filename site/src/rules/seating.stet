@@ -101,8 +101,16 @@ fn worth(machine: Machine, proposal: Seated) -> (Int, Int, Int) {
   match proposal.item.part {
     :card(card) if card.job == :graphics => (0, 0, seat.rect.y)
     :card(_) => (seat.size, 0, -seat.rect.y)
-    // A wide cooler reaches the memory slots that are nearest to it.
-    :memory(_) => (0, 0, -seat.rect.x)
+    // A slow stick has the least to lose by sharing its channel. A wide cooler reaches the memory
+    // slots that are nearest to it.
+    :memory(_) => (0, rate_on_channel(machine, seat.socket), -seat.rect.x)
     else => (seat.size, shares, 0)
   }
+}
+
+// The full speed of the stick that's already on this slot's channel, or 0 if there's none.
+fn rate_on_channel(machine: Machine, slot: Socket) -> Int {
+  partner =
+    machine.seated.first_where(one => one.seat.socket.channel() == slot.channel()) else return 0
+  partner.item.part.full_speed().rate
 }

@@ -97,6 +97,11 @@ proof fn keeps_to_share(machine: Machine, one: Seated, share: Share) {
   other = machine.holder_of(share.filled) else return
   prove machine.seated.has(other) and other.uses(share.filled) and one.uses(share.affected)
   prove not take_turns(machine, one, other)
+  prove share.filled.kind != :memory and other.item.part is not :memory(_)
+  prove not is_outweighed(share, one.item, other.item)
+  prove if split_leaves(machine, share.affected) is none and is_felt(one.item, share.cap) {
+    any flag in flags_on(machine, one) { flag.cap == share.cap }
+  }
 }
 
 spec fn is_filled(machine: Machine, socket: Socket) -> Bool {
