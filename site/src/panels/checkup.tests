@@ -1,5 +1,5 @@
 import test_tabs { css, open_tab }
-import ../page_helpers { open_build, open_example }
+import ../page_helpers { open_build, open_example, part_in }
 import ../rules/examples { Example }
 
 with test_tabs
@@ -110,4 +110,43 @@ test "a supply with too few plugs for a card is blamed, and not the card that ha
   tab = open_build("townhouse.mainland.spark_marlin.1.slot3.eight1_orca.1")
   expect tab.texts(css(".finding[data-tone=off] > p"))
     == ["It needs 3 × 8-pin plug, and Spark 450 has only 1. Marlin 70 has PCIe 3."]
+}
+
+const no_easy_move = "There's no easy move that mends this. Try “Make it work”, above."
+
+test "a Wi-Fi card is mended by moving a drive, though moving it would seat a spare" {
+  tab = open_build(
+    "cottage.harbor.dynamo_blaze.1.cpu_breeze.1.mount.fan1_ledger.1.a2_marlin.1.slot1.eight1"
+      + "_hare.1.m2b_lark.1.slot3_pigeon.1.slot4_lark.2"
+  )
+  expect tab.texts(css(".finding:first-of-type :is(h3, .fix, small)"))
+    == ["Pigeon 7 is switched off", "Move Hare 1 TB to M.2 A"]
+  tab.click("Move Hare 1 TB to M.2 A")
+  expect tab.texts(css(".finding h3")) == ["Lark Studio #2 is waiting on the bench"]
+}
+
+test "a Wi-Fi card isn't offered the graphics card's slot, even if there's no other way" {
+  tab = open_example(:sensible)
+  for label in ["Add Hare 1 TB", "Cards", "Add Lark Studio", "Add Lark Studio"] { tab.click(label) }
+  expect tab.texts(css(".finding:first-of-type :is(h3, .fix, small)"))
+    == ["Pigeon 7 is switched off", no_easy_move]
+}
+
+test "a move that switches on a graphics card may switch off another kind of part, and says so" {
+  tab = open_build(
+    "townhouse.harbor.turbine_gazelle.1.m2b_heron.1.slot1_marlin.1.slot4.eight1_hare.1.m2a"
+  )
+  expect tab.texts(css(".finding[data-tone=off] :is(h3, .fix, small)")) == [
+    "Marlin 70 is switched off",
+    "Move Marlin 70 to PCIe 1",
+    "The catch: Heron 4K is switched off by Gazelle 2 TB.",
+  ]
+  tab.click("Move Marlin 70 to PCIe 1")
+  expect (part_in(tab, "slot1"), part_in(tab, "slot4")) == ("Marlin 70", "Heron 4K")
+}
+
+test "a move isn't offered if the part that it lets off the bench would overload the supply" {
+  (supply, advice) = each(("spark", no_easy_move), ("dynamo", "Move Minnow 50 to PCIe 1"))
+  tab = open_build("townhouse.mainland.{supply}_furnace.1.cpu_hare.1.m2a_minnow.1.slot3_marlin.1")
+  expect tab.texts(css(".finding[data-tone=slow] :is(.fix, small)"))[0] == advice
 }
