@@ -1,7 +1,7 @@
 // Looks for a single move that mends a problem and leaves the build better as a whole.
 import ../catalog/sockets { Socket }
 import ../rules/build { Build }
-import ../rules/flags { Limit, flags_on, speed_of }
+import ../rules/flags { Limit, flags_on, is_overloaded, speed_of }
 import ../rules/machine { Item, Machine }
 import ../rules/seating { loss }
 import ../rules/split { split_cap }
@@ -14,6 +14,18 @@ pub fn Fix.cost(self) -> ((Int, Int, Int), Bool) { (@after.trouble(), @is_second
 
 // Either the flagged part or its culprit may move, but no part may be put on the bench.
 pub fn fix_flag(build: Build, flag: Limit) -> Fix? {
+  // A running graphics card is never switched off. Nor is any other part, unless a graphics card
+  // that was off comes on.
+  claim every one in build.machine.seated {
+    if result is some(fix) and not speed_of(build.machine, one).is_off() {
+      runs_in(fix.after.machine, one.item)
+        or (not one.item.part.is_graphics() and revives_graphics(build.machine, fix.after.machine))
+    }
+  }
+
+  // An overload would switch them all off.
+  claim if result is some(fix) and is_overloaded(fix.after.machine) { is_overloaded(build.machine) }
+
   movers = [some(flag.item), flag.cause.item()].filter_map(it => it)
   is_split = split_cap(build.machine, flag.socket) is not none
   best_move(build, movers, prefers_empty: is_split, fix => {
@@ -22,6 +34,16 @@ pub fn fix_flag(build: Build, flag: Limit) -> Fix? {
 
     ends_flag(fix, flag) and is_better_off(flag.item, build.machine, fix.after.machine)
   })
+}
+
+spec fn runs_in(machine: Machine, item: Item) -> Bool {
+  any one in machine.seated { one.item == item and not speed_of(machine, one).is_off() }
+}
+
+spec fn revives_graphics(before: Machine, after: Machine) -> Bool {
+  any one in before.seated {
+    one.item.part.is_graphics() and speed_of(before, one).is_off() and runs_in(after, one.item)
+  }
 }
 
 fn ends_flag(fix: Fix, flag: Limit) -> Bool {

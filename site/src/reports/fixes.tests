@@ -56,3 +56,37 @@ test "a card that two parts each halve can be mended by two moves" {
 
   expect build.trouble() == (0, 0, 0)
 }
+
+// The speed that the parts of `before` lose in `after`, and their flags. One that's switched off
+// counts ten times over, and a graphics card three times.
+fn harm_to_seated(before: Build, after: Build) -> (Int, Int) {
+  var lost = 0, flags = 0
+  for was in before.machine.seated {
+    one = after.machine.find(was.item) else panic("a part was put on the bench")
+    speed = speed_of(after.machine, one).total()
+    percent = if speed == 0 { 1000 } else { 100 - 100 * speed / one.item.part.full_speed().total() }
+    lost += if one.item.part.is_graphics() { 3 * percent } else { percent }
+    flags += flags_on(after.machine, one).size
+  }
+
+  (lost, flags)
+}
+
+test "a part on the bench is no reason to offer a flag's move, or to prefer one" {
+  set_time_limit(120s)
+  for seed in 0..1000 {
+    build = scattered(u32(seed))
+    alone = Build { machine: build.machine }
+    for flag in build.machine.seated.flat_map(one => flags_on(build.machine, one)) {
+      fix = fix_flag(build, flag) else continue
+      expect fix.after == build.after(:move(fix.item, fix.to))
+      expect harm_to_seated(build, fix.after) < harm_to_seated(build, build)
+
+      // The move that an empty bench would get is no better, if it still comes out the same.
+      usual = fix_flag(alone, flag) else continue
+      if build.after(:move(usual.item, usual.to)).machine == usual.after.machine {
+        expect harm_to_seated(build, fix.after) <= harm_to_seated(build, usual.after)
+      }
+    }
+  }
+}
