@@ -147,6 +147,10 @@ page's warning that a part is slowed or switched off, and its *culprit* is the p
 - **"Ready to build" comes just when it's true,** and then comes alone. That takes a processor, a
   cooler, memory, a drive and graphics, with an empty bench, no overload and no flag. Then no socket,
   share, processor, cooler or slower stick in the build holds a part back. (reports/notices.stet)
+- **A move that's offered for a flag never switches off a running graphics card,** nor any other
+  running part unless it switches on a graphics card that was off. It never brings on an overload.
+  That a move is offered at all, and that its button makes that move, are only tested.
+  (reports/fixes.stet)
 - **The list has every part,** and gives a seated one's socket, the socket or plug for each of its
   cables, its price, and each of its flags with the culprit's name, even on a shared line. A benched
   one is there with no price. The supply's line warns just when it's overloaded. Every warning is
@@ -196,7 +200,7 @@ These are only tested:
 - Choosing other sockets and suggesting moves, and that no change loses a part. These look one move
   ahead, and only suggest moving a part or its culprit, so they can miss a better arrangement.
   Make it work doesn't use them.
-- That a suggested move helps the flagged part, and that a new case or supply keeps parts in place.
+- That a suggested move helps the flagged part, that the bench is no reason for it, and that a new case or supply keeps parts in place.
 - Why a part is on the bench, that the page leaves none there that has room, and which parts an
   unfinished build is asked for.
 - That a plan moves no part or cable needlessly, that one that's best both ways is shown once, and
@@ -220,7 +224,12 @@ These are only tested:
   hand, or a new case, board or supply, may put parts there, and says so first.
 - A new case or supply leaves each part the sockets that it can keep, even where it's slowed.
 - A move is only offered for a flag if it leaves that part running, and either faster, or as fast
-  with fewer flags.
+  with fewer flags. Such moves are compared by what they do to the parts that were already seated, so
+  seating one from the bench is no reason to offer or prefer one.
+- A flag's move never switches off a running part, except that one which switches on a graphics card
+  may switch off parts that aren't graphics cards, and gives that as its catch. An overload switches off
+  everything, so no move is offered for a flag if a part that it lets off the bench would cause one.
+  None of that limits the moves that a benched part's own notice offers.
 - A board that's too large for the case brings a larger case, and a smaller case a smaller board.
 - An overload has one notice in the checkup, and one warning on the supply's line of the list. Each
   seated part tells of it in its details and its label for a screen reader, and then says how it would

@@ -7,10 +7,16 @@ import ../rules/seating { loss }
 import ../rules/split { split_cap }
 import ./places { destinations }
 
-// `is_second_choice` settles a tie between two moves that leave the same trouble.
-pub data Fix { item: Item, to: Socket, after: Build, is_second_choice: Bool }
+// `is_second_choice` settles a tie between two moves that leave the same `trouble`.
+pub data Fix {
+  item: Item,
+  to: Socket,
+  after: Build,
+  trouble: (Int, Int, Int),
+  is_second_choice: Bool,
+}
 
-pub fn Fix.cost(self) -> ((Int, Int, Int), Bool) { (@after.trouble(), @is_second_choice) }
+pub fn Fix.cost(self) -> ((Int, Int, Int), Bool) { (@trouble, @is_second_choice) }
 
 // Either the flagged part or its culprit may move, but no part may be put on the bench.
 pub fn fix_flag(build: Build, flag: Limit) -> Fix? {
@@ -26,14 +32,36 @@ pub fn fix_flag(build: Build, flag: Limit) -> Fix? {
   // An overload would switch them all off.
   claim if result is some(fix) and is_overloaded(fix.after.machine) { is_overloaded(build.machine) }
 
+  before = build.machine
   movers = [some(flag.item), flag.cause.item()].filter_map(it => it)
-  is_split = split_cap(build.machine, flag.socket) is not none
-  best_move(build, movers, prefers_empty: is_split, fix => {
-    // Leaving a split sheds the processor's flag, even for a socket that's just as slow.
-    if is_split and loss(fix.after.machine) >= loss(build.machine) { return false }
+  is_split = split_cap(before, flag.socket) is not none
 
-    ends_flag(fix, flag) and is_better_off(flag.item, build.machine, fix.after.machine)
+  // Seating a part from the bench is no reason for a move.
+  judged = before.seated.map(one => one.item)
+  fixes = better_moves(build, movers, judged, prefers_empty: is_split).filter(fix => {
+    // Leaving a split sheds the processor's flag, even for a socket that's just as slow.
+    if is_split and fix.trouble.1 >= loss(before) { return false }
+    ends_flag(fix, flag) and is_better_off(flag.item, before, fix.after.machine)
   })
+
+  fixes.filter(fix => is_safe(before, fix.after.machine)).min_by(fix => fix.cost())
+}
+
+// A computer is no use without its picture, so that's worth another kind of part.
+fn is_safe(before: Machine, after: Machine) -> Bool {
+  if is_overloaded(after) and not is_overloaded(before) { return false }
+  gains_graphics = before.seated.any(
+    one => one.item.part.is_graphics() and speed_of(before, one).is_off() and runs(after, one.item)
+  )
+  before.seated.all(one => {
+    speed_of(before, one).is_off()
+      or runs(after, one.item)
+      or (gains_graphics and not one.item.part.is_graphics())
+  })
+}
+
+fn runs(machine: Machine, item: Item) -> Bool {
+  machine.find(item) is some(one) and not speed_of(machine, one).is_off()
 }
 
 spec fn runs_in(machine: Machine, item: Item) -> Bool {
@@ -65,29 +93,24 @@ fn is_better_off(item: Item, before: Machine, after: Machine) -> Bool {
 
 // The part itself takes a seat, and pushes others along.
 pub fn fix_benched(build: Build, item: Item) -> Fix? {
-  best_move(build, [item], fix => not fix.after.bench.has(item))
+  fixes = better_moves(build, [item], build.items()).filter(fix => not fix.after.bench.has(item))
+  fixes.min_by(fix => fix.cost())
 }
 
-// Of equally good moves this takes the first, or if it `prefers_empty`, the first to an empty
-// socket.
-fn best_move(
+// Each move that benches nothing, and leaves less trouble among the `judged` parts. Of equally good
+// ones the first is taken, or if this `prefers_empty`, the first to an empty socket.
+fn better_moves(
   build: Build,
   movers: [Item],
+  judged: [Item],
   prefers_empty: Bool = false,
-  is_mended: fn(Fix) -> Bool,
-) -> Fix? {
-  var best: Fix? = none, least = (build.trouble(), false)
-  for item in movers {
-    for spot in destinations(build.machine, item) {
-      after = build.after(:move(item, spot.socket)) catch _ { continue }
-      is_second_choice = prefers_empty and not build.machine.is_free(spot)
-      fix = Fix { item, to: spot.socket, after, is_second_choice }
-      if is_mended(fix) and fix.after.bench.all(it => build.bench.has(it)) and fix.cost() < least {
-        least = fix.cost()
-        best = fix
-      }
-    }
-  }
-
-  best
+) -> List<Fix> {
+  now = build.trouble_of(judged)
+  movers.flat_map(item => destinations(build.machine, item).filter_map(spot => {
+    after = build.after(:move(item, spot.socket)) catch _ { return none }
+    trouble = after.trouble_of(judged)
+    if trouble >= now or not after.bench.all(it => build.bench.has(it)) { return none }
+    is_second_choice = prefers_empty and not build.machine.is_free(spot)
+    Fix { item, to: spot.socket, after, trouble, is_second_choice }
+  }))
 }

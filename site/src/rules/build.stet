@@ -6,7 +6,7 @@ import ../catalog/sockets { Socket, Spot }
 import ./chassis { Chassis, misfit }
 import ./flags { flags_on }
 import ./machine { Item, Machine, Seated }
-import ./seating { Obstacle, loss, pick_hookups, seat_again, seat_best, spots_of }
+import ./seating { Obstacle, loss_of, pick_hookups, seat_again, seat_best, spots_of }
 import ./split { splits_lanes }
 
 // No case seats more than 20 parts. The limit keeps a doctored link from freezing the page.
@@ -46,8 +46,16 @@ pub fn Build.after(self, change: Change) -> Build {
 }
 
 // Of two arrangements of the same parts, the one with less trouble is better.
-pub fn Build.trouble(self) -> (Int, Int, Int) {
-  (@bench.size, loss(@machine), @machine.seated.sum(one => flags_on(@machine, one).size))
+pub fn Build.trouble(self) -> (Int, Int, Int) { @trouble_of(@items()) }
+
+// How many of these parts are on the bench, the speed that the rest lose, and their flags.
+pub fn Build.trouble_of(self, items: [Item]) -> (Int, Int, Int) {
+  seated = @machine.seated.filter(one => items.has(one.item))
+  (
+    @bench.count(item => items.has(item)),
+    seated.sum(one => loss_of(@machine, one)),
+    seated.sum(one => flags_on(@machine, one).size),
+  )
 }
 
 // A computer has one processor and one cooler, so a new one takes the place of the old.

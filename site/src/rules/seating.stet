@@ -42,14 +42,14 @@ pub fn obstacle_at(machine: Machine, part: Part, seat: Spot) -> Obstacle? {
   :would_cover(under.item)
 }
 
-// How much speed the machine's parts lose between them, in percent. One that's switched off counts
-// for more than any that's slowed, and a graphics card for more than other parts.
-pub fn loss(machine: Machine) -> Int {
-  machine.seated.sum(one => {
-    (part, speed) = (one.item.part, speed_of(machine, one))
-    lost = if speed.is_off() { 1000 } else { 100 - 100 * speed.total() / part.full_speed().total() }
-    if part.is_graphics() { 3 * lost } else { lost }
-  })
+pub fn loss(machine: Machine) -> Int { machine.seated.sum(one => loss_of(machine, one)) }
+
+// How much speed a part loses, in percent. One that's switched off counts for more than any that's
+// slowed, and a graphics card for more than other parts.
+pub fn loss_of(machine: Machine, one: Seated) -> Int {
+  (part, speed) = (one.item.part, speed_of(machine, one))
+  lost = if speed.is_off() { 1000 } else { 100 - 100 * speed.total() / part.full_speed().total() }
+  if part.is_graphics() { 3 * lost } else { lost }
 }
 
 // Seats a part where the least speed is lost, without moving any other. Among equals it keeps the
