@@ -80,3 +80,30 @@ test "the processors' shelf says that M.2 A has lanes of its own" {
     "On every board, M.2 A has four lanes of its own, apart from those stated here.",
   )
 }
+
+test "a new supply leaves a card its slot, and the one on the bench is offered it with the catch" {
+  tab = open_build(
+    "cottage.harbor.spark_blaze.1.cpu_breeze.1.mount.fan1_ledger.1.a2_hare.1.m2a_hare.2.m2b"
+      + "_minnow.1.slot1"
+  )
+  for label in ["Graphics", "Add Orca 80", "Power", "Choose Turbine 850"] { tab.click(label) }
+  expect part_in(tab, "slot1") == "Minnow 50"
+  expect tab.texts(css(".finding :is(h3, .fix, small)")) == [
+    "Orca 80 is waiting on the bench",
+    "Move Orca 80 to PCIe 1",
+    "The catch: Minnow 50 is switched off by Hare 1 TB #2.",
+  ]
+}
+
+test "a new case moves nothing for a card on the bench" {
+  tab = open_build("townhouse.harbor.turbine_heron.1.slot1_lark.1.slot4_heron.2")
+  for label in ["Cases", "Choose Lighthouse"] { tab.click(label) }
+  expect tab.stored(:local, "build")
+    == "lighthouse.harbor.turbine_heron.1.slot1_lark.1.slot4_heron.2"
+}
+
+test "a new supply seats a part from the bench that only lacked a plug" {
+  tab = open_example(:out_of_plugs)
+  for label in ["Power", "Choose Dynamo 650"] { tab.click(label) }
+  expect part_in(tab, "bay2") == "Granary 12 TB"
+}
