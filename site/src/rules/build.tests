@@ -106,14 +106,19 @@ test "no step loses or repeats a part" (steps: List<Step>) {
   }
 }
 
+// Each other case or supply that leaves the board as it is.
+fn refits_of(now: Chassis) -> List<Chassis> {
+  refits =
+    Supply.all.map(supply => Chassis { ..now, supply }) + Case.all.map(case => now.with_case(case))
+  refits.filter(it => it.board == now.board and it != now)
+}
+
 test "a new case or supply takes no part out of a socket that it could have kept" {
   set_time_limit(120s)
   for seed in 0..500 {
-    // A part that comes off the bench may push others aside, so these have none.
+    // The next test shows that a bench makes no difference to these parts.
     before = scattered(u32(seed)).machine
-    refits = Supply.all.map(supply => Chassis { ..before.chassis, supply })
-      + Case.all.map(case => before.chassis.with_case(case))
-    for chassis in refits.filter(it => it.board == before.chassis.board) {
+    for chassis in refits_of(before.chassis) {
       after = Build { machine: before }.after(:refit(chassis)).machine
       for now in after.seated {
         had = before.find(now.item)?.sockets() else panic("a part came from nowhere")
@@ -125,6 +130,22 @@ test "a new case or supply takes no part out of a socket that it could have kept
           expect not trial.seat_at(now.item, kept)
         }
       }
+    }
+  }
+}
+
+test "in a new case or with a new supply, a benched part takes only the room that's left" {
+  set_time_limit(120s)
+  for seed in 0..500 {
+    before = scattered(u32(seed))
+    for chassis in refits_of(before.machine.chassis) {
+      after = before.after(:refit(chassis))
+      alone = Build { machine: before.machine }.after(:refit(chassis))
+      expect after.machine.seated.filter(one => not before.bench.has(one.item))
+        == alone.machine.seated
+
+      var trial = copy after.machine
+      for item in after.bench { expect not seat_best(edit trial, item) }
     }
   }
 }
