@@ -222,7 +222,9 @@ These are only tested:
   leaves a part there that has room, the checkup and the list say so.
 - A new part moves others only if it can't be seated otherwise, and never onto the bench. A move by
   hand, or a new case, board or supply, may put parts there, and says so first.
-- A new case or supply leaves each part the sockets that it can keep, even where it's slowed.
+- A new case or supply leaves each part the sockets that it can keep, even where it's slowed. While
+  the board stays the same, it moves no part or cable for a benched one, which takes free room if
+  there is any, and otherwise waits.
 - A move is only offered for a flag if it leaves that part running, and either faster, or as fast
   with fewer flags. Such moves are compared by what they do to the parts that were already seated, so
   seating one from the bench is no reason to offer or prefer one.

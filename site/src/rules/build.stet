@@ -112,7 +112,10 @@ pub fn Build.refit(edit self, chassis: Chassis) {
   loose.sort_by(item => (before.bench.has(item), priority(item.part, chassis.board)))
   for item in loose {
     had = staying.first_where(one => one.item == item)?.sockets() else []
-    if not seat_again(edit @machine, item, had) { @push_in(item) }
+    if seat_again(edit @machine, item, had) { continue }
+
+    // While the board stays, nothing is pushed aside for a part from the bench.
+    if is_same_board and before.bench.has(item) { @bench.push(item) } else { @push_in(item) }
   }
 }
 
