@@ -196,6 +196,35 @@ test "a missing part stays missing" {
   expect checkup(tab) == ["Not finished yet"]
 }
 
+const uncooled = "The processor can't run until it has a cooler."
+
+test "plans promise no speed until the processor has a cooler" {
+  tab = asked(
+    open_build("townhouse.mainland.spark_furnace.1.cpu_{ledgers}_marlin.1.slot1.eight1_hare.1.m2a")
+  )
+  expect said(tab) == "Here are two plans. Each seats every part, with enough power. {uncooled}"
+  expect figures(tab).filter(it => it.starts_with("New"))
+    == ["New total $1,584", "New total $1,458"]
+  for label in ["Close the plans", "Coolers", "Choose Gale Twin", "Make it work"] {
+    tab.click(label)
+  }
+
+  expect said(tab)
+    == "Here are two plans. Each seats every part, at its full speed and with enough power."
+  expect figures(tab).filter(it => it.starts_with("New"))
+    == ["New total $1,679", "New total $1,567"]
+}
+
+test "a processor or a cooler counts on the bench too, and a lone plan says the same" {
+  (parts, ending) = each(
+    ("blaze.1", "with enough power. {uncooled}"),
+    ("blaze.1.cpu_breeze.1", "at its full speed and with enough power."),
+    ("hare.1", "at its full speed and with enough power."),
+  )
+  expect said(asked(open_build("cottage.harbor.spark_{parts}")))
+    == "One plan has both the fewest swaps and the lowest price. It seats every part, {ending}"
+}
+
 test "it works by keyboard, and the focus is never lost" {
   tab = open_example(:out_of_plugs)
   tab.press_in("Make it work", "enter")
