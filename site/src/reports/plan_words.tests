@@ -1,5 +1,6 @@
 import ../rules/build_code
 import ../rules/helpers { scattered }
+import ./findings { details }
 import ./plans { answer }
 import ./shopping { shopping_list, total }
 
@@ -43,6 +44,21 @@ test "a plan's costs add up from the list's total to its own" (seed: u32) {
     })
 
     expect total(shopping_list(build)) + amounts.sum() == entry.1.total
+  }
+}
+
+test "the summary promises full speed just when every part would then say that it has it" {
+  set_time_limit(2m)
+  for seed in 0..150 {
+    found = answer(scattered(u32(seed), most: 6), [])
+    said = summary(found, []).join(" ")
+    for entry in titled_plans(found) {
+      machine = entry.1.build.machine
+      remarks = machine.seated.map(one => details(machine, one))
+      expect said.contains("full speed") == remarks.all(it => it.tone == :good)
+      expect said.contains("until it has a cooler")
+        == remarks.any(it => it.text.contains("until it has a cooler"))
+    }
   }
 }
 
