@@ -60,6 +60,8 @@ shows plans, each of which seats every part, with no flag and no overload.
   cables. On a new board or in a new case, keeping a socket of the same name counts as not moving.
 - A plan's prices add up from the list's total. So a benched cooler or processor that's swapped adds
   its own price as a benched part, and its swap adds the difference.
+- If the build has a processor and no cooler, seated or benched, the summary promises no speed, and
+  says that the processor can't run until it has one.
 - Looking changes nothing, and Use this plan is one step of Undo.
 - No plan swaps a part that has a Keep tick. Ticks aren't saved, shared or undone. One lasts while the
   plans are closed, and clears when its part is replaced or removed, by any means.
@@ -134,8 +136,8 @@ page's warning that a part is slowed or switched off, and its *culprit* is the p
 - **A processor loses 10 MHz for each watt that its cooler falls short,** keeps its cores, and is
   slowed by nothing else. Heat never stops it, and a stronger cooler never makes it slower.
   It only reads as running at full speed under a seated cooler that takes away all of its heat.
-  That's proved of its details and the checkup, but not of the forecasts or the plans, and a plan's
-  summary breaks it today (see REVIEWS.md). (rules/flags.stet, reports/findings.stet)
+  That's proved of its details and the checkup, and only tested of the forecasts and the plans'
+  summary. (rules/flags.stet, reports/findings.stet)
 - **The supply is overloaded just when the draw is more than its rating.** The draw is 40 W for the
   board and the case's fans, plus the watts of every seated part. (rules/flags.stet)
 - **While the supply is overloaded, every seated part's details say that it would switch off under

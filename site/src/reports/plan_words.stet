@@ -4,6 +4,7 @@ import ../rules/build { Build }
 import ../rules/flags { watts_drawn }
 import ../rules/kits { Piece, kit_of }
 import ../rules/machine { Item, Seated }
+import ./findings { is_uncooled }
 import ./plans { Answer, Plan }
 import ./shopping { price_with_cables }
 import ./words { dollars, listed }
@@ -16,17 +17,26 @@ pub fn titled_plans(answer: Answer) -> List<(Text, Plan)> {
 
 // The sentences above the plans, or in place of them.
 pub fn summary(answer: Answer, kept: [Piece]) -> List<Text> {
-  outcome = "seats every part, at its full speed and with enough power."
   match answer {
     :nothing_to_mend => ["This build has nothing left to mend."]
     :plans(fewest, lowest) if fewest == lowest => [
-      "One plan has both the fewest swaps and the lowest price. It {outcome}",
+      "One plan has both the fewest swaps and the lowest price. It {outcome(fewest)}",
     ]
-    :plans(_, _) => ["Here are two plans. Each {outcome}"]
+    :plans(fewest, _) => ["Here are two plans. Each {outcome(fewest)}"]
     :no_plan(leave_out) => [
       "There's no plan that makes all of these parts work together.",
       way_out(leave_out),
     ] + ticks(kept)
+  }
+}
+
+// No plan adds a cooler, so this is the same for every plan of one build.
+fn outcome(plan: Plan) -> Text {
+  machine = plan.build.machine
+  if machine.seated.any(one => is_uncooled(machine, one.item.part)) {
+    "seats every part, with enough power. The processor can't run until it has a cooler."
+  } else {
+    "seats every part, at its full speed and with enough power."
   }
 }
 
