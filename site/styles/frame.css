@@ -52,6 +52,9 @@ main { padding: 0; max-width: none }
 .wire.taking { border-top: 3px dotted var(--off) }
 .hatched { width: 18px; height: 11px; border: 1px dashed #e6ebf3; background: repeating-linear-gradient(-45deg, #55637c 0 1px, transparent 1px 4px) }
 
+/* A link that the browser wouldn't copy is one long word. */
+.toast { overflow-wrap: anywhere }
+
 @media screen and (max-width: 1150px) {
   .top p { display: none }
 }
