@@ -331,6 +331,11 @@ test "the largest and the slowest builds get their answers" {
       "minnow marlin pigeon lark heron hare gazelle cheetah jotter ledger almanac satchel granary",
       "Leaving out one part isn't enough.",
     ),
+    // Mixed sticks end each search early, and these don't.
+    (
+      "minnow marlin pigeon lark heron hare gazelle cheetah jotter jotter jotter satchel granary",
+      "Leaving out one part isn't enough.",
+    ),
     // Every slot, bay, port and drive plug is needed.
     (
       "minnow pigeon heron courier hare gazelle"
