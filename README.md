@@ -22,14 +22,10 @@ only been tried in Chromium.
   one that helps. Below the drawing is a map of the data lanes.
 - **Make it work** shows priced plans that mend the whole build, when single moves aren't enough.
 - **Take the list** by copying, downloading or printing it. The build is saved in your browser, and
-  Share copies a link to it, with the page's whole address. If the browser won't copy, it shows the link.
+  Share copies a link to it, with the page's whole address. If the browser won't copy, a message
+  shows that link.
 
 ## Quantities on the list
-
-**A question for the owner: should parts on the bench share a line too?** For now, each keeps a line
-of its own, and isn't in any count. A shared line has to cost its count times the price of one, but a
-benched part has no price and isn't in the total, since it shouldn't be bought yet. So three Granaries
-with one on the bench read "2 × Granary 12 TB", and lower down "Granary 12 TB #3", "not counted".
 
 - Two or more seated parts of one model share a line, such as "2 × Ledger 16 GB" for "$98 ($49 each)".
   It stands where the first of them would. Parts of different models never share one.
@@ -39,6 +35,8 @@ with one on the bench read "2 × Granary 12 TB", and lower down "Granary 12 TB #
   is switched off." A warning calls a culprit what the drawing and the checkup do, "#2" and all.
 - Two or more SATA cables share a line, just after the last seated drive's, whichever models they
   serve. It gives each one's run, in the order of the bays.
+- A part on the bench keeps a line of its own, and isn't in any count. So three Granaries with one on
+  the bench read "2 × Granary 12 TB", and lower down "Granary 12 TB #3", "not counted".
 - A model that's seated only once has a line with no count, under the part's own name, such as
   "Octopus 8 #2". A lone SATA cable's line names its drive.
 - Sorting by Part ignores the count, and sorting by Price goes by the whole line's price.
@@ -73,10 +71,12 @@ shows plans, each of which seats every part, with no flag and no overload.
 
 ## Memory
 
-No seated stick runs faster than the full speed of any other. One that's held back this way is flagged,
-and names each slower stick. No move mends that, and plans never swap memory, so mixed sticks have no plan.
+No seated stick runs faster than the full speed of any other. One that's held back this way is
+flagged, and names each slower stick. No move mends that, and plans never swap memory, so mixed sticks
+have no plan.
 
-Slots A1 and A2 are on channel A, and B1 and B2 are on channel B. Where several limits apply, the lowest does.
+Slots A1 and A2 are on channel A, and B1 and B2 are on channel B. The channels have limits of their
+own, and a stick runs at the lowest that applies.
 
 - Whenever the page chooses a slot for a second stick, it takes one on the empty channel, if one is
   free and uncovered. That includes adding a stick, changing the board, seating one from the bench,
@@ -202,7 +202,8 @@ These are only tested:
 - Choosing other sockets and suggesting moves, and that no change loses a part. These look one move
   ahead, and only suggest moving a part or its culprit, so they can miss a better arrangement.
   Make it work doesn't use them.
-- That a suggested move helps the flagged part, that the bench is no reason for it, and that a new case or supply keeps parts in place.
+- That a suggested move helps the flagged part, that the bench is no reason for it, and that a new
+  case or supply keeps parts in place, whatever is on the bench.
 - Why a part is on the bench, that the page leaves none there that has room, and which parts an
   unfinished build is asked for.
 - That a plan moves no part or cable needlessly, that one that's best both ways is shown once, and
@@ -212,7 +213,8 @@ These are only tested:
   and the board, the SATA cables' runs, and that it has each part only once. So is all of the copied
   text but its warnings. A slow model writes out the seated parts' and the SATA cables' lines.
 - The forecasts, the lane map, the cables' routes, saving, links and Undo, and the message that a saved
-  build couldn't be read.
+  build couldn't be read. A test's browser has no port and always copies, so a port in Share's link, and
+  the message for a browser that won't copy, were only tried by hand.
 - All that the page draws, how names and speeds are written, and the words for what a culprit did.
 
 ## Where the brief is silent
@@ -248,6 +250,17 @@ These are only tested:
   a saved build. So do the examples and Start empty, unless the build is one of those, unchanged.
 - If a saved build can't be read, the first example is shown, and the line above the drawing says so
   until the next change. A link that opens its own build shows no such message.
+
+## Limits
+
+- A new case may slow a graphics card by giving it another slot, even where moving a drive instead
+  would cost nothing.
+- A drive that's moved off the bench into another's bay may get a port that's switched off, though the
+  drive that it puts out has just freed a live one.
+- A link that's cut short between two parts opens as a smaller build, with no warning.
+- The checkup offers no move that would speed a part up but leave it flagged by the same culprit,
+  except for two sticks that take turns.
+- A click doesn't move a card to a slot that only that card covers, though its details offer the move.
 
 ## The code
 

@@ -1,5 +1,8 @@
 # Reviews
 
+The four bugs below have been mended. The owner left the five questions as they are, and README.md
+gives each as a limit.
+
 ## 2027-01-08, of eeac9d2
 
 Two bugs, both seen in the built page in Chromium. A build below is written as a code: to open it,
