@@ -233,6 +233,7 @@ pub proof fn split_hides_no_share(machine: Machine, one: Seated, share: Share) {
   }
 
   if one.uses(share.affected) and split_leaves(machine, share.affected) is some(cap) {
+    // A split never leaves more than the share would, so the processor's flag covers it.
     prove cap.width <= share.cap.width and cap.rate <= share.cap.rate
     is_fed_by_processor(machine, one, share.affected)
     prove feed(machine, :ember, one) == cap

@@ -36,8 +36,6 @@ proof fn continent_feeds(chassis: Chassis, spot: Spot) {
   claim if spot.socket == :slot3 { spot.wiring == pcie(:gen5, 8) }
   claim if spot.socket == :m2b { spot.wiring == pcie(:gen5, 4) }
 
-  prove not chassis.case.spots().has(spot)
-  prove not chassis.supply.spots(chassis.supply_body()).has(spot)
   prove Board.continent.spots().has(spot)
 }
 
@@ -73,7 +71,6 @@ proof fn keeps_to_its_limits(machine: Machine, cpu: Seated, chip: Processor, soc
   claim if socket == :slot3 and is_filled(machine, :m2b) { used <= 4 }
 
   one = machine.holder_of(socket) else return
-  prove machine.seated.has(one) and one.uses(socket)
   is_fed_by_processor(machine, one, socket)
   prove one.spots().has(one.seat)
   prove speed_of(machine, one).width <= feed(machine, chip, one).width
@@ -83,8 +80,6 @@ proof fn keeps_to_its_limits(machine: Machine, cpu: Seated, chip: Processor, soc
   } else if socket == :slot3 {
     keeps_to_share(machine, one, Share { filled: :m2b, affected: :slot3, cap: pcie(:gen5, 4) })
   }
-
-  prove if split_leaves(machine, socket) is some(cap) { cap.width <= 4 }
 }
 
 proof fn keeps_to_share(machine: Machine, one: Seated, share: Share) {
