@@ -40,14 +40,16 @@ pub fn fix_flag(build: Build, flag: Limit) -> Fix? {
   judged = before.seated.map(one => one.item)
   fixes = better_moves(build, movers, judged, prefers_empty: is_split).filter(fix => {
     // Leaving a split sheds the processor's flag, even for a socket that's just as slow.
-    if is_split and fix.trouble.1 >= loss(before) { return false }
+    (_, lost, _) = fix.trouble
+    if is_split and lost >= loss(before) { return false }
     ends_flag(fix, flag) and is_better_off(flag.item, before, fix.after.machine)
   })
 
   fixes.filter(fix => is_safe(before, fix.after.machine)).min_by(fix => fix.cost())
 }
 
-// A computer is no use without its picture, so that's worth another kind of part.
+// Whether every running part goes on running. A computer is no use without a picture, so a graphics
+// card that comes on is worth the loss of any other kind of part.
 fn is_safe(before: Machine, after: Machine) -> Bool {
   if is_overloaded(after) and not is_overloaded(before) { return false }
   gains_graphics = before.seated.any(
