@@ -261,6 +261,7 @@ These are only tested:
 - The checkup offers no move that would speed a part up but leave it flagged by the same culprit,
   except for two sticks that take turns.
 - A click doesn't move a card to a slot that only that card covers, though its details offer the move.
+- An offered move to a taken socket doesn't say beforehand that the part in it moves too.
 
 ## The code
 
