@@ -1,5 +1,5 @@
 import test_tabs { css, open_blank_tab, open_tab }
-import ./page_helpers { news, open_build, part_in }
+import ./page_helpers { headlines, news, open_build, part_in, total_shown }
 import ./rules/build_code
 import ./rules/examples { Example }
 
@@ -73,8 +73,8 @@ test "a whole computer can be built from an empty case" {
     tab.click(label)
   }
 
-  expect tab.texts(css(".finding h3")) == ["Ready to build"]
-  expect tab.texts(css(".total b")) == ["$1,473"]
+  expect headlines(tab) == ["Ready to build"]
+  expect total_shown(tab) == "$1,473"
 }
 
 test "opening an example can be undone" {

@@ -2,6 +2,7 @@
 import test_tabs { BrowserTab, css, open_tab }
 import ./catalog/boards { Board }
 import ./catalog/supplies { Supply }
+import ./page_helpers { headlines, list_warnings }
 import ./reports/findings { findings }
 import ./reports/notices { notices }
 import ./reports/shopping { shopping_list }
@@ -31,7 +32,7 @@ fn sample_builds() -> List<Build> {
 
 fn expect_checkup(tab: BrowserTab, build: Build) {
   said = notices(build)
-  expect tab.texts(css(".finding h3")) == said.map(notice => notice.headline)
+  expect headlines(tab) == said.map(notice => notice.headline)
   for i, notice in said {
     card = ".finding:nth-of-type({i + 1})[data-tone={notice.tone.name}]"
     var sentences = notice.blames.map(blame => "{blame.culprit} {blame.deed}")
@@ -152,6 +153,6 @@ test "every share of data lanes is told in the checkup and on the list" with tes
   for (code, blame) in clashes {
     show(tab, "townhouse.{code}")
     expect tab.texts(css(".finding:not([data-tone=plain]) > p")) == [blame]
-    expect tab.texts(css(".entry em")) is [warning] and warning.ends_with(". {blame}")
+    expect list_warnings(tab) is [warning] and warning.ends_with(". {blame}")
   }
 }

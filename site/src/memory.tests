@@ -1,6 +1,9 @@
 // What the page does with memory sticks and their two channels.
 import test_tabs { BrowserTab, css, open_tab }
-import ./page_helpers { news, open_build, open_example, part_in, remove_from }
+import ./page_helpers {
+  headlines, label_of, list_warnings, news, no_plan, offered_moves, open_build, open_example,
+  part_in, plan_summary, remove_from, total_shown,
+}
 
 with test_tabs
 
@@ -26,8 +29,8 @@ test "two new sticks get a channel each, and the build is ready" {
   tab = open_build(all_but_memory)
   add_two_jotters(tab)
   expect (part_in(tab, "b2"), part_in(tab, "a2")) == ("Jotter 8 GB", "Jotter 8 GB #2")
-  expect tab.texts(css(".finding h3")) == ["Ready to build"]
-  expect tab.texts(css(".total b")) == ["$1,237"]
+  expect headlines(tab) == ["Ready to build"]
+  expect total_shown(tab) == "$1,237"
 }
 
 test "two new sticks get a channel each on the full-size boards too" {
@@ -42,18 +45,18 @@ test "two sticks put on one channel by hand are flagged everywhere, and either m
   expect tab.texts(css("[data-place=b1]"))
     == ["Memory B1 It is slowed by Jotter 8 GB. Jotter 8 GB is slowed by Jotter 8 GB #2."]
   tab.click(css("[data-place=b1]"))
-  expect tab.texts(css(".finding h3")) == [
+  expect headlines(tab) == [
     "Jotter 8 GB is slowed from 4800 MT/s to 2400 MT/s",
     "Jotter 8 GB #2 is slowed from 4800 MT/s to 2400 MT/s",
   ]
   expect reasons(tab) == [turns_with("Jotter 8 GB #2"), turns_with("Jotter 8 GB")]
   expect tab.texts(css(".tag text")) == ["50%", "50%"]
-  expect tab.texts(css(".entry em")) == [
+  expect list_warnings(tab) == [
     "Memory B1: It is slowed from 4800 MT/s to 2400 MT/s. {turns_with("Jotter 8 GB")}",
     "Memory B2: It is slowed from 4800 MT/s to 2400 MT/s. {turns_with("Jotter 8 GB #2")}",
   ]
   tab.click(each("Move Jotter 8 GB to Memory A1", "Move Jotter 8 GB #2 to Memory A1"))
-  expect tab.texts(css(".finding h3")) == ["Ready to build"]
+  expect headlines(tab) == ["Ready to build"]
 }
 
 test "a link's two sticks stay on their one channel, and each names the other once" {
@@ -65,7 +68,7 @@ test "a link's two sticks stay on their one channel, and each names the other on
   ]
   expect reasons(tab) == [turns_with("Ledger 16 GB #2"), turns_with("Ledger 16 GB")]
   expect tab.count(css(".blame")) == 2
-  expect tab.texts(css(".entry em")) == [
+  expect list_warnings(tab) == [
     "Memory A1: It is slowed from 6000 MT/s to 3000 MT/s. {turns_with("Ledger 16 GB #2")}",
     "Memory A2: It is slowed from 6000 MT/s to 3000 MT/s. {turns_with("Ledger 16 GB")}",
   ]
@@ -73,7 +76,7 @@ test "a link's two sticks stay on their one channel, and each names the other on
 
 test "two sticks on channel A are offered a slot on B, and not each other's" {
   tab = open_build("cottage.harbor.dynamo_ledger.1.a1_ledger.2.a2")
-  expect tab.texts(css(".fix"))
+  expect offered_moves(tab)
     == ["Move Ledger 16 GB to Memory B1", "Move Ledger 16 GB #2 to Memory B1"]
 }
 
@@ -81,8 +84,7 @@ test "a third stick takes the empty channel, which leaves the first two the boar
   tab = open_build("cottage.harbor.dynamo_ledger.1.a1_ledger.2.a2")
   tab.click("Memory")
   tab.click("Add Ledger 16 GB")
-  expect tab.attribute(css("[data-seat=b2]"), "aria-label")
-    == "Ledger 16 GB #3, in Memory B2, runs at its full 6000 MT/s"
+  expect label_of(tab, "b2") == "Ledger 16 GB #3, in Memory B2, runs at its full 6000 MT/s"
   expect slowed(tab) == [
     "Ledger 16 GB is slowed from 6000 MT/s to 4800 MT/s",
     "Ledger 16 GB #2 is slowed from 6000 MT/s to 4800 MT/s",
@@ -140,18 +142,6 @@ fn held_by(stick: Str, rate: Int) -> Text {
   "{stick} is a slower stick, which holds it to {rate} MT/s."
 }
 
-fn label(tab: BrowserTab, slot: Str) -> Text? {
-  tab.attribute(css("[data-seat={slot}]"), "aria-label")
-}
-
-fn plan_summary(tab: BrowserTab) -> Text {
-  tab.click("Make it work")
-  expect tab.count(css(".plan")) == 0
-  tab.texts(css(".planner .summary")).join("")
-}
-
-const no_plan = "There's no plan that makes all of these parts work together."
-
 test "a slower stick holds back a faster one, in the forecast, the checkup and the list" {
   tab = open_example(:sensible)
   remove_from(tab, "b2")
@@ -162,11 +152,13 @@ test "a slower stick holds back a faster one, in the forecast, the checkup and t
   expect tab.texts(css(".finding h3, .fix"))
     == ["Ledger 16 GB is slowed from 6000 MT/s to 4800 MT/s"]
   expect reasons(tab) == [held_by("Jotter 8 GB", 4800)]
-  expect label(tab, "b2") == "Jotter 8 GB, in Memory B2, runs at its full 4800 MT/s"
-  expect tab.texts(css(".entry em"))
+  expect label_of(tab, "b2") == "Jotter 8 GB, in Memory B2, runs at its full 4800 MT/s"
+  expect list_warnings(tab)
     == ["It is slowed from 6000 MT/s to 4800 MT/s. {held_by("Jotter 8 GB", 4800)}"]
   expect tab.texts(css("tr:has(em) .entry b")) == ["Ledger 16 GB"]
-  expect tab.texts(css(".total b")) == ["$1,299"]
+  expect total_shown(tab) == "$1,299"
+  tab.click("Make it work")
+  expect tab.count(css(".plan")) == 0
   expect plan_summary(tab)
     == "{no_plan} Leaving out any one of these would be enough: Jotter 8 GB and Ledger 16 GB."
 }
@@ -182,7 +174,9 @@ test "a slower stick on the same channel is named once, for the lower of its two
     held_by("Ledger 16 GB #2", 6000),
     "Almanac 32 GB is in Memory A1, which cuts Memory A2 to 5600 MT/s.",
   ]
-  expect label(tab, "b2") == "Ledger 16 GB #2, in Memory B2, runs at its full 6000 MT/s"
+  expect label_of(tab, "b2") == "Ledger 16 GB #2, in Memory B2, runs at its full 6000 MT/s"
+  tab.click("Make it work")
+  expect tab.count(css(".plan")) == 0
   expect plan_summary(tab) == "{no_plan} Leaving out one Almanac 32 GB would be enough."
 }
 
@@ -193,8 +187,7 @@ test "two models that take turns are each offered the empty channel, where the s
     "Almanac 32 GB is slowed from 6400 MT/s to 2400 MT/s",
   ]
   expect reasons(tab) == [turns_with("Almanac 32 GB"), turns_with("Jotter 8 GB")]
-  expect tab.texts(css(".fix"))
-    == ["Move Jotter 8 GB to Memory B1", "Move Almanac 32 GB to Memory B1"]
+  expect offered_moves(tab) == ["Move Jotter 8 GB to Memory B1", "Move Almanac 32 GB to Memory B1"]
   tab.click("Move Almanac 32 GB to Memory B1")
   expect slowed(tab) == ["Almanac 32 GB is slowed from 6400 MT/s to 4800 MT/s"]
   expect reasons(tab) == [held_by("Jotter 8 GB", 4800)]

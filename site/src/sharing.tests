@@ -1,5 +1,5 @@
 import test_tabs { BrowserTab, css, open_tab }
-import ./page_helpers { open_build, open_example, part_in }
+import ./page_helpers { open_build, open_example, part_in, total_shown }
 import ./rules/build_code
 import ./rules/helpers { scattered }
 
@@ -24,7 +24,7 @@ test "Share copies the page's whole address, and then the build and nothing else
   tab.visit(address)
   friend = shared_with_friend(tab)
   expect tab.copied() == "{origin}{path}?build={sensible}"
-  expect friend.texts(css(".total b")) == ["$1,326"]
+  expect total_shown(friend) == "$1,326"
 }
 
 test "the links of varied builds each open that same build in another browser" {

@@ -1,12 +1,12 @@
 import test_tabs { css, open_tab }
-import ../page_helpers { open_build, open_example, part_in }
+import ../page_helpers { headlines, offered_moves, open_build, open_example, part_in }
 import ../rules/examples { Example }
 
 with test_tabs
 
 test "a part that's switched off is flagged, with the part responsible" {
   tab = open_tab("/")
-  expect tab.texts(css(".finding h3")) == ["Granary 12 TB is switched off"]
+  expect headlines(tab) == ["Granary 12 TB is switched off"]
   expect tab.texts(css(".finding > p")) == ["Gazelle 2 TB is in M.2 B, which switches off SATA 1."]
 }
 
@@ -14,7 +14,7 @@ test "a slowed part names each of the parts that slow it" {
   tab = open_build(
     "lighthouse.continent.thunder_ember.1.cpu_marlin.1.slot1.eight1_hare.1.m2b_cheetah.1.m2c"
   )
-  expect tab.texts(css(".finding h3")) == [
+  expect headlines(tab) == [
     "Marlin 70 is slowed from Gen 4 ×16 to Gen 4 ×4",
     "Cheetah 4 TB is slowed from Gen 5 ×4 to Gen 4 ×4",
     "Not finished yet",
@@ -29,7 +29,7 @@ test "a slowed part names each of the parts that slow it" {
 
 test "a weak supply and a weak cooler are both blamed" {
   tab = open_example(:small_and_hot)
-  expect tab.texts(css(".finding h3")) == [
+  expect headlines(tab) == [
     "The whole computer would switch off under load",
     "Furnace 16 is slowed from 5.6 GHz to 4.1 GHz",
   ]
@@ -40,9 +40,9 @@ test "a weak supply and a weak cooler are both blamed" {
 }
 
 test "a build is only ready when it has all that it needs" {
-  expect open_example(:sensible).texts(css(".finding h3")) == ["Ready to build"]
+  expect headlines(open_example(:sensible)) == ["Ready to build"]
   rest = "cottage.harbor.dynamo_breeze.1.mount.fan1_jotter.1.a2_hare.1.m2a"
-  expect open_build("{rest}_ember.1.cpu").texts(css(".finding h3")) == ["Ready to build"]
+  expect headlines(open_build("{rest}_ember.1.cpu")) == ["Ready to build"]
   expect open_build("{rest}_blaze.1.cpu").texts(css(".finding > p"))
     == ["It still needs graphics, from a card or the processor."]
 }
@@ -54,13 +54,13 @@ test "a flag offers a move of the part or of its culprit, whichever mends it" {
   )
   tab = open_example(example)
   tab.click(fix)
-  expect tab.texts(css(".finding h3")) == ["Ready to build"]
+  expect headlines(tab) == ["Ready to build"]
 }
 
 test "no move is offered when none helps, and one that has a cost says so" {
   expect open_example(:small_and_hot).count(css(".fix")) == 0
   tab = open_build("cottage.harbor.dynamo_courier.1.slot1_marlin.1.slot4.eight1_lark.1.slot3")
-  expect tab.texts(css(".fix")) == ["Move Marlin 70 to PCIe 1"]
+  expect offered_moves(tab) == ["Move Marlin 70 to PCIe 1"]
   expect tab.texts(css(".finding small")) == ["The catch: Courier 10G is slowed by Lark Studio."]
 }
 
@@ -74,7 +74,7 @@ test "a part that a link leaves on the bench says that there's room for it" {
   tab = open_tab("/?build=cottage.harbor.dynamo_marlin.1")
   reason = "There's room for it, but it hasn't been seated."
   expect tab.texts(css(".finding[data-tone=off] > p, .entry em")) == [reason, reason]
-  expect tab.texts(css(".fix")) == ["Move Marlin 70 to PCIe 1"]
+  expect offered_moves(tab) == ["Move Marlin 70 to PCIe 1"]
 }
 
 test "a part in a slow socket is told who has the faster one" {
@@ -87,7 +87,7 @@ test "a build whose only problem is its supply isn't ready" {
   tab = open_build(
     "townhouse.mainland.spark_furnace.1.cpu_gale.1.mount.fan1_jotter.1.a2_hare.1.m2a_marlin.1.slot1.eight1"
   )
-  expect tab.texts(css(".finding h3")) == ["The whole computer would switch off under load"]
+  expect headlines(tab) == ["The whole computer would switch off under load"]
 }
 
 test "a move isn't offered if it would leave the flagged part as it is, or switch it off" {
@@ -102,7 +102,7 @@ test "a move isn't offered if it would leave the flagged part as it is, or switc
     ),
   )
   tab = open_build(code)
-  at = tab.texts(css(".finding h3")).find_where(it => it.contains(headline)) else panic("no flag")
+  at = headlines(tab).find_where(it => it.contains(headline)) else panic("no flag")
   expect tab.texts(css(".finding:nth-of-type({at + 1}) .fix")) == []
 }
 
@@ -122,7 +122,7 @@ test "a Wi-Fi card is mended by moving a drive, though moving it would seat a sp
   expect tab.texts(css(".finding:first-of-type :is(h3, .fix, small)"))
     == ["Pigeon 7 is switched off", "Move Hare 1 TB to M.2 A"]
   tab.click("Move Hare 1 TB to M.2 A")
-  expect tab.texts(css(".finding h3")) == ["Lark Studio #2 is waiting on the bench"]
+  expect headlines(tab) == ["Lark Studio #2 is waiting on the bench"]
 }
 
 test "a Wi-Fi card isn't offered the graphics card's slot, even if there's no other way" {

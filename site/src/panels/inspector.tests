@@ -1,5 +1,5 @@
 import test_tabs { css, open_tab }
-import ../page_helpers { news, open_build, open_example, part_in }
+import ../page_helpers { headlines, label_of, news, open_build, open_example, part_in }
 
 with test_tabs
 
@@ -15,7 +15,7 @@ test "each place says what would come of it, and a cable can be moved to a live 
   ]
   expect tab.is_disabled(css("[data-place=sata3]"))
   tab.click(css("[data-place=sata4]"))
-  expect tab.texts(css(".finding h3")) == ["Ready to build"]
+  expect headlines(tab) == ["Ready to build"]
   expect (tab.count(css("[data-from=sata1]")), tab.count(css("[data-from=sata4]"))) == (0, 1)
 }
 
@@ -32,7 +32,7 @@ test "the keyboard selects and removes, and a new part of the same name isn't se
 
 test "a part on the bench says why, and is seated once its plug is free" {
   tab = open_example(:out_of_plugs)
-  expect tab.texts(css(".finding h3")) == ["Granary 12 TB is waiting on the bench"]
+  expect headlines(tab) == ["Granary 12 TB is waiting on the bench"]
   expect tab.texts(css(".finding > p"))
     == ["It needs 1 × drive plug, and none is free, because of Octopus 8 and Satchel 2 TB."]
   tab.click(css("[data-seat=slot4]"))
@@ -71,7 +71,7 @@ test "in an overload, each kind of part still says how it would do, and the draw
   ] {
     tab.press_in(css("[data-seat={seat}]"), "enter")
     expect tab.texts(css(".inspector > p[data-tone=off]")) == ["It {warning} {rest}."]
-    expect tab.attribute(css("[data-seat={seat}]"), "aria-label") == "{name}, {warning} {rest}"
+    expect label_of(tab, seat) == "{name}, {warning} {rest}"
   }
 
   expect tab.texts(css(".part[data-tone=off] .name")) == ["Satchel 2 TB"]

@@ -1,5 +1,7 @@
 import test_tabs { BrowserTab, css, open_tab }
-import ../page_helpers { open_build, open_example, part_in }
+import ../page_helpers {
+  headlines, no_plan, open_build, open_example, part_in, plan_summary, total_shown,
+}
 import ../rules/build_code
 import ../rules/examples { Example }
 
@@ -8,7 +10,6 @@ with test_tabs
 const ledgers = "ledger.1.a2_ledger.2.b2"
 const orca = "orca.1.slot1.eight1.eight2.eight3"
 const both = "Fewest swaps and lowest price"
-const no_plan = "There's no plan that makes all of these parts work together."
 
 fn asked(take tab: BrowserTab) -> BrowserTab {
   tab.click("Make it work")
@@ -21,8 +22,11 @@ fn steps(tab: BrowserTab, title: Str) -> List<Text> {
   tab.texts(css(".plan[aria-label='{title}'] li"))
 }
 
-fn said(tab: BrowserTab) -> Text { tab.texts(css(".planner .summary")).join("") }
-fn checkup(tab: BrowserTab) -> List<Text> { tab.texts(css(".finding h3, .make-it-work")) }
+// The checkup's headlines, after Make it work if that's offered.
+fn button_and_headlines(tab: BrowserTab) -> List<Text> {
+  tab.texts(css(".make-it-work")) + headlines(tab)
+}
+
 fn use_plan(tab: BrowserTab, title: Str) { tab.click(css(".plan[aria-label='{title}'] button")) }
 
 test "it's offered for a flag, an overload or a benched part, and for nothing else" {
@@ -61,10 +65,10 @@ test "two plans are shown, and using one is one step of Undo" {
     "Brook 240 goes in Front mount, and connects to Fan 1 and Fan 2.",
     "Everything else goes in the socket of the same name as now.",
   ]
-  expect tab.texts(css(".total b")) == ["$1,720"]
+  expect total_shown(tab) == "$1,720"
   use_plan(tab, "Lowest price")
-  expect checkup(tab) == ["Ready to build"] and figures(tab) == []
-  expect tab.texts(css(".total b")) == ["$1,744"]
+  expect button_and_headlines(tab) == ["Ready to build"] and figures(tab) == []
+  expect total_shown(tab) == "$1,744"
   tab.click("Undo")
   expect tab.stored(:local, "build") == build_code.write(Example.small_and_hot.build())
   expect tab.is_disabled("Undo") and figures(tab) == []
@@ -72,7 +76,7 @@ test "two plans are shown, and using one is one step of Undo" {
 
 test "a plan that's best both ways is shown once, with what the bench adds" {
   tab = asked(open_example(:out_of_plugs))
-  expect said(tab).starts_with("One plan has both the fewest swaps and the lowest price.")
+  expect plan_summary(tab).starts_with("One plan has both the fewest swaps and the lowest price.")
   expect figures(tab) == [
     both,
     "Spark 450 to Dynamo 650 +$30",
@@ -106,7 +110,7 @@ test "two moves at once can mend what no one move does, with no swaps" {
     == "Granary 12 TB's cable moves from Drive plug 6 to Drive plug 1."
   use_plan(tab, "Fewest swaps")
   expect part_in(tab, "slot3") == "Pigeon 7" and part_in(tab, "m2b") == "Gazelle 2 TB"
-  expect checkup(tab) == ["Ready to build"]
+  expect button_and_headlines(tab) == ["Ready to build"]
 }
 
 test "a supply that's swapped in has a tenth to spare" {
@@ -161,23 +165,23 @@ test "an Ember gives way if there's a graphics card" {
 
 test "an Ember stays if there's none, so a Cheetah has to be left out" {
   tab = asked(open_build("{ember}_cheetah.1.m2a"))
-  expect said(tab) == "{no_plan} Leaving out one Cheetah 4 TB would be enough."
+  expect plan_summary(tab) == "{no_plan} Leaving out one Cheetah 4 TB would be enough."
     and figures(tab) == []
   expect tab.texts(css(".finding > p")).has("Ember 6G feeds M.2 A, and can only give it Gen 4 ×4.")
 }
 
 test "what's on show follows another tab" {
   (first, second) = (asked(open_example(:giant_card)), open_tab("/"))
-  expect said(first)
+  expect plan_summary(first)
     == "{no_plan} Leaving out any one of these would be enough: "
       + "Leviathan 90, Courier 10G and Lark Studio."
   second.click("Examples")
   second.click("A sensible first build")
-  expect said(first) == "This build has nothing left to mend." and figures(first) == []
+  expect plan_summary(first) == "This build has nothing left to mend." and figures(first) == []
   second.click("Examples")
   second.click("One plug short")
   use_plan(first, both)
-  expect second.texts(css(".total b")) == ["$871"]
+  expect total_shown(second) == "$871"
 }
 
 test "a missing part stays missing" {
@@ -193,7 +197,7 @@ test "a missing part stays missing" {
   ]
   expect steps(tab, both) == ["Leviathan 90 goes in PCIe 1, and connects to 16-pin plug."]
   use_plan(tab, both)
-  expect checkup(tab) == ["Not finished yet"]
+  expect button_and_headlines(tab) == ["Not finished yet"]
 }
 
 const uncooled = "The processor can't run until it has a cooler."
@@ -202,14 +206,15 @@ test "plans promise no speed until the processor has a cooler" {
   tab = asked(
     open_build("townhouse.mainland.spark_furnace.1.cpu_{ledgers}_marlin.1.slot1.eight1_hare.1.m2a")
   )
-  expect said(tab) == "Here are two plans. Each seats every part, with enough power. {uncooled}"
+  expect plan_summary(tab)
+    == "Here are two plans. Each seats every part, with enough power. {uncooled}"
   expect figures(tab).filter(it => it.starts_with("New"))
     == ["New total $1,584", "New total $1,458"]
   for label in ["Close the plans", "Coolers", "Choose Gale Twin", "Make it work"] {
     tab.click(label)
   }
 
-  expect said(tab)
+  expect plan_summary(tab)
     == "Here are two plans. Each seats every part, at its full speed and with enough power."
   expect figures(tab).filter(it => it.starts_with("New"))
     == ["New total $1,679", "New total $1,567"]
@@ -221,7 +226,7 @@ test "a processor or a cooler counts on the bench too, and a lone plan says the 
     ("blaze.1.cpu_breeze.1", "at its full speed and with enough power."),
     ("hare.1", "at its full speed and with enough power."),
   )
-  expect said(asked(open_build("cottage.harbor.spark_{parts}")))
+  expect plan_summary(asked(open_build("cottage.harbor.spark_{parts}")))
     == "One plan has both the fewest swaps and the lowest price. It seats every part, {ending}"
 }
 
@@ -232,9 +237,9 @@ test "it works by keyboard, and the focus is never lost" {
   expect figures(tab) == [] and tab.is_focused("Make it work") and tab.is_disabled("Undo")
   tab.press("enter")
   tab.press_in("Use this plan", "enter")
-  expect checkup(tab) == ["Ready to build"] and tab.is_focused(css(".checkup"))
+  expect button_and_headlines(tab) == ["Ready to build"] and tab.is_focused(css(".checkup"))
   tab.press("ctrl+z")
-  expect tab.texts(css(".total b")) == ["$628"]
+  expect total_shown(tab) == "$628"
 }
 
 test "the plans fit a phone" {
@@ -245,7 +250,7 @@ test "the plans fit a phone" {
   expect box.x >= 0.0 and box.x + box.width <= 360.0 and box.y + box.height <= 640.0
   expect not tab.overflows_horizontally(css(".planner"))
   use_plan(tab, "Lowest price")
-  expect checkup(tab) == ["Ready to build"]
+  expect button_and_headlines(tab) == ["Ready to build"]
 }
 
 fn ticked(tab: BrowserTab) -> List<Text> {
@@ -261,7 +266,7 @@ test "the plans follow the ticks, which change nothing else" {
   expect tab.texts(css(".plan h3, .plan .totals dd")) == [both, "$1,804", "506 W"]
   tab.press_in("Keep Thimble", "space")
   expect figures(tab) == [] and tab.is_focused("Keep Thimble")
-  expect said(tab)
+  expect plan_summary(tab)
     == "{no_plan} Leaving out one part isn't enough. "
       + "Thimble and Islet Mini are ticked to keep, so no plan may swap them."
   expect tab.stored(:local, "build") == build_code.write(Example.small_and_hot.build())
@@ -277,7 +282,7 @@ test "the plans follow the ticks, which change nothing else" {
 test "the parts to leave out are found under the same ticks" {
   tab = asked(open_example(:out_of_plugs))
   tab.click("Keep Spark 450")
-  expect said(tab)
+  expect plan_summary(tab)
     == "{no_plan} Leaving out any one of these would be enough: "
       + "Octopus 8, Satchel 2 TB and Granary 12 TB. Spark 450 is ticked to keep, so no plan may swap it."
 }
@@ -344,7 +349,7 @@ test "the largest and the slowest builds get their answers" {
       "with enough power.",
     ),
   )
-  expect said(asked(open_build(benched("ember puff {models}")))).ends_with(ending)
+  expect plan_summary(asked(open_build(benched("ember puff {models}")))).ends_with(ending)
 }
 
 test "random clicking among the plans never breaks the page" {

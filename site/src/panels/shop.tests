@@ -1,5 +1,5 @@
 import test_tabs { css, open_tab }
-import ../page_helpers { news, open_build, open_example, part_in }
+import ../page_helpers { headlines, news, open_build, open_example, part_in }
 
 with test_tabs
 
@@ -10,7 +10,7 @@ test "an offer warns of what it will do, and then does just that" {
   tab.click("Add Hare 1 TB")
   expect news(tab) == "Hare 1 TB goes in M.2 B. Pigeon 7 is switched off by Hare 1 TB."
   expect part_in(tab, "m2b") == "Hare 1 TB"
-  expect tab.texts(css(".finding h3")) == ["Pigeon 7 is switched off"]
+  expect headlines(tab) == ["Pigeon 7 is switched off"]
 }
 
 test "a second processor replaces the first, and choosing it twice is one step" {

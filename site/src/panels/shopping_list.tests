@@ -1,5 +1,5 @@
 import test_tabs { BrowserTab, css, open_tab }
-import ../page_helpers { open_build, open_example, remove_from }
+import ../page_helpers { list_warnings, open_build, open_example, remove_from, total_shown }
 
 with test_tabs
 
@@ -10,7 +10,6 @@ fn rows(tab: BrowserTab) -> List<Text> {
 }
 
 fn cables(tab: BrowserTab) -> List<Text> { tab.texts(css(".entry[data-field=cables] span")) }
-fn total_shown(tab: BrowserTab) -> Text { tab.texts(css(".total b")).join("") }
 
 // The first is the text's heading, so an entry's index is its line's number.
 fn copied_entries(tab: BrowserTab) -> List<Text> {
@@ -40,7 +39,7 @@ test "the list has each part with its place, its cables, its flags and its price
     "Pump lead to Fan 1", "Fan lead to Fan 2", "Data from SATA 1", "Power from Drive plug 1",
     "Power from 8-pin plug 1", "Power from 8-pin plug 2", "Power from 8-pin plug 3",
   ]
-  expect tab.texts(css(".entry em"))
+  expect list_warnings(tab)
     == ["It is switched off. Gazelle 2 TB is in M.2 B, which switches off SATA 1."]
   expect tab.texts(css(".total b, .toolbar b")) == ["$2,584", "$2,584"]
 }
@@ -48,7 +47,7 @@ test "the list has each part with its place, its cables, its flags and its price
 test "a part on the bench is listed, but isn't in the total" {
   tab = open_example(:out_of_plugs)
   expect tab.texts(css(".entry[data-field=price]")).last() == "not counted"
-  expect tab.texts(css(".total b")) == ["${59 + 109 + 49 + 139 + 25 + 2 * 22 + 55 + 45 + 99 + 4}"]
+  expect total_shown(tab) == "${59 + 109 + 49 + 139 + 25 + 2 * 22 + 55 + 45 + 99 + 4}"
 }
 
 test "the longest list shows all of its rows" {
@@ -146,7 +145,7 @@ test "a shared line warns of just the parts that are flagged, each by its socket
     "Memory B1: {slowed} Ledger 16 GB #3 is in Memory B2, which cuts Memory B1 to 5600 MT/s.",
     "Memory B2: {slowed} Ledger 16 GB #2 is in Memory B1, which cuts Memory B2 to 5600 MT/s.",
   ]
-  expect tab.texts(css(".entry em")) == warnings
+  expect list_warnings(tab) == warnings
   expect copied_entries(tab)[4].lines() == [
     "3 × Ledger 16 GB (memory stick): $147 ($49 each)",
     "  Where: Memory A1, Memory B1 and Memory B2",
