@@ -1,6 +1,5 @@
 import ../catalog/boards { Board }
-import ../catalog/parts { Part }
-import ../rules/helpers { Step, continent, continent_layouts, crowded_then, seat }
+import ../rules/helpers { Step, continent, continent_layouts, crowded_then, layouts }
 
 // The flags start from each part, and this file from each socket, so each checks the other.
 test "a part uses all that it can of what its socket has left" (steps: List<Step>) {
@@ -13,23 +12,14 @@ test "a part uses all that it can of what its socket has left" (steps: List<Step
 
 // Every way to fill some of the sockets that can take lanes from another.
 fn lane_layouts(board: Board) -> List<Machine> {
-  var layouts: List<Machine> = [Machine(continent.with_board(board))]
-  for spot in board.spots() {
-    part: Part = match spot.socket.kind {
-      :processor => :processor(:ember)
-      :slot => :card(:pigeon)
-      :m2 => :drive(:hare)
-      else => continue
-    }
+  sockets = board.spots().map(spot => spot.socket).filter(it => it.kind is :processor | :slot | :m2)
+  found = layouts(continent.with_board(board), sockets, [
+    :processor(:ember), :card(:pigeon), :drive(:hare),
+  ])
 
-    for layout in copy layouts {
-      var fuller = layout
-      seat(edit fuller, part, [spot.socket])
-      layouts.push(fuller)
-    }
-  }
-
-  layouts
+  // These parts are small enough that none is refused.
+  expect found.size == 1 << sockets.size
+  found
 }
 
 // Whether an Ember's lanes would be split with this socket, if it were filled.

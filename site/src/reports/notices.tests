@@ -1,8 +1,6 @@
-import ../rules/build_code
+import ../rules/helpers { build_from }
 
-fn said_of(code: Str) -> List<Notice> {
-  notices(build_code.read(code) else panic("this build breaks the rules"))
-}
+fn said_of(code: Str) -> List<Notice> { notices(build_from(code)) }
 
 test "each thing that a computer needs is asked for when it alone is missing" {
   parts = ["blaze.1.cpu", "breeze.1.mount.fan1", "jotter.1.a2", "hare.1.m2a", "minnow.1.slot1"]

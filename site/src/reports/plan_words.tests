@@ -1,12 +1,11 @@
-import ../rules/build_code
-import ../rules/helpers { scattered }
+import ../rules/helpers { build_from, scattered }
 import ./findings { details }
 import ./plans { answer }
 import ./shopping { shopping_list, total }
 
 // All that the plan with the fewest swaps says.
 fn told(code: Str, kept: [Piece] = []) -> List<Text> {
-  build = build_code.read(code) else panic("a bad code")
+  build = build_from(code)
   :plans(plan, _) = answer(build, kept) else panic("no plan")
   figures = (costs(build, plan) + totals(plan)).map(it => "{it.label} {it.value}")
   figures + moves(build, plan) + [the_rest(build, plan)].filter_map(it => it)

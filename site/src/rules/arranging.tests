@@ -1,11 +1,11 @@
 import ../catalog/boards { Board }
 import ./build { Build }
 import ./build_code
-import ./helpers { continent_layouts, memory_layouts, scattered }
+import ./helpers { build_from, continent_layouts, memory_layouts, scattered }
 import ./slow_model { can_be_arranged, has_needless_move, has_no_flag }
 
 fn arranged(code: Str) -> Text? {
-  build = build_code.read(code) else panic("a bad code")
+  build = build_from(code)
   build_code.write(Build {
     machine: try arrange(build.machine.chassis, build.items(), build.machine),
   })

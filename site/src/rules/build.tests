@@ -1,8 +1,8 @@
 import ../catalog/cases { Case }
 import ../catalog/supplies { Supply }
-import ./build_code
 import ./helpers {
-  Step, built, continent, crowded_then, harbor, mainland, move, pick, scattered, take_step,
+  Step, build_from, built, continent, crowded_then, harbor, mainland, move, pick, scattered,
+  take_step,
 }
 
 fn sockets(build: Build, part: Part) -> List<Socket> {
@@ -63,7 +63,7 @@ test "a smaller supply benches a card and leaves the other parts where they were
 
 test "a card whose plug the new supply lacks gets another plug, and keeps its slot" {
   code = "townhouse.harbor.thunder_hare.1.m2b_octopus.1.slot1.power4_marlin.1.slot4.eight3"
-  var build = build_code.read(code) else panic("this build breaks the rules")
+  var build = build_from(code)
   build.refit(Chassis { ..build.machine.chassis, supply: :spark })
   expect sockets(build, :card(:octopus)) == [:slot1, :power1]
   expect sockets(build, :card(:marlin)) == [:slot4, :eight1]

@@ -1,10 +1,12 @@
+// Builds and machines for the tests to start from.
 import random
 import ../catalog/boards { Board }
 import ../catalog/cases { Case }
-import ../catalog/supplies { Supply }
-import ./build { Build, replaces }
 import ../catalog/parts { Memory, Part, all_parts }
 import ../catalog/sockets { Socket }
+import ../catalog/supplies { Supply }
+import ./build { Build, replaces }
+import ./build_code
 import ./chassis { Chassis }
 import ./machine { Item, Machine, Seated }
 import ./seating { free_spots, pick_hookups }
@@ -24,38 +26,39 @@ pub fn seat(edit machine: Machine, part: Part, sockets: [Socket]) {
   expect try_seat(edit machine, part, sockets)
 }
 
-// Every way to fill some of a board's memory slots, with any mix of models.
-pub fn memory_layouts(board: Board) -> List<Machine> {
-  var layouts: List<Machine> = [Machine(Chassis { ..mainland, board })]
-  for slot in board.spots().filter(spot => spot.socket.kind == :memory) {
-    for layout in copy layouts {
-      for model in Memory.all {
+// Every way to fill some of these sockets with any of these parts, as far as the rules allow.
+pub fn layouts(chassis: Chassis, sockets: [Socket], parts: [Part]) -> List<Machine> {
+  var found: List<Machine> = [Machine(chassis)]
+  for socket in sockets {
+    for layout in copy found {
+      for part in parts.filter(it => it.seat_kind() == socket.kind) {
+        plugs = pick_hookups(layout, part, []) catch _ { continue }
         var fuller = layout
-        seat(edit fuller, :memory(model), [slot.socket])
-        layouts.push(fuller)
+        if try_seat(edit fuller, part, [socket] + plugs.map(it => it.socket)) { found.push(fuller) }
       }
     }
   }
 
-  layouts
+  found
+}
+
+// Every way to fill some of a board's memory slots, with any mix of models.
+pub fn memory_layouts(board: Board) -> List<Machine> {
+  slots = board.spots().map(spot => spot.socket).filter(socket => socket.kind == :memory)
+  found = layouts(Chassis { ..mainland, board }, slots, all_parts)
+
+  // Each slot is empty or has one of the models, and none of those is refused.
+  expect found.size == (1 + Memory.all.size).pow(slots.size)
+  found
 }
 
 // Every way to fill some of a Continent Pro's CPU socket, PCIe 1, PCIe 3 and M.2 B.
 pub fn continent_layouts() -> List<Machine> {
-  var layouts: List<Machine> = [Machine(continent)]
-  for socket in [Socket.cpu, :slot1, :slot3, :m2b] {
-    for layout in copy layouts {
-      for part in all_parts.filter(it => it.seat_kind() == socket.kind) {
-        plugs = pick_hookups(layout, part, []) catch _ { continue }
-        var fuller = layout
-        if try_seat(edit fuller, part, [socket] + plugs.map(it => it.socket)) {
-          layouts.push(fuller)
-        }
-      }
-    }
-  }
+  layouts(continent, [:cpu, :slot1, :slot3, :m2b], all_parts)
+}
 
-  layouts
+pub fn build_from(code: Str) -> Build {
+  build_code.read(code) else panic("this code is damaged, or breaks a rule")
 }
 
 pub fn built(chassis: Chassis, parts: [Part]) -> Build {

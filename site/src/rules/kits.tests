@@ -1,7 +1,7 @@
-import ./build_code
+import ./helpers { build_from }
 
 fn kits(code: Str, kept: [Piece] = []) -> List<Kit> {
-  build = build_code.read(code) else panic("a bad code")
+  build = build_from(code)
   allowed_kits(kit_of(build), build.items(), kept)
 }
 
