@@ -13,6 +13,11 @@ fn headlines_and_blames(tab: BrowserTab) -> List<Text> {
   tab.texts(css(".finding h3, .finding > p:has(b)"))
 }
 
+// What the lane map says has become of a socket, and then any small print.
+fn map_row(tab: BrowserTab, socket: Str) -> List<Text> {
+  tab.texts(css("[data-lanes={socket}] :is(.holder, .small-print)"))
+}
+
 test "two cards have four lanes each, until a larger processor is chosen" {
   tab = open_build("{base}_minnow.1.slot1_minnow.2.slot3")
   expect headlines_and_blames(tab) == [
@@ -85,12 +90,12 @@ test "a lone card has all eight lanes, and the map tells what a second part woul
   tab = open_build("{base}_minnow.1.slot1")
   expect headlines_and_blames(tab) == ["Ready to build"]
   expect label_of(tab, "slot1") == "Minnow 50, in PCIe 1, runs at its full Gen 4 ×8"
-  expect tab.texts(css("[data-lanes=slot3] :is(.holder, .small-print)")) == [
+  expect map_row(tab, "slot3") == [
     "Empty, cut to ×4 by Ember 6G and Minnow 50",
     "Filling it cuts PCIe 1 to Gen 4 ×4 and cuts M.2 B to Gen 4 ×2.",
   ]
   expect tab.count(css("[data-lanes=slot3] .lost")) == 4
-  expect tab.texts(css("[data-lanes=m2b] :is(.holder, .small-print)"))
+  expect map_row(tab, "m2b")
     == ["Empty", "Filling it cuts PCIe 1 to Gen 4 ×4 and cuts PCIe 3 to Gen 4 ×2."]
 }
 
@@ -157,4 +162,15 @@ test "an Ember gives M.2 A four lanes, on any board" {
     "Ember 6G feeds M.2 A, and can only give it Gen 4 ×4.",
     "Not finished yet",
   ]
+}
+
+test "with PCIe 1 empty, the map tells of the split that filling it would bring" {
+  tab = open_build("townhouse.continent.turbine_ember.1.cpu_heron.1.slot3_gazelle.1.m2b")
+  expect headlines(tab) == ["Not finished yet"]
+  expect map_row(tab, "slot1") == [
+    "Empty, cut to ×4 by Ember 6G, Heron 4K and Gazelle 2 TB",
+    "Filling it cuts PCIe 3 to Gen 4 ×2 and cuts M.2 B to Gen 4 ×2.",
+  ]
+  expect map_row(tab, "slot3") == ["Heron 4K, cut to ×4 by Gazelle 2 TB"]
+  expect map_row(tab, "m2b") == ["Gazelle 2 TB", "Filling it cuts PCIe 3 to Gen 4 ×4."]
 }

@@ -200,3 +200,22 @@ test "a third stick shares the slower one's channel, and so needs no move" {
   expect part_in(tab, "a1") == "Ledger 16 GB #2" and tab.count(css(".fix")) == 0
   expect reasons(tab) == [held_by("Jotter 8 GB", 4800), held_by("Jotter 8 GB", 4800)]
 }
+
+test "among three models, a stick is told first of its channel, and then of each slower stick" {
+  tab = open_build("townhouse.continent.dynamo_almanac.1.a1_ledger.1.a2_jotter.1.b1_almanac.2.b2")
+  expect tab.texts(css(".finding[data-tone=slow] > :is(h3, p)")) == [
+    "Almanac 32 GB is slowed from 6400 MT/s to 4800 MT/s",
+    "Ledger 16 GB is in Memory A2, which cuts Memory A1 to 5600 MT/s.",
+    held_by("Jotter 8 GB", 4800),
+    "Ledger 16 GB is slowed from 6000 MT/s to 4800 MT/s",
+    "Almanac 32 GB is in Memory A1, which cuts Memory A2 to 5600 MT/s.",
+    held_by("Jotter 8 GB", 4800),
+    "Almanac 32 GB #2 is slowed from 6400 MT/s to 4800 MT/s",
+    held_by("Ledger 16 GB", 6000),
+    held_by("Jotter 8 GB", 4800),
+  ]
+  expect offered_moves(tab) == []
+  tab.click("Make it work")
+  expect tab.count(css(".plan")) == 0
+  expect plan_summary(tab) == "{no_plan} Leaving out one part isn't enough."
+}

@@ -150,3 +150,36 @@ test "a move isn't offered if the part that it lets off the bench would overload
   tab = open_build("townhouse.mainland.{supply}_furnace.1.cpu_hare.1.m2a_minnow.1.slot3_marlin.1")
   expect tab.texts(css(".finding[data-tone=slow] :is(.fix, small)"))[0] == advice
 }
+
+test "a part with several flags is offered just the best of their moves" {
+  tab = open_build("townhouse.continent.dynamo_marlin.1.slot1.eight1_minnow.1.slot3_hare.1.m2b")
+  (move, cost) = ("Move Hare 1 TB to M.2 A", "The catch: Marlin 70 is slowed by Minnow 50.")
+  expect tab.texts(css(".finding[data-tone=slow] > *")) == [
+    "Marlin 70 is slowed from Gen 4 ×16 to Gen 4 ×8",
+    "Minnow 50 is in PCIe 3, which cuts PCIe 1 to Gen 5 ×8.",
+    "Hare 1 TB is in M.2 B, which cuts PCIe 1 to Gen 5 ×8.",
+    move,
+    cost,
+    "Minnow 50 is slowed from Gen 4 ×8 to Gen 4 ×4",
+    "Hare 1 TB is in M.2 B, which cuts PCIe 3 to Gen 5 ×4.",
+    move,
+    cost,
+  ]
+}
+
+test "a card with two culprits is offered a free slot, or else a move of the worse culprit" {
+  (more, advice) = each<(Text, List<Text>)>(
+    ("", ["Move Heron 4K to PCIe 1"]),
+    (
+      "_marlin.1.slot1.eight1",
+      ["Move Hare 1 TB to M.2 A", "The catch: Heron 4K is slowed by Lark Studio."],
+    ),
+  )
+  tab = open_build("cottage.harbor.dynamo_heron.1.slot4_lark.1.slot3_hare.1.m2b{more}")
+  notice: List<Text> = [
+    "Heron 4K is switched off",
+    "Hare 1 TB is in M.2 B, which switches off PCIe 4.",
+    "Lark Studio is in PCIe 3, which cuts PCIe 4 to Gen 3 ×2.",
+  ]
+  expect tab.texts(css(".finding[data-tone=off] > *")) == notice + advice
+}

@@ -80,3 +80,22 @@ test "in an overload, each kind of part still says how it would do, and the draw
   expect tab.texts(css(".inspector > p"))
     == ["It {warning} Even with enough power, it can't run until it has a cooler."]
 }
+
+test "a slowed part's details follow an overload of five watts, and its Undo" {
+  tab = open_build(
+    "townhouse.mainland.spark_blaze.1.cpu_marlin.1.slot1.eight1_minnow.1.slot3"
+      + "_jotter.1.a1_jotter.2.a2_jotter.3.b1_jotter.4.b2"
+  )
+  expect tab.texts(css(".power .figure")) == ["450 of 450 W"]
+  expect headlines(tab) == ["Minnow 50 is slowed from Gen 4 ×8 to Gen 4 ×4", "Not finished yet"]
+  expect tab.texts(css(".forecast"))[0] == "It goes in M.2 A. Spark 450 is overloaded."
+  tab.click("Add Hare 1 TB")
+  tab.press_in(css("[data-seat=slot3]"), "enter")
+  expect tab.texts(css(".inspector > p")) == [
+    "It would switch off under load, since Spark 450 is overloaded. "
+      + "With enough power, it would be slowed from Gen 4 ×8 to Gen 4 ×4.",
+  ]
+  tab.click("Undo")
+  expect news(tab) == "Undone."
+  expect tab.texts(css(".inspector > p")) == ["It is slowed from Gen 4 ×8 to Gen 4 ×4."]
+}

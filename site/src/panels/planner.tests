@@ -90,6 +90,30 @@ test "a plan that's best both ways is shown once, with what the bench adds" {
   ]
 }
 
+test "a plan's price for the bench and its cables is what the list then charges" {
+  tab = open_build(
+    "townhouse.mainland.spark_blaze.1.cpu_puff.1.mount.fan1_ledger.1.a2_marlin.1.slot1.eight1"
+      + "_satchel.1.bay1.sata1.power1_satchel.2.bay2.sata2.power2_granary.1_granary.2"
+  )
+  expect total_shown(tab) == "$1,401"
+  tab.click("Make it work")
+  expect figures(tab) == [
+    both,
+    "Spark 450 to Turbine 850 +$80",
+    "Puff 80 to Breeze Tower +$14",
+    "From the bench: Granary 12 TB and Granary 12 TB #2, with 2 SATA cables +$426",
+    "New total $1,921",
+    "Draw 396 W",
+  ]
+  use_plan(tab, both)
+  expect button_and_headlines(tab) == ["Ready to build"]
+  expect tab.texts(css(".entry b, .entry[data-field=price]"))[12..18] == [
+    "2 × Satchel 2 TB", "$198 ($99 each)", "2 × Granary 12 TB", "$418 ($209 each)",
+    "4 × SATA data cable", "$16 ($4 each)",
+  ]
+  expect total_shown(tab) == "$1,921"
+}
+
 test "two moves at once can mend what no one move does, with no swaps" {
   tab = open_build(
     "townhouse.mainland.thunder_blaze.1.cpu_breeze.1.mount.fan1_{ledgers}_{orca}_pigeon.1.slot4"

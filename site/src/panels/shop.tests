@@ -107,3 +107,22 @@ test "a new supply seats a part from the bench that only lacked a plug" {
   for label in ["Power", "Choose Dynamo 650"] { tab.click(label) }
   expect part_in(tab, "bay2") == "Granary 12 TB"
 }
+
+test "new parts leave the better sockets for later ones, and choose afresh on a new board" {
+  tab = open_build("townhouse.mainland.dynamo")
+  for label in [
+    "Cards", "Add Pigeon 7", "Add Courier 10G", "Add Lark Studio", "Drives", "Add Hare 1 TB",
+    "Add Satchel 2 TB", "Add Granary 12 TB",
+  ] {
+    tab.click(label)
+  }
+
+  expect tab.stored(:local, "build")
+    == "townhouse.mainland.dynamo_pigeon.1.slot4_courier.1.slot3_lark.1.slot2_hare.1.m2a"
+      + "_satchel.1.bay1.sata3.power1_granary.1.bay3.sata4.power2"
+  for label in ["Boards", "Choose Continent Pro"] { tab.click(label) }
+  expect tab.stored(:local, "build")
+    == "townhouse.continent.dynamo_courier.1.slot4_hare.1.m2a_pigeon.1.slot2_lark.1.slot3"
+      + "_satchel.1.bay1.sata1.power1_granary.1.bay3.sata2.power2"
+  expect headlines(tab) == ["Not finished yet"]
+}
