@@ -10,8 +10,8 @@ import ./rules/build { Build }
 import ./rules/build_code
 import ./rules/chassis { Chassis }
 import ./rules/examples { Example }
-import ./rules/flags { is_overloaded, watts_drawn }
 import ./rules/helpers { built, scattered }
+import ./rules/power { is_overloaded, watts_drawn }
 
 // The page hears this as another tab's change, so a row that's left over from before would show.
 fn show(tab: BrowserTab, code: Str) { tab.store(:local, "build", code) }

@@ -2,8 +2,9 @@
 import ../catalog/geometry { Point, Rect }
 import ../catalog/sockets { Spot }
 import ../reports/findings { Finding, findings, tone_of }
-import ../rules/flags { Limit, is_overloaded, speed_of }
+import ../rules/flags { Limit, speed_of }
 import ../rules/machine { Machine }
+import ../rules/power { is_overloaded }
 import ./shapes { Caption, Plate }
 
 pub view FlagMarks(machine: Machine) {

@@ -3,8 +3,9 @@
 import ../catalog/sockets { Socket }
 import ../rules/build { Build }
 import ../rules/chassis { Chassis }
-import ../rules/flags { flags_on, is_overloaded, speed_of }
+import ../rules/flags { flags_on, speed_of }
 import ../rules/machine { Item, Machine, Seated }
+import ../rules/power { is_overloaded }
 import ./findings { is_uncooled, tone_of }
 import ./lanes { switched_off }
 import ./places { why_benched }

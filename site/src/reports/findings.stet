@@ -1,8 +1,9 @@
 // What's wrong with a build, as it's shown beside the drawing.
 import ../catalog/parts { Part }
 import ../rules/build { Build }
-import ../rules/flags { Limit, demand, flags_on, is_overloaded, speed_of }
+import ../rules/flags { Limit, flags_on, speed_of }
 import ../rules/machine { Item, Machine, Seated }
+import ../rules/power { demand, is_overloaded }
 import ./words { Remark, Tone, speed_text }
 
 // A part that's held back, with everything that holds it back.

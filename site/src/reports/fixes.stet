@@ -1,8 +1,9 @@
 // Looks for a single move that mends a problem and leaves the build better as a whole.
 import ../catalog/sockets { Socket }
 import ../rules/build { Build }
-import ../rules/flags { Limit, flags_on, is_overloaded, speed_of }
+import ../rules/flags { Limit, flags_on, speed_of }
 import ../rules/machine { Item, Machine }
+import ../rules/power { is_overloaded }
 import ../rules/seating { loss }
 import ../rules/split { split_cap }
 import ./places { destinations }

@@ -2,8 +2,9 @@
 // only loops over it.
 import ../catalog/speed { Speed }
 import ../rules/build { Build }
-import ../rules/flags { demand, flags_on, is_overloaded, split_hides_no_share, watts_drawn }
+import ../rules/flags { flags_on, split_hides_no_share }
 import ../rules/machine { Item, Machine, Seated }
+import ../rules/power { demand, is_overloaded, watts_drawn }
 import ./findings { Finding, condition, findings, is_complete, missing, tone_of }
 import ./places { why_benched }
 import ./words { Tone, culprit, deed, listed }

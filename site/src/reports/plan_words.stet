@@ -1,9 +1,9 @@
 // Puts plans into words, so that the panel only loops over them.
 import ../catalog/parts { Part }
 import ../rules/build { Build }
-import ../rules/flags { watts_drawn }
 import ../rules/kits { Piece, kit_of }
 import ../rules/machine { Item, Seated }
+import ../rules/power { watts_drawn }
 import ./findings { is_uncooled }
 import ./plans { Answer, Plan }
 import ./shopping { price_with_cables }

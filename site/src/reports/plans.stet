@@ -2,9 +2,10 @@
 import ../catalog/parts { Part, all_parts }
 import ../rules/arranging { arrange, is_arrangement }
 import ../rules/build { Build }
-import ../rules/flags { demand, flags_on, is_overloaded, rated_watts }
+import ../rules/flags { flags_on }
 import ../rules/kits { Kit, Piece, allowed_kits, is_allowed, kit_of, swap_count, with_kit }
 import ../rules/machine { Item, Machine }
+import ../rules/power { demand, is_overloaded, rated_watts }
 import ./shopping { price_of, shopping_list, total, total_with }
 
 pub data Plan { kit: Kit, total: Int, build: Build }

@@ -4,8 +4,9 @@ import ../catalog/parts { Part }
 import ../catalog/sockets { Socket }
 import ../rules/build { Build }
 import ../rules/chassis { Chassis, board_plugs }
-import ../rules/flags { demand, flags_on, is_overloaded, watts_drawn }
+import ../rules/flags { flags_on }
 import ../rules/machine { Item, Machine, Seated }
+import ../rules/power { demand, is_overloaded, watts_drawn }
 import ./findings { condition, missing }
 import ./places { why_benched }
 import ./words { culprit, deed, dollars, listed }

@@ -1,6 +1,5 @@
 import ../catalog/boards { Board }
 import ../catalog/speed { channel, off, pcie, sata }
-import ./chassis { Chassis }
 import ./helpers { built, continent, continent_layouts, harbor, mainland, memory_layouts, seat }
 
 fn speeds(machine: Machine) -> List<Speed> { machine.seated.map(one => speed_of(machine, one)) }
@@ -142,22 +141,4 @@ test "each processor has the right MHz under each cooler" {
     [4600, 5000, 5000, 5000, 5000],
     [4100, 4900, 5600, 5600, 5600],
   ]
-}
-
-test "a supply is overloaded past its rating, and not at it" {
-  var machine = Machine(Chassis { ..mainland, supply: :spark })
-  seat(edit machine, :processor(:blaze), [:cpu])
-  seat(edit machine, :card(:marlin), [:slot1, :eight1])
-  seat(edit machine, :card(:minnow), [:slot3])
-  for socket in [Socket.a1, :a2, :b1, :b2] { seat(edit machine, :memory(:jotter), [socket]) }
-  expect watts_drawn(machine) == 450 and not is_overloaded(machine)
-  seat(edit machine, :drive(:hare), [:m2a])
-  expect is_overloaded(machine)
-}
-
-test "a part that's switched off still draws its watts, and one on the bench draws none" {
-  var build = built(harbor, [:card(:marlin), :card(:courier), :drive(:gazelle), :drive(:hare)])
-  build.add(:card(:leviathan))
-  expect speeds(build.machine)[1] == off and build.bench.size == 1
-  expect watts_drawn(build.machine) == 40 + 200 + 10 + 7 + 5
 }

@@ -5,8 +5,8 @@ import ../catalog/parts { Cooler, Processor }
 import ../catalog/supplies { Supply }
 import ./build { Build }
 import ./chassis { Chassis }
-import ./flags { base_watts, rated_watts }
 import ./machine { Item }
+import ./power { base_watts, rated_watts }
 
 pub data Kit { chassis: Chassis, cooler: Cooler?, processor: Processor? }
 
