@@ -7,7 +7,7 @@ import ./chassis { Chassis }
 import ./machine { Item, Machine, Seated }
 import ./split { split_cap, split_leaves, split_sockets }
 
-part proofs/flags
+part flags/specs, flags/promises, proofs/flags
 
 pub type Cause =
   | wiring           // The board gives the socket no more than this.
@@ -143,183 +143,6 @@ pub fn flags_on(machine: Machine, one: Seated) -> List<Limit> {
     + split_limits(machine, one)
     + channel_limits(machine, one)
   (limits + stick_limits(machine, one, limits)).filter(limit => is_felt(limit.item, limit.cap))
-}
-
-// Whether `filled` is one of the other sockets in a split.
-spec fn is_beside(filled: Socket, socket: Socket) -> Bool {
-  filled != socket and filled is :slot1 | :slot3 | :m2b
-}
-
-// The most that a processor can give a part in a socket that it feeds. M.2 A has four lanes of its
-// own, of the processor's generation.
-spec fn feed(machine: Machine, chip: Processor, one: Seated) -> Speed {
-  opaque
-
-  if one.seat.socket == :m2a { return Speed { width: 4, rate: chip.lanes.rate } }
-  split_leaves(machine, one.seat.socket) else chip.lanes
-}
-
-// Whether these two fill one memory channel, while the other channel is empty.
-spec fn take_turns(machine: Machine, one: Seated, other: Seated) -> Bool {
-  match (one.seat.socket, other.seat.socket) {
-    (:a1, :a2) | (:a2, :a1) => every it in machine.seated { it.seat.socket is not :b1 | :b2 }
-    (:b1, :b2) | (:b2, :b1) => every it in machine.seated { it.seat.socket is not :a1 | :a2 }
-    else => false
-  }
-}
-
-spec fn is_half_of_slower(cap: Speed, one: Item, other: Item) -> Bool {
-  cap.width == 1 and cap.rate == min(one.part.full_speed().rate, other.part.full_speed().rate) / 2
-}
-
-spec fn is_slower_stick(other: Item, than: Item) -> Bool {
-  (other.part, than.part) is (:memory(slow), :memory(fast)) and slow.transfers < fast.transfers
-}
-
-spec fn holds_to_pace(flag: Limit, other: Item) -> Bool {
-  flag.cause.item() == other and flag.cap.rate <= other.part.full_speed().rate
-}
-
-// Whether the other stick's own speed holds this one back at least as much as their share does.
-spec fn is_outweighed(share: Share, item: Item, other: Item) -> Bool {
-  is_slower_stick(other, item) and other.part.full_speed().rate <= share.cap.rate
-}
-
-// Nobody is told of a speed for one stick that another in the computer couldn't keep up with.
-pub proof fn no_stick_outruns_another(machine: Machine, one: Seated, other: Seated) {
-  require machine.seated.has(one) and machine.seated.has(other) and flags_on(machine, one) returns _
-  claim if one.item.part is :memory(_) and other.item.part is :memory(stick) {
-    speed_of(machine, one).rate <= stick.transfers
-  }
-}
-
-// Nobody is told that two sticks on one channel, with the other empty, carry more between them than
-// either would alone.
-pub proof fn one_channel_never_counts_twice(machine: Machine, one: Seated, other: Seated) {
-  require machine.seated.has(one) and machine.seated.has(other) and take_turns(machine, one, other)
-  require flags_on(machine, one) returns _ and flags_on(machine, other) returns _
-  claim speed_of(machine, one).rate + speed_of(machine, other).rate
-    <= one.item.part.full_speed().rate
-
-  prove take_turns(machine, other, one)
-  prove speed_of(machine, one).rate <= one.item.part.full_speed().rate / 2
-  prove speed_of(machine, other).rate <= one.item.part.full_speed().rate / 2
-}
-
-// No lane is given out twice. M.2 A isn't counted, since it has four lanes of its own.
-pub proof fn lanes_never_count_twice(machine: Machine, cpu: Seated, chip: Processor) {
-  require machine.chassis.board == :continent
-  require machine.seated.has(cpu) and cpu.item.part == :processor(chip)
-  require every one in machine.seated { flags_on(machine, one) returns _ }
-  claim lanes_used(machine, :slot1) + lanes_used(machine, :slot3) + lanes_used(machine, :m2b)
-    <= chip.lanes.width
-
-  keeps_to_its_limits(machine, cpu, chip, :slot1)
-  keeps_to_its_limits(machine, cpu, chip, :slot3)
-  keeps_to_its_limits(machine, cpu, chip, :m2b)
-  prove cpu.uses(:cpu)
-}
-
-spec fn lanes_used(machine: Machine, socket: Socket) -> Int {
-  if machine.holder_of(socket) is some(one) { speed_of(machine, one).width } else { 0 }
-}
-
-// A split takes the place of the board's shares, but never lets off a part that one of them slows.
-pub proof fn split_hides_no_share(machine: Machine, one: Seated, share: Share) {
-  require machine.chassis.board.shares().has(share)
-  require machine.seated.has(one) and flags_on(machine, one) returns _
-  claim if one.uses(share.affected) and split_leaves(machine, share.affected) is not none {
-    not is_felt(one.item, share.cap) or not flags_on(machine, one).is_empty()
-  }
-
-  if one.uses(share.affected) and split_leaves(machine, share.affected) is some(cap) {
-    // A split never leaves more than the share would, so the processor's flag covers it.
-    prove cap.width <= share.cap.width and cap.rate <= share.cap.rate
-    is_fed_by_processor(machine, one, share.affected)
-    prove feed(machine, :ember, one) == cap
-  }
-}
-
-// Nor does a split ever slow a part without a flag.
-pub proof fn split_is_never_hidden(machine: Machine, one: Seated, socket: Socket) {
-  require machine.seated.has(one) and one.uses(socket) and flags_on(machine, one) returns _
-  claim if split_leaves(machine, socket) is some(cap) and is_felt(one.item, cap) {
-    not flags_on(machine, one).is_empty()
-  }
-
-  if split_leaves(machine, socket) is some(cap) {
-    is_fed_by_processor(machine, one, socket)
-    prove feed(machine, :ember, one) == cap
-  }
-}
-
-// A processor keeps its cores, and gives up 10 MHz for each watt that its cooler can't take away.
-spec fn is_throttled(speed: Speed, chip: Processor, cooler: Cooler) -> Bool {
-  speed.width == chip.cores and chip.mhz - speed.rate == 10 * max(0, chip.watts - cooler.cools)
-}
-
-// Nothing but its cooler slows a processor, so that's the very speed that the page gives for it.
-pub proof fn cooler_sets_processor_speed(
-  machine: Machine,
-  one: Seated,
-  other: Seated,
-  chip: Processor,
-  cooler: Cooler,
-) {
-  require machine.seated.has(one) and one.item.part == :processor(chip)
-  require machine.seated.has(other) and other.item.part == :cooler(cooler)
-  require flags_on(machine, one) returns _
-  claim is_throttled(speed_of(machine, one), chip, cooler)
-
-  only_heat_slows_a_processor(machine, one)
-  prove every it in machine.seated {
-    if it.item.part is :cooler(_) { it.item == other.item }
-  } by {
-    has_one_cooler(machine, it, other)
-  }
-}
-
-// Heat never stops a processor, and paying for a stronger cooler never makes one slower.
-pub proof fn more_cooling_never_hurts(chip: Processor, weak: Cooler, strong: Cooler) {
-  require weak.cools <= strong.cools < chip.watts
-  claim 0 < throttled(chip, weak).total() <= throttled(chip, strong).total()
-}
-
-spec fn is_fair(machine: Machine, one: Seated, limit: Limit) -> Bool {
-  limit.item == one.item and one.uses(limit.socket) and is_guilty(machine, one, limit)
-}
-
-spec fn is_guilty(machine: Machine, one: Seated, flag: Limit) -> Bool {
-  opaque
-
-  match flag.cause {
-    :wiring => any spot in one.spots() { spot.socket == flag.socket and spot.wiring == flag.cap }
-    :processor(by) => machine.find(by) is not none
-      and one.seat.is_direct
-      and by.part is :processor(chip)
-      and feed(machine, chip, one) == flag.cap
-    :sharing(by, filled) => (any other in machine.seated {
-      other.item == by and other.uses(filled)
-    })
-      and match split_leaves(machine, flag.socket) {
-        some(cap) => is_beside(filled, flag.socket)
-          and flag.cap == cap
-          and cap.width < one.item.part.full_speed().width
-        none => machine.chassis.board.shares().any(
-          share => (share.filled, share.affected, share.cap) == (filled, flag.socket, flag.cap)
-        )
-      }
-    :heat(by) => machine.find(by) is not none
-      and by.part is :cooler(cooler)
-      and one.item.part is :processor(chip)
-      and cooler.cools < chip.watts
-      and is_throttled(flag.cap, chip, cooler)
-    :one_channel(by) => is_half_of_slower(flag.cap, one.item, by)
-      and (any other in machine.seated { other.item == by and take_turns(machine, one, other) })
-    :slower_stick(by) => machine.find(by) is not none
-      and is_slower_stick(by, one.item)
-      and flag.cap == by.part.full_speed()
-  }
 }
 
 fn wiring_limits(one: Seated) -> List<Limit> {

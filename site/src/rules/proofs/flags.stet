@@ -1,4 +1,4 @@
-// Lemmas for the claims in flags.stet.
+// Lemmas for the claims in flags.stet and flags/.
 part of flags
 
 proof fn only_heat_slows_a_processor(machine: Machine, one: Seated) {
