@@ -142,7 +142,34 @@ pub fn flags_on(machine: Machine, one: Seated) -> List<Limit> {
     + sharing_limits(machine, one)
     + split_limits(machine, one)
     + channel_limits(machine, one)
-  (limits + stick_limits(machine, one, limits)).filter(limit => is_felt(limit.item, limit.cap))
+    + stick_limits(machine, one)
+  named_once(limits.filter(limit => is_felt(limit.item, limit.cap)))
+}
+
+// A culprit is named once, for its tightest limit. So each cause gives all of its limits without a
+// thought for the others, and this is the only place where one gives way to another.
+fn named_once(limits: [Limit]) -> List<Limit> {
+  // No culprit is let off, and no loss of speed is hidden.
+  claim every limit in limits {
+    any flag in result {
+      flag.cause.item() == limit.cause.item() and is_within(flag.cap, limit.cap)
+    }
+  }
+
+  limits.filter(limit => not limits.any(other => other.outranks(limit)))
+}
+
+// Whether this blames the same part as `other` does, for the same socket, and is the one to tell.
+fn Limit.outranks(self, other: Limit) -> Bool {
+  culprit = @cause.item() else return false
+  if other.cause.item() != culprit or other.socket != @socket { return false }
+
+  // Of two that are as tight, a slower stick is told, since no move would mend that.
+  if @cap == other.cap {
+    return @cause is :slower_stick(_) and other.cause is not :slower_stick(_)
+  }
+
+  @cap.width <= other.cap.width and @cap.rate <= other.cap.rate
 }
 
 fn wiring_limits(one: Seated) -> List<Limit> {
@@ -217,33 +244,24 @@ fn throttled(chip: Processor, cooler: Cooler) -> Speed {
 
 // It's filling a socket that counts, even if the part in it has been switched off itself.
 fn sharing_limits(machine: Machine, one: Seated) -> List<Limit> {
-  claim every limit in result { is_fair(machine, one, limit) }
+  claim every limit in result {
+    any share in machine.chassis.board.shares() { is_from_share(machine, one, limit, share) }
+  }
+
   claim every share in machine.chassis.board.shares() {
     if one.uses(share.affected) and machine.holder_of(share.filled) is some(other) {
-      take_turns(machine, one, other)
-        or is_outweighed(share, one.item, other.item)
-        or split_leaves(machine, share.affected) is not none
-        or result.has(Limit {
-          item: one.item,
-          socket: share.affected,
-          cap: share.cap,
-          cause: :sharing(other.item, share.filled),
-        })
+      result.has(Limit {
+        item: one.item,
+        socket: share.affected,
+        cap: share.cap,
+        cause: :sharing(other.item, share.filled),
+      })
     }
   }
 
   machine.chassis.board.shares().filter_map(share => {
     if not one.uses(share.affected) { return none }
     other = try machine.holder_of(share.filled)
-
-    // Their channel sets a lower limit, which already names the other stick.
-    if share_only_channel(machine, one, other) { return none }
-
-    // A slower stick is named for its own speed, unless the share is lower.
-    if pace_of(other.item, one.item) is some(pace) and pace.rate <= share.cap.rate { return none }
-
-    // A split sets a lower limit too.
-    if split_cap(machine, share.affected) is not none { return none }
     Limit {
       item: one.item,
       socket: share.affected,
@@ -269,13 +287,14 @@ fn split_limits(machine: Machine, one: Seated) -> List<Limit> {
     }
   }
 
-  (item, socket) = (one.item, one.seat.socket)
-  cap = split_cap(machine, socket) else return []
-  if item.part.full_speed().width <= cap.width { return [] }
-  split_sockets.filter_map(filled => {
-    if filled == socket { return none }
-    other = try machine.holder_of(filled)
-    Limit { item, socket, cap, cause: :sharing(other.item, filled) }
+  split_sockets.filter(socket => one.uses(socket)).flat_map(socket => {
+    cap = split_cap(machine, socket) else return []
+    if one.item.part.full_speed().width <= cap.width { return [] }
+    split_sockets.filter_map(filled => {
+      if filled == socket { return none }
+      other = try machine.holder_of(filled)
+      Limit { item: one.item, socket, cap, cause: :sharing(other.item, filled) }
+    })
   })
 }
 
@@ -305,28 +324,24 @@ fn channel_limits(machine: Machine, one: Seated) -> List<Limit> {
   })
 }
 
-// Every stick runs at the pace of the slowest. This leaves out one that the `earlier` limits
-// already name for a lower speed, on its channel.
-fn stick_limits(machine: Machine, one: Seated, earlier: [Limit]) -> List<Limit> {
+// Every stick runs at the pace of the slowest.
+fn stick_limits(machine: Machine, one: Seated) -> List<Limit> {
   claim every limit in result { is_fair(machine, one, limit) }
   claim every other in machine.seated {
-    if is_slower_stick(other.item, one.item) {
-      result.any(it => holds_to_pace(it, other.item))
-        or earlier.any(it => holds_to_pace(it, other.item))
-    }
+    if is_slower_stick(other.item, one.item) { result.any(it => holds_to_pace(it, other.item)) }
   }
 
+  :memory(own) = one.item.part else return []
   machine.seated.filter_map(other => {
-    cap = try pace_of(other.item, one.item)
-    if earlier.any(it => it.cause.item() == other.item and it.cap.rate < cap.rate) { return none }
-    Limit { item: one.item, socket: one.seat.socket, cap, cause: :slower_stick(other.item) }
+    :memory(theirs) = other.item.part else return none
+    if theirs.transfers >= own.transfers { return none }
+    Limit {
+      item: one.item,
+      socket: one.seat.socket,
+      cap: channel(theirs.transfers),
+      cause: :slower_stick(other.item),
+    }
   })
-}
-
-// The speed that `other` holds `item` to, if they're both sticks and it's the slower.
-fn pace_of(other: Item, item: Item) -> Speed? {
-  (:memory(theirs), :memory(own)) = (other.part, item.part) else return none
-  if theirs.transfers < own.transfers { other.part.full_speed() } else { none }
 }
 
 fn share_only_channel(machine: Machine, one: Seated, other: Seated) -> Bool {

@@ -120,6 +120,23 @@ test "in every layout of memory, a stick has the right speed, and names each cul
   }
 }
 
+test "of a culprit's limits only the tightest is told, and a slower stick wins a tie" {
+  (slow, other) = (Item { part: :memory(:jotter) }, Item { part: :memory(:almanac) })
+  shared = Limit {
+    item: Item { part: :memory(:ledger) },
+    socket: :a1,
+    cap: channel(4800),
+    cause: :sharing(slow, :a2),
+  }
+
+  paced = Limit { ..shared, cause: :slower_stick(slow) }
+  halved = Limit { ..shared, cap: channel(2400), cause: :one_channel(slow) }
+  apart = Limit { ..shared, cap: channel(5600), cause: :sharing(other, :a2) }
+  expect named_once([shared, apart, paced]) == [apart, paced]
+  expect named_once([paced, shared]) == [paced]
+  expect named_once([shared, halved, paced, apart]) == [halved, apart]
+}
+
 test "a processor slows down under a cooler that's too weak, but not one that's just enough" {
   var machine = Machine(mainland)
   seat(edit machine, :processor(:furnace), [:cpu])

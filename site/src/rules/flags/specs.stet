@@ -39,6 +39,14 @@ spec fn is_guilty(machine: Machine, one: Seated, flag: Limit) -> Bool {
   }
 }
 
+spec fn is_from_share(machine: Machine, one: Seated, limit: Limit, share: Share) -> Bool {
+  one.uses(share.affected)
+    and (limit.item, limit.socket, limit.cap) == (one.item, share.affected, share.cap)
+    and (any other in machine.seated {
+      other.uses(share.filled) and limit.cause == :sharing(other.item, share.filled)
+    })
+}
+
 // The most that a processor can give a part in a socket that it feeds. M.2 A has four lanes of its
 // own, of the processor's generation.
 spec fn feed(machine: Machine, chip: Processor, one: Seated) -> Speed {
@@ -86,4 +94,8 @@ spec fn is_outweighed(share: Share, item: Item, other: Item) -> Bool {
 
 spec fn lanes_used(machine: Machine, socket: Socket) -> Int {
   if machine.holder_of(socket) is some(one) { speed_of(machine, one).width } else { 0 }
+}
+
+spec fn is_within(speed: Speed, cap: Speed) -> Bool {
+  speed.width <= cap.width and speed.rate <= cap.rate
 }
