@@ -69,16 +69,18 @@ pub table Board.spots(self) -> List<Spot> {
   ]
 }
 
-pub table Board.shares(self) -> List<Share> {
+pub fn Board.shares(self) -> List<Share> { @channel_shares() + @lane_shares() }
+
+pub table Board.lane_shares(self) -> List<Share> {
   :islet     => [share(:m2b, :sata2, off)]
-  :harbor    => paired_memory(4800) + [share(:m2b, :slot4, off), share(:slot3, :slot4, pcie(:gen3, 2))]
-  :mainland  => paired_memory(4800) + [
+  :harbor    => [share(:m2b, :slot4, off), share(:slot3, :slot4, pcie(:gen3, 2))]
+  :mainland  => [
     share(:m2b, :sata1, off),
     share(:m2b, :sata2, off),
     share(:m2c, :slot3, off),
     share(:slot4, :slot5, pcie(:gen3, 2)),
   ]
-  :continent => paired_memory(5600) + [
+  :continent => [
     share(:slot3, :slot1, pcie(:gen5, 8)),
     share(:m2b, :slot1, pcie(:gen5, 8)),
     share(:m2b, :slot3, pcie(:gen5, 4)),
@@ -90,7 +92,13 @@ pub table Board.shares(self) -> List<Share> {
 
 fn share(filled: Socket, affected: Socket, cap: Speed) -> Share { Share { filled, affected, cap } }
 
-// Two sticks on one channel slow each other.
+// Two sticks on one channel slow each other. An Islet has only one slot on each.
+pub table Board.channel_shares(self) -> List<Share> {
+  :islet               => []
+  :harbor or :mainland => paired_memory(4800)
+  :continent           => paired_memory(5600)
+}
+
 fn paired_memory(transfers: Size) -> List<Share> {
   cap = channel(transfers)
   [share(:a1, :a2, cap), share(:a2, :a1, cap), share(:b1, :b2, cap), share(:b2, :b1, cap)]

@@ -1,4 +1,5 @@
-// Works out how fast each seated part runs, and what's responsible when it's held back.
+// Works out how fast each seated part runs, and what's responsible when it's held back. The causes
+// are in flags/, by subject. A new one has to be added to arranging.stet too.
 import ../catalog/boards { Board, Share }
 import ../catalog/parts { Cooler, Processor }
 import ../catalog/sockets { Socket, Spot }
@@ -7,7 +8,7 @@ import ./chassis { Chassis }
 import ./machine { Item, Machine, Seated }
 import ./split { split_cap, split_leaves, split_sockets }
 
-part flags/specs, flags/promises, proofs/flags
+part flags/lanes, flags/heat, flags/memory, flags/specs, flags/promises, proofs/flags
 
 pub type Cause =
   | wiring           // The board gives the socket no more than this.
@@ -138,11 +139,9 @@ pub fn flags_on(machine: Machine, one: Seated) -> List<Limit> {
   claim every flag in result { one.uses(flag.socket) and is_guilty(machine, one, flag) }
 
   limits = wiring_limits(one)
-    + neighbor_limits(machine, one)
-    + sharing_limits(machine, one)
-    + split_limits(machine, one)
-    + channel_limits(machine, one)
-    + stick_limits(machine, one)
+    + lane_limits(machine, one)
+    + heat_limits(machine, one)
+    + memory_limits(machine, one)
   named_once(limits.filter(limit => is_felt(limit.item, limit.cap)))
 }
 
@@ -181,74 +180,13 @@ fn wiring_limits(one: Seated) -> List<Limit> {
   })
 }
 
-// A processor limits the sockets that it feeds, and a cooler limits the processor.
-fn neighbor_limits(machine: Machine, one: Seated) -> List<Limit> {
-  claim every limit in result { is_fair(machine, one, limit) }
-  claim every other in machine.seated {
-    if other.item.part is :processor(chip) and one.seat.is_direct {
-      result.has(Limit {
-        item: one.item,
-        socket: one.seat.socket,
-        cap: feed(machine, chip, one),
-        cause: :processor(other.item),
-      })
-    }
-  }
-
-  claim every other in machine.seated {
-    if (one.item.part, other.item.part) is (:processor(chip), :cooler(cooler))
-        and cooler.cools < chip.watts {
-      any limit in result {
-        limit.cause == :heat(other.item)
-          and is_throttled(limit.cap, chip, cooler)
-          and is_felt(limit.item, limit.cap)
-      }
-    }
-  }
-
-  split = split_cap(machine, one.seat.socket)
-  machine.seated.filter_map(other => neighbor_limit(one, other.item, split))
-}
-
-fn neighbor_limit(one: Seated, other: Item, split: Speed?) -> Limit? {
-  (item, socket) = (one.item, one.seat.socket)
-  match (item.part, other.part) {
-    (_, :processor(chip)) if one.seat.is_direct => Limit {
-      item,
-      socket,
-      cap: split else lanes_for(chip, socket),
-      cause: :processor(other),
-    }
-    (:processor(chip), :cooler(cooler)) if cooler.cools < chip.watts => Limit {
-      item,
-      socket,
-      cap: throttled(chip, cooler),
-      cause: :heat(other),
-    }
-    else => none
-  }
-}
-
-// What a processor gives a socket that it feeds, outside a split.
-pub fn lanes_for(chip: Processor, socket: Socket) -> Speed {
-  if socket == :m2a { Speed { ..chip.lanes, width: 4 } } else { chip.lanes }
-}
-
-fn throttled(chip: Processor, cooler: Cooler) -> Speed {
-  proved require cooler.cools < chip.watts
-  claim is_throttled(result, chip, cooler)
-  claim never panics
-
-  Speed { width: chip.cores, rate: chip.mhz - 10 * (chip.watts - cooler.cools) }
-}
-
 // It's filling a socket that counts, even if the part in it has been switched off itself.
-fn sharing_limits(machine: Machine, one: Seated) -> List<Limit> {
+fn share_limits(machine: Machine, one: Seated, shares: [Share]) -> List<Limit> {
   claim every limit in result {
-    any share in machine.chassis.board.shares() { is_from_share(machine, one, limit, share) }
+    any share in shares { is_from_share(machine, one, limit, share) }
   }
 
-  claim every share in machine.chassis.board.shares() {
+  claim every share in shares {
     if one.uses(share.affected) and machine.holder_of(share.filled) is some(other) {
       result.has(Limit {
         item: one.item,
@@ -259,7 +197,7 @@ fn sharing_limits(machine: Machine, one: Seated) -> List<Limit> {
     }
   }
 
-  machine.chassis.board.shares().filter_map(share => {
+  shares.filter_map(share => {
     if not one.uses(share.affected) { return none }
     other = try machine.holder_of(share.filled)
     Limit {
@@ -269,86 +207,4 @@ fn sharing_limits(machine: Machine, one: Seated) -> List<Limit> {
       cause: :sharing(other.item, share.filled),
     }
   })
-}
-
-// The other parts in a split only take lanes. Its generation is the processor's doing alone.
-fn split_limits(machine: Machine, one: Seated) -> List<Limit> {
-  claim every limit in result { is_fair(machine, one, limit) }
-  claim every other in machine.seated {
-    if is_beside(other.seat.socket, one.seat.socket)
-        and split_leaves(machine, one.seat.socket) is some(cap)
-        and cap.width < one.item.part.full_speed().width {
-      result.has(Limit {
-        item: one.item,
-        socket: one.seat.socket,
-        cap,
-        cause: :sharing(other.item, other.seat.socket),
-      })
-    }
-  }
-
-  split_sockets.filter(socket => one.uses(socket)).flat_map(socket => {
-    cap = split_cap(machine, socket) else return []
-    if one.item.part.full_speed().width <= cap.width { return [] }
-    split_sockets.filter_map(filled => {
-      if filled == socket { return none }
-      other = try machine.holder_of(filled)
-      Limit { item: one.item, socket, cap, cause: :sharing(other.item, filled) }
-    })
-  })
-}
-
-// While the other memory channel is empty, two sticks on one take turns, at the slower one's pace.
-fn channel_limits(machine: Machine, one: Seated) -> List<Limit> {
-  claim every limit in result {
-    is_fair(machine, one, limit) and is_felt(one.item, limit.cap)
-  }
-
-  claim every other in machine.seated {
-    if take_turns(machine, one, other) {
-      any limit in result {
-        limit.cause.item() == other.item and is_half_of_slower(limit.cap, one.item, other.item)
-      }
-    }
-  }
-
-  machine.seated.filter_map(other => {
-    if not share_only_channel(machine, one, other) { return none }
-    slower = min(one.item.part.full_speed().rate, other.item.part.full_speed().rate)
-    Limit {
-      item: one.item,
-      socket: one.seat.socket,
-      cap: channel(slower / 2),
-      cause: :one_channel(other.item),
-    }
-  })
-}
-
-// Every stick runs at the pace of the slowest.
-fn stick_limits(machine: Machine, one: Seated) -> List<Limit> {
-  claim every limit in result { is_fair(machine, one, limit) }
-  claim every other in machine.seated {
-    if is_slower_stick(other.item, one.item) { result.any(it => holds_to_pace(it, other.item)) }
-  }
-
-  :memory(own) = one.item.part else return []
-  machine.seated.filter_map(other => {
-    :memory(theirs) = other.item.part else return none
-    if theirs.transfers >= own.transfers { return none }
-    Limit {
-      item: one.item,
-      socket: one.seat.socket,
-      cap: channel(theirs.transfers),
-      cause: :slower_stick(other.item),
-    }
-  })
-}
-
-fn share_only_channel(machine: Machine, one: Seated, other: Seated) -> Bool {
-  claim result == take_turns(machine, one, other)
-
-  own = one.seat.socket.channel() else return false
-  other.seat.socket != one.seat.socket
-    and other.seat.socket.channel() == own
-    and not machine.seated.any(it => it.seat.socket.channel() is some(theirs) and theirs != own)
 }
