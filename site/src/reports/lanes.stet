@@ -1,11 +1,11 @@
-// Accounts for each data socket's lanes, including those of the sockets that are still empty.
-import ../catalog/boards { Share }
-import ../catalog/parts { Processor }
+// Accounts for each data socket's lanes, including those of the sockets that are still empty. This
+// starts from each socket, and the flags from each part. Keep them apart, since each checks the
+// other.
 import ../catalog/sockets { Socket, Spot }
 import ../catalog/speed { Speed }
 import ../rules/flags { speed_of }
 import ../rules/machine { Item, Machine }
-import ../rules/split { can_split, split, split_cap, split_sockets }
+import ../rules/split { can_split, split, split_sockets }
 import ./words { Tone, distinct, link_text, listed }
 import ./findings { tone_of }
 
@@ -21,46 +21,61 @@ pub data Lanes {
 }
 
 pub fn all_lanes(machine: Machine) -> List<Lanes> {
+  filled = filled_seats(machine)
   spots = machine.spots.filter(spot => spot.socket.kind is :slot | :m2 | :sata)
   spots.sorted_by(spot => Int(spot.socket)).map(spot => {
-    wiring = spot.wiring else panic("a data socket has no wiring")
-    cuts = caps(machine, spot).filter(cut => cut.1 < wiring.width)
-    left = cuts.map(cut => cut.1).min() else wiring.width
+    (wiring, room) = (wiring_of(spot), room_of(machine, spot, filled))
     Lanes {
       socket: spot.socket,
       spot,
       wiring,
-      left,
+      left: room.link.width,
       used: if machine.holder_of(spot.socket) is some(one) {
         speed_of(machine, one).width
       } else {
         0
       },
-      takers: cuts.filter(cut => cut.1 == left).map(cut => cut.0),
+      takers: room.takers.filter_map(socket => machine.holder_of(socket)?.item),
     }
   })
 }
 
-// The parts that limit this socket, each with the lanes that it leaves.
-fn caps(machine: Machine, spot: Spot) -> List<(Item, Size)> {
-  if split_cap(machine, spot.socket) is some(cap) {
-    others = [Socket.cpu] + split_sockets.filter(socket => socket != spot.socket)
-    return others.filter_map(socket => (try machine.holder_of(socket)?.item, cap.width))
+// A cable takes no lanes from another socket, so only the seats matter.
+fn filled_seats(machine: Machine) -> List<Socket> { machine.seated.map(one => one.seat.socket) }
+
+fn wiring_of(spot: Spot) -> Speed { spot.wiring else panic("a data socket has no wiring") }
+
+// The `link` that a socket has left. If it has lost lanes, the parts in `takers` took the most.
+data Room { link: Speed, takers: List<Socket> }
+
+// What a socket would have left under this machine's processor, if just these seats were `filled`.
+fn room_of(machine: Machine, spot: Spot, filled: [Socket]) -> Room {
+  (wiring, cuts) = (wiring_of(spot), cuts_to(machine, spot, filled))
+  var link = wiring
+  for cut in cuts { link = link.held_to(cut.cap) }
+  if link.width == wiring.width { return Room { link, takers: [] } }
+  Room { link, takers: cuts.filter(cut => cut.cap.width == link.width).map(cut => cut.by) }
+}
+
+// The part that's seated in `by` holds a socket to `cap`.
+data Cut { by: Socket, cap: Speed }
+
+fn cuts_to(machine: Machine, spot: Spot, filled: [Socket]) -> List<Cut> {
+  if split(spot.socket, filled) is some(cap) and can_split(machine) {
+    others = split_sockets.filter(socket => socket != spot.socket and filled.has(socket))
+    return ([Socket.cpu] + others).map(by => Cut { by, cap })
   }
 
-  var found = List<(Item, Size)>()
-  shares = machine.chassis.board.shares().filter(share => share.affected == spot.socket)
-  for one in machine.seated {
-    if spot.is_direct and one.item.part is :processor(chip) {
-      found.push((one.item, chip.lanes.width))
+  shares = machine.chassis.board.lane_shares().filter(share => share.affected == spot.socket)
+  filled.filter_map(by => {
+    if by == :cpu
+        and spot.is_direct
+        and machine.holder_of(by)?.item.part is some(:processor(chip)) {
+      return Cut { by, cap: chip.lanes }
     }
 
-    for share in shares {
-      if one.uses(share.filled) { found.push((one.item, share.cap.width)) }
-    }
-  }
-
-  found
+    Cut { by, cap: try shares.first_where(share => share.filled == by)?.cap }
+  })
 }
 
 pub fn switched_off(machine: Machine) -> List<Socket> {
@@ -94,46 +109,37 @@ pub fn Lanes.summary(self, machine: Machine) -> Text {
 
 // What filling a socket does to the others, or nothing if it shares with none.
 pub fn small_print(machine: Machine, socket: Socket) -> Text {
-  own = if can_split(machine) and split_sockets.has(socket) {
-    split_shares(machine, socket)
+  losses = if can_split(machine) and split_sockets.has(socket) {
+    split_losses(machine, socket)
   } else {
-    machine.chassis.board.shares().filter(share => share.filled == socket)
+    board_losses(machine, socket)
   }
 
-  lost = own.filter(share => share.cap.is_off()).map(share => "{share.affected.label}")
-  var effects = own
-    .filter(share => not share.cap.is_off())
-    .map(share => { "cuts {share.affected.label} to {link_text(share.cap)}" })
+  lost = losses.filter(loss => loss.left.is_off()).map(loss => "{loss.socket.label}")
+  var effects = losses
+    .filter(loss => not loss.left.is_off())
+    .map(loss => { "cuts {loss.socket.label} to {link_text(loss.left)}" })
   if not lost.is_empty() { effects.push("switches off {listed(lost)}") }
   if effects.is_empty() { "" } else { "Filling it {listed(effects)}." }
 }
 
-// With an Ember, what one socket takes from another depends on whether the third is filled.
-fn split_shares(machine: Machine, filled: Socket) -> List<Share> {
-  others = split_sockets.filter(socket => socket != filled)
-  before = others.filter(socket => machine.holder_of(socket) is not none)
-  after = before + [filled]
-  others.filter_map(affected => {
-    cap = ember_link(machine, affected, after)
-    if cap == ember_link(machine, affected, before) {
-      none
-    } else {
-      Share { filled, affected, cap }
-    }
-  })
+// What one socket has `left` once another is filled.
+data Loss { socket: Socket, left: Speed }
+
+// The board's own shares are told as they're wired, whatever else is filled.
+fn board_losses(machine: Machine, socket: Socket) -> List<Loss> {
+  own = machine.chassis.board.lane_shares().filter(share => share.filled == socket)
+  own.map(share => Loss { socket: share.affected, left: share.cap })
 }
 
-// What a socket that an Ember feeds would carry, if just these were `filled`.
-fn ember_link(machine: Machine, socket: Socket, filled: [Socket]) -> Speed {
-  if split(socket, filled.has(:slot1), filled.has(:slot3), filled.has(:m2b)) is some(cap) {
-    return cap
-  }
-
-  wiring = machine.spot(socket)?.wiring else panic("a data socket has no wiring")
-  var link = wiring.held_to(Processor.ember.lanes)
-  for share in machine.chassis.board.shares() {
-    if share.affected == socket and filled.has(share.filled) { link = link.held_to(share.cap) }
-  }
-
-  link
+// In a split, what one socket takes from another depends on whether the third is filled. So this
+// compares the map without it and with it.
+fn split_losses(machine: Machine, socket: Socket) -> List<Loss> {
+  before = filled_seats(machine).filter(it => it != socket)
+  after = before + [socket]
+  split_sockets.filter(other => other != socket).filter_map(other => {
+    spot = machine.spot(other) else panic("the board lacks a socket of its split")
+    left = room_of(machine, spot, after).link
+    if left == room_of(machine, spot, before).link { none } else { Loss { socket: other, left } }
+  })
 }

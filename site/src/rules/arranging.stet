@@ -237,8 +237,9 @@ fn is_in_split(chassis: Chassis, items: [Item], socket: Socket) -> Bool {
 }
 
 fn is_enough(empty: [Socket], item: Item, socket: Socket) -> Bool {
-  cap = split(socket, not empty.has(:slot1), not empty.has(:slot3), not empty.has(:m2b))
-  not empty.has(socket) and not (cap is some(left) and is_felt(item, left))
+  if empty.has(socket) { return false }
+  filled = split_sockets.filter(it => not empty.has(it))
+  not (split(socket, filled) is some(left) and is_felt(item, left))
 }
 
 // The search only proposes. The machine's own rules and flags have the last word.

@@ -16,15 +16,15 @@ pub fn can_split(machine: Machine) -> Bool {
   machine.holder_of(:cpu) is some(cpu) and splits_lanes(cpu.item.part, machine.chassis.board)
 }
 
-// What the split leaves a socket, by which of the others are filled. It's none if there's no split,
-// which takes PCIe 1 and at least one more.
-pub table split(socket: Socket, has_slot1: Bool, has_slot3: Bool, has_m2b: Bool) -> Speed? {
-  :slot1         | _    | false | false => none
-  :slot1         | _    | _     | _     => pcie(:gen4, 4)
-  :slot3         | true | _     | false => pcie(:gen4, 4)
-  :m2b           | true | false | _     => pcie(:gen4, 4)
-  :slot3 or :m2b | true | _     | _     => pcie(:gen4, 2)
-  else                                  => none
+// What the split leaves a socket, while the `filled` ones have parts in them. It's none if there's
+// no split, which takes PCIe 1 and at least one more. The socket itself counts as filled.
+pub fn split(socket: Socket, filled: [Socket]) -> Speed? {
+  match (socket, filled.has(:slot1), filled.has(:slot3), filled.has(:m2b)) {
+    (:slot1, _, false, false) => none
+    (:slot1, _, _, _) | (:slot3, true, _, false) | (:m2b, true, false, _) => pcie(:gen4, 4)
+    (:slot3 | :m2b, true, _, _) => pcie(:gen4, 2)
+    else => none
+  }
 }
 
 // The same for a socket of this machine. An empty one gets what it would have if it were filled.
@@ -32,12 +32,7 @@ pub fn split_cap(machine: Machine, socket: Socket) -> Speed? {
   claim result == split_leaves(machine, socket)
 
   if not can_split(machine) { return none }
-  split(
-    socket,
-    machine.holder_of(:slot1) is not none,
-    machine.holder_of(:slot3) is not none,
-    machine.holder_of(:m2b) is not none,
-  )
+  split(socket, split_sockets.filter(it => machine.holder_of(it) is not none))
 }
 
 // With an Ember on a Continent Pro, PCIe 1 and one other have four lanes each. With all three
