@@ -1,6 +1,6 @@
 // Looks for a single move that mends a problem and leaves the build better as a whole.
 import ../catalog/sockets { Socket }
-import ../rules/build { Build }
+import ../rules/build { Build, Trouble }
 import ../rules/flags { Limit, flags_on, speed_of }
 import ../rules/machine { Item, Machine }
 import ../rules/power { is_overloaded }
@@ -9,15 +9,9 @@ import ../rules/split { split_cap }
 import ./places { destinations }
 
 // `is_second_choice` settles a tie between two moves that leave the same `trouble`.
-pub data Fix {
-  item: Item,
-  to: Socket,
-  after: Build,
-  trouble: (Int, Int, Int),
-  is_second_choice: Bool,
-}
+pub data Fix { item: Item, to: Socket, after: Build, trouble: Trouble, is_second_choice: Bool }
 
-pub fn Fix.cost(self) -> ((Int, Int, Int), Bool) { (@trouble, @is_second_choice) }
+pub fn Fix.cost(self) -> (Trouble, Bool) { (@trouble, @is_second_choice) }
 
 // Either the flagged part or its culprit may move, but no part may be put on the bench.
 pub fn fix_flag(build: Build, flag: Limit) -> Fix? {
@@ -41,8 +35,7 @@ pub fn fix_flag(build: Build, flag: Limit) -> Fix? {
   judged = before.seated.map(one => one.item)
   fixes = better_moves(build, movers, judged, prefers_empty: is_split).filter(fix => {
     // Leaving a split sheds the processor's flag, even for a socket that's just as slow.
-    (_, lost, _) = fix.trouble
-    if is_split and lost >= loss(before) { return false }
+    if is_split and fix.trouble.loss >= loss(before) { return false }
     ends_flag(fix, flag) and is_better_off(flag.item, before, fix.after.machine)
   })
 

@@ -1,4 +1,5 @@
 import ../catalog/boards { Board }
+import ../rules/build { no_trouble }
 import ../rules/flags { speed_of }
 import ../rules/helpers { continent, memory_layouts, scattered, seat }
 
@@ -54,7 +55,7 @@ test "a card that two parts each halve can be mended by two moves" {
     build = fix_flag(build, flags[0])?.after else panic("no move was offered")
   }
 
-  expect build.trouble() == (0, 0, 0)
+  expect build.trouble() == no_trouble
 }
 
 // The speed that the parts of `before` lose in `after`, and their flags. One that's switched off

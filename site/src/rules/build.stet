@@ -45,17 +45,25 @@ pub fn Build.after(self, change: Change) -> Build {
   next
 }
 
-// Of two arrangements of the same parts, the one with less trouble is better.
-pub fn Build.trouble(self) -> (Int, Int, Int) { @trouble_of(@items()) }
+// How many parts are on the bench, the speed that the rest lose, and how many flags they have.
+pub data Trouble { benched: Int, loss: Int, flags: Int }
 
-// How many of these parts are on the bench, the speed that the rest lose, and their flags.
-pub fn Build.trouble_of(self, items: [Item]) -> (Int, Int, Int) {
+// Of two arrangements of the same parts, the one with less trouble is better. Each field only
+// settles a tie in those before it.
+pub Trouble is Ordered
+
+pub const no_trouble = Trouble { benched: 0, loss: 0, flags: 0 }
+
+pub fn Build.trouble(self) -> Trouble { @trouble_of(@items()) }
+
+// The same, counting only these parts.
+pub fn Build.trouble_of(self, items: [Item]) -> Trouble {
   seated = @machine.seated.filter(one => items.has(one.item))
-  (
-    @bench.count(item => items.has(item)),
-    seated.sum(one => loss_of(@machine, one)),
-    seated.sum(one => flags_on(@machine, one).size),
-  )
+  Trouble {
+    benched: @bench.count(item => items.has(item)),
+    loss: seated.sum(one => loss_of(@machine, one)),
+    flags: seated.sum(one => flags_on(@machine, one).size),
+  }
 }
 
 // A computer has one processor and one cooler, so a new one takes the place of the old.

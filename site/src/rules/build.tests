@@ -14,10 +14,10 @@ test "a new part goes where it costs no speed" {
     :card(:courier), :card(:marlin), :drive(:hare), :drive(:gazelle), :drive(:granary),
   ])
   expect sockets(build, :card(:marlin)) == [:slot1, :eight1]
-  expect build.trouble() == (0, 0, 0)
+  expect build.trouble() == no_trouble
   expect built(continent, [:card(:courier), :card(:marlin), :memory(:ledger), :memory(:ledger)])
       .trouble()
-    == (0, 0, 0)
+    == no_trouble
 }
 
 test "a thick card moves what it would cover, if that has somewhere to go" {

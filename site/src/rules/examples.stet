@@ -1,5 +1,5 @@
 // Builds to start from. Most have a mistake in them to learn from.
-import ./build { Build }
+import ./build { Build, no_trouble }
 import ./build_code
 
 pub table Example | title: Str {
@@ -36,6 +36,6 @@ pub fn Example.build(self) -> Build {
 
 test "only the sensible example is free of trouble" {
   for example in Example.all {
-    expect (example.build().trouble() == (0, 0, 0)) == (example == :sensible)
+    expect (example.build().trouble() == no_trouble) == (example == :sensible)
   }
 }

@@ -68,7 +68,7 @@ pub fn seat_again(edit machine: Machine, item: Item, had: [Socket]) -> Bool {
 }
 
 // One way to seat a part. `changes` counts its sockets that are new to it.
-data Trial { machine: Machine, loss: Int, changes: Int, worth: (Int, Int, Int) }
+data Trial { machine: Machine, loss: Int, changes: Int, worth: Worth }
 
 fn trials(machine: Machine, item: Item, had: [Socket]) -> List<Trial> {
   proposals(machine, item, had).filter_map(proposal => {
@@ -92,20 +92,38 @@ fn proposals(machine: Machine, item: Item, had: [Socket]) -> List<Seated> {
     .flat_map(seat => { choices.map(hookups => Seated { item, seat, hookups }) })
 }
 
-// How much a later part might miss these sockets. The first slot is for graphics, and the rows
-// under it are the likeliest to be covered.
-fn worth(machine: Machine, proposal: Seated) -> (Int, Int, Int) {
+// How much a later part might miss some sockets. Each field only settles a tie in those before it,
+// and is 0 for a kind of part that doesn't go by it.
+data Worth {
+  // A large seat could have taken a larger part.
+  size: Int = 0,
+  // How many of the board's shares the sockets are in.
+  shares: Int = 0,
+  // The full speed of the stick that's already on the channel. A slow one has the least to lose.
+  partner_rate: Int = 0,
+  // It grows away from the end of the board where this kind of part is best put.
+  position: Int = 0,
+}
+
+Worth is Ordered
+
+fn worth(machine: Machine, proposal: Seated) -> Worth {
   seat = proposal.seat
-  shares = machine.chassis.board.shares()
-    .count(it => proposal.uses(it.filled) or proposal.uses(it.affected))
   match proposal.item.part {
-    :card(card) if card.job == :graphics => (0, 0, seat.rect.y)
-    :card(_) => (seat.size, 0, -seat.rect.y)
-    // A slow stick has the least to lose by sharing its channel. A wide cooler reaches the memory
-    // slots that are nearest to it.
-    :memory(_) => (0, rate_on_channel(machine, seat.socket), -seat.rect.x)
-    else => (seat.size, shares, 0)
+    // The first slot is for graphics, and the rows under it are the likeliest to be covered.
+    :card(card) if card.job == :graphics => Worth { position: seat.rect.y }
+    :card(_) => Worth { size: seat.size, position: -seat.rect.y }
+    // A wide cooler reaches the memory slots that are nearest to it.
+    :memory(_) => Worth {
+      partner_rate: rate_on_channel(machine, seat.socket),
+      position: -seat.rect.x,
+    }
+    else => Worth { size: seat.size, shares: shares_with(machine, proposal) }
   }
+}
+
+fn shares_with(machine: Machine, one: Seated) -> Int {
+  machine.chassis.board.shares().count(it => one.uses(it.filled) or one.uses(it.affected))
 }
 
 // The full speed of the stick that's already on this slot's channel, or 0 if there's none.
