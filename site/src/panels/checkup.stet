@@ -2,7 +2,7 @@
 import icons { Icon }
 import ../reports/findings { Finding, rivals }
 import ../reports/effects { effects }
-import ../reports/fixes { Fix, fix_benched, fix_flag }
+import ../reports/fixes { Fix, fix_benched, fix_flags }
 import ../reports/notices { Notice, notices }
 import ../rules/machine { Item }
 import ../workshop
@@ -40,12 +40,12 @@ view NoticeCard(notice: Notice) {
 }
 
 view FlagAdvice(finding: Finding) {
-  live fixes = finding.flags.filter_map(flag => fix_flag(workshop.build, flag))
+  live offered = fix_flags(workshop.build, finding.flags)
 
   for rival in rivals(workshop.build, finding) key rival.item {
     <p><b>{rival.item.title()}</b>" has {rival.seat.socket.label}, which is faster."</p>
   }
-  if @fixes.min_by(fix => fix.cost()) is some(fix) {
+  if @offered is some(fix) {
     <FixButton fix={fix}/>
   } else {
     <small>"There's no easy move that mends this. Try “Make it work”, above."</small>

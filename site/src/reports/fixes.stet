@@ -4,17 +4,16 @@ import ../rules/build { Build, Trouble }
 import ../rules/flags { Limit, flags_on, speed_of }
 import ../rules/machine { Item, Machine }
 import ../rules/power { is_overloaded }
-import ../rules/seating { loss }
 import ../rules/split { split_cap }
 import ./places { destinations }
 
-// `is_second_choice` settles a tie between two moves that leave the same `trouble`.
-pub data Fix { item: Item, to: Socket, after: Build, trouble: Trouble, is_second_choice: Bool }
+// A move, with the build that it leads to, and the `trouble` that it leaves among the parts that
+// it's judged by.
+pub data Fix { item: Item, to: Socket, after: Build, trouble: Trouble }
 
-pub fn Fix.cost(self) -> (Trouble, Bool) { (@trouble, @is_second_choice) }
-
-// Either the flagged part or its culprit may move, but no part may be put on the bench.
-pub fn fix_flag(build: Build, flag: Limit) -> Fix? {
+// The one move to offer for a part's flags. Either the part or one of its culprits may move. Of the
+// remedies, it's the first of those that leave the least trouble.
+pub fn fix_flags(build: Build, flags: [Limit]) -> Fix? {
   // A running graphics card is never switched off. Nor is any other part, unless a graphics card
   // that was off comes on.
   claim every one in build.machine.seated {
@@ -27,19 +26,72 @@ pub fn fix_flag(build: Build, flag: Limit) -> Fix? {
   // An overload would switch them all off.
   claim if result is some(fix) and is_overloaded(fix.after.machine) { is_overloaded(build.machine) }
 
-  before = build.machine
-  movers = [some(flag.item), flag.cause.item()].filter_map(it => it)
-  is_split = split_cap(before, flag.socket) is not none
-
   // Seating a part from the bench is no reason for a move.
-  judged = before.seated.map(one => one.item)
-  fixes = better_moves(build, movers, judged, prefers_empty: is_split).filter(fix => {
-    // Leaving a split sheds the processor's flag, even for a socket that's just as slow.
-    if is_split and fix.trouble.loss >= loss(before) { return false }
-    ends_flag(fix, flag) and is_better_off(flag.item, before, fix.after.machine)
+  judged = build.machine.seated.map(one => one.item)
+  now = build.trouble_of(judged)
+  var remedies = flags.flat_map(flag => {
+    movers = [some(flag.item), flag.cause.item()].filter_map(it => it)
+    moves(build, movers, judged).filter(fix => is_remedy(fix, flag, build, now))
   })
 
-  fixes.filter(fix => is_safe(before, fix.after.machine)).min_by(fix => fix.cost())
+  if flags.any(flag => split_cap(build.machine, flag.socket) is not none) {
+    remedies = for_a_split(remedies, build.machine, now)
+  }
+
+  remedies.min_by(fix => fix.trouble)
+}
+
+// The move to offer for a part on the bench. The part itself takes a seat, and pushes others along.
+pub fn fix_benched(build: Build, item: Item) -> Fix? {
+  now = build.trouble()
+  moves(build, [item], build.items())
+    .filter(fix => helps_build(fix, build, now) and not fix.after.bench.has(item))
+    .min_by(fix => fix.trouble)
+}
+
+// Every move that these parts can make, good or bad.
+fn moves(build: Build, movers: [Item], judged: [Item]) -> List<Fix> {
+  movers.flat_map(item => destinations(build.machine, item).filter_map(spot => {
+    after = build.after(:move(item, spot.socket)) catch _ { return none }
+    Fix { item, to: spot.socket, trouble: after.trouble_of(judged), after }
+  }))
+}
+
+// All that's asked of a move for a flag, in a build whose trouble is `now`.
+fn is_remedy(fix: Fix, flag: Limit, build: Build, now: Trouble) -> Bool {
+  helps_build(fix, build, now)
+    and ends_flag(fix, flag)
+    and is_better_off(flag.item, build.machine, fix.after.machine)
+    and is_safe(build.machine, fix.after.machine)
+}
+
+// Leaving an Ember's split sheds the processor's flag, even for a socket that's just as slow. So
+// there a move has to gain speed. Those to a free socket go first, and so win a tie.
+fn for_a_split(remedies: [Fix], before: Machine, now: Trouble) -> List<Fix> {
+  faster = remedies.filter(fix => fix.trouble.loss < now.loss)
+  faster.sorted_by(fix => not (before.spot(fix.to) is some(spot) and before.is_free(spot)))
+}
+
+// It leaves less trouble than there is `now`, and puts no part on the bench.
+fn helps_build(fix: Fix, build: Build, now: Trouble) -> Bool {
+  fix.trouble < now and fix.after.bench.all(item => build.bench.has(item))
+}
+
+fn ends_flag(fix: Fix, flag: Limit) -> Bool {
+  // Sticks stop taking turns once one crosses over, though the slower still sets the pace. Taking
+  // the other's slot would push that one across, but reads as if it mended nothing.
+  if flag.cause is :one_channel(_) { return fix.to.channel() != flag.socket.channel() }
+  fix.after.machine.find(flag.item) is some(one)
+    and flags_on(fix.after.machine, one).all(it => it.cause.item() != flag.cause.item())
+}
+
+// Being rid of one culprit is no use if another takes its place. But where two each hold a part to
+// the same speed, it's a start.
+fn is_better_off(item: Item, before: Machine, after: Machine) -> Bool {
+  (some(was), some(now)) = (before.find(item), after.find(item)) else return false
+  (old_speed, new_speed) = (speed_of(before, was).total(), speed_of(after, now).total())
+  has_fewer_flags = flags_on(after, now).size < flags_on(before, was).size
+  new_speed > old_speed or (new_speed > 0 and new_speed == old_speed and has_fewer_flags)
 }
 
 // Whether every running part goes on running. A computer is no use without a picture, so a graphics
@@ -68,45 +120,4 @@ spec fn revives_graphics(before: Machine, after: Machine) -> Bool {
   any one in before.seated {
     one.item.part.is_graphics() and speed_of(before, one).is_off() and runs_in(after, one.item)
   }
-}
-
-fn ends_flag(fix: Fix, flag: Limit) -> Bool {
-  // Sticks stop taking turns once one crosses over, though the slower still sets the pace. Taking
-  // the other's slot would push that one across, but reads as if it mended nothing.
-  if flag.cause is :one_channel(_) { return fix.to.channel() != flag.socket.channel() }
-  fix.after.machine.find(flag.item) is some(one)
-    and flags_on(fix.after.machine, one).all(it => it.cause.item() != flag.cause.item())
-}
-
-// Being rid of one culprit is no use if another takes its place. But where two each hold a part to
-// the same speed, it's a start.
-fn is_better_off(item: Item, before: Machine, after: Machine) -> Bool {
-  (some(was), some(now)) = (before.find(item), after.find(item)) else return false
-  (old_speed, new_speed) = (speed_of(before, was).total(), speed_of(after, now).total())
-  has_fewer_flags = flags_on(after, now).size < flags_on(before, was).size
-  new_speed > old_speed or (new_speed > 0 and new_speed == old_speed and has_fewer_flags)
-}
-
-// The part itself takes a seat, and pushes others along.
-pub fn fix_benched(build: Build, item: Item) -> Fix? {
-  fixes = better_moves(build, [item], build.items()).filter(fix => not fix.after.bench.has(item))
-  fixes.min_by(fix => fix.cost())
-}
-
-// Each move that benches nothing, and leaves less trouble among the `judged` parts. Of equally good
-// ones the first is taken, or if this `prefers_empty`, the first to an empty socket.
-fn better_moves(
-  build: Build,
-  movers: [Item],
-  judged: [Item],
-  prefers_empty: Bool = false,
-) -> List<Fix> {
-  now = build.trouble_of(judged)
-  movers.flat_map(item => destinations(build.machine, item).filter_map(spot => {
-    after = build.after(:move(item, spot.socket)) catch _ { return none }
-    trouble = after.trouble_of(judged)
-    if trouble >= now or not after.bench.all(it => build.bench.has(it)) { return none }
-    is_second_choice = prefers_empty and not build.machine.is_free(spot)
-    Fix { item, to: spot.socket, after, trouble, is_second_choice }
-  }))
 }

@@ -13,11 +13,11 @@ test "any two sticks on one channel are each offered a free slot that ends their
     for build in [bare, bare.after(:add(:cooler(:gale)))] {
       for flag in build.machine.seated.flat_map(one => flags_on(build.machine, one)) {
         if flag.cause is :slower_stick(_) {
-          expect fix_flag(build, flag) is none
+          expect fix_flags(build, [flag]) is none
           continue
         }
 
-        fix = fix_flag(build, flag) else panic("no move was offered")
+        fix = fix_flags(build, [flag]) else panic("no move was offered")
         sticks = fix.after.machine.seated.filter(one => one.item.part is :memory(_))
         expect sticks.map(one => speed_of(fix.after.machine, one).rate)
           == [min(rates[0], rates[1]); 2]
@@ -34,7 +34,7 @@ test "an offered move leaves the flagged part running, and faster or with fewer 
     build = scattered(u32(seed))
     for one in build.machine.seated {
       (flags, speed) = (flags_on(build.machine, one), speed_of(build.machine, one).total())
-      for fix in flags.filter_map(flag => fix_flag(build, flag)) {
+      for fix in flags.filter_map(flag => fix_flags(build, [flag])) {
         after = fix.after.machine
         now = after.find(one.item) else panic("the part was put on the bench")
         new_speed = speed_of(after, now).total()
@@ -52,7 +52,7 @@ test "a card that two parts each halve can be mended by two moves" {
   seat(edit build.machine, :drive(:hare), [:m2b])
   for _ in 0..2 {
     flags = build.machine.seated.flat_map(one => flags_on(build.machine, one))
-    build = fix_flag(build, flags[0])?.after else panic("no move was offered")
+    build = fix_flags(build, [flags[0]])?.after else panic("no move was offered")
   }
 
   expect build.trouble() == no_trouble
@@ -79,14 +79,29 @@ test "a part on the bench is no reason to offer a flag's move, or to prefer one"
     build = scattered(u32(seed))
     alone = Build { machine: build.machine }
     for flag in build.machine.seated.flat_map(one => flags_on(build.machine, one)) {
-      fix = fix_flag(build, flag) else continue
+      fix = fix_flags(build, [flag]) else continue
       expect fix.after == build.after(:move(fix.item, fix.to))
       expect harm_to_seated(build, fix.after) < harm_to_seated(build, build)
 
       // The move that an empty bench would get is no better, if it still comes out the same.
-      usual = fix_flag(alone, flag) else continue
+      usual = fix_flags(alone, [flag]) else continue
       if build.after(:move(usual.item, usual.to)).machine == usual.after.machine {
         expect harm_to_seated(build, fix.after) <= harm_to_seated(build, usual.after)
+      }
+    }
+  }
+}
+
+test "a part's move is the best of those for each of its flags" {
+  set_time_limit(120s)
+  for seed in 0..500 {
+    build = scattered(u32(seed))
+    for one in build.machine.seated {
+      flags = flags_on(build.machine, one)
+      singles = flags.filter_map(flag => fix_flags(build, [flag]))
+      match fix_flags(build, flags) {
+        some(fix) => expect singles.has(fix) and singles.all(it => fix.trouble <= it.trouble)
+        none => expect singles.is_empty()
       }
     }
   }

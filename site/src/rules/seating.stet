@@ -42,7 +42,7 @@ pub fn obstacle_at(machine: Machine, part: Part, seat: Spot) -> Obstacle? {
   :would_cover(under.item)
 }
 
-pub fn loss(machine: Machine) -> Int { machine.seated.sum(one => loss_of(machine, one)) }
+fn loss(machine: Machine) -> Int { machine.seated.sum(one => loss_of(machine, one)) }
 
 // How much speed a part loses, in percent. One that's switched off counts for more than any that's
 // slowed, and a graphics card for more than other parts.
