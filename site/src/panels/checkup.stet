@@ -1,9 +1,10 @@
 // The flags, each with the part that's responsible.
 import icons { Icon }
-import ../reports/findings { Finding, rivals }
+import ../reports/findings { Finding }
 import ../reports/effects { effects }
 import ../reports/fixes { Fix, fix_benched, fix_flags }
 import ../reports/notices { Notice, notices }
+import ../reports/places { rivals }
 import ../rules/machine { Item }
 import ../workshop
 import ./planner { PlannerButton }

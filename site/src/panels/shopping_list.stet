@@ -3,7 +3,7 @@ import browser
 import icons { Icon }
 import extra/data_table { column }
 import widgets/toasts
-import ../reports/findings { missing }
+import ../reports/essentials { missing }
 import ../reports/shopping { Line, as_text, shopping_list, total }
 import ../reports/words { dollars, listed }
 import ../workshop

@@ -1,6 +1,5 @@
-// What's wrong with a build, as it's shown beside the drawing.
+// Which parts are held back, and how each part is doing.
 import ../catalog/parts { Part }
-import ../rules/build { Build }
 import ../rules/flags { Limit, flags_on, speed_of }
 import ../rules/machine { Item, Machine, Seated }
 import ../rules/power { demand, is_overloaded }
@@ -69,14 +68,24 @@ pub fn condition(machine: Machine, one: Seated) -> Text {
     result.ends_with(speed_text(one.item.part, speed_of(machine, one)))
   }
 
+  worded(machine, one, :actual)
+}
+
+// The verbs for how a part is doing, and for how it would do if there were enough power.
+table Mood | be: Str    | give: Str    | run: Str {
+  actual   | "is"       | "gives"      | "runs"
+  supposed | "would be" | "would give" | "would run"
+}
+
+fn worded(machine: Machine, one: Seated, mood: Mood) -> Text {
   part = one.item.part
   full = speed_text(part, part.full_speed())
   match tone_of(machine, one) {
     :off => "is switched off"
-    :slow => "is slowed from {full} to {speed_text(part, speed_of(machine, one))}"
     :plain => "can't run until it has a cooler"
-    :good if part is :cooler(_) => "gives {full}"
-    :good => "runs at its full {full}"
+    :slow => "{mood.be} slowed from {full} to {speed_text(part, speed_of(machine, one))}"
+    :good if part is :cooler(_) => "{mood.give} {full}"
+    :good => "{mood.run} at its full {full}"
   }
 }
 
@@ -102,65 +111,14 @@ pub fn details(machine: Machine, one: Seated) -> Remark {
     demand(machine) <= supply.watts and speed_of(machine, one) == one.item.part.full_speed()
   }
 
-  (tone, text) = (tone_of(machine, one), condition(machine, one))
-  if not is_overloaded(machine) { return Remark { tone, text } }
-
-  part = one.item.part
-  (full, speed) = (speed_text(part, part.full_speed()), speed_text(part, speed_of(machine, one)))
-  otherwise = match tone {
-    :off | :plain => "Even with enough power, it {text}"
-    :slow => "With enough power, it would be slowed from {full} to {speed}"
-    :good if part is :cooler(_) => "With enough power, it would give {speed}"
-    :good => "With enough power, it would run at its full {speed}"
-  }
+  tone = tone_of(machine, one)
+  if not is_overloaded(machine) { return Remark { tone, text: condition(machine, one) } }
 
   warning = "would switch off under load, since {machine.chassis.supply.title} is overloaded. "
-  Remark { tone: :off, text: warning + otherwise }
-}
-
-// A slow socket is the board's doing, but another part may be why this one isn't in a faster one.
-// These are the parts that have such a socket, and that its flags don't already name.
-pub fn rivals(build: Build, finding: Finding) -> List<Seated> {
-  if finding.flags.all(flag => flag.cause != :wiring) { return [] }
-  here = speed_of(build.machine, finding.seated).total()
-  build.machine.seated.filter(other => {
-    if finding.flags.any(flag => flag.cause.item() == other.item) { return false }
-    swapped = build.after(:move(finding.item, other.seat.socket)) catch _ { return false }
-    swapped.machine.find(finding.item) is some(there)
-      and speed_of(swapped.machine, there).total() > here
-  })
-}
-
-// A computer needs a processor, a cooler, memory, a drive, and something that gives a picture.
-pub spec fn is_complete(machine: Machine) -> Bool {
-  (any one in machine.seated { one.item.part is :processor(_) })
-    and (any one in machine.seated { one.item.part is :cooler(_) })
-    and (any one in machine.seated { one.item.part is :memory(_) })
-    and (any one in machine.seated { one.item.part is :drive(_) })
-    and (any one in machine.seated { gives_picture(one.item.part) })
-}
-
-spec fn gives_picture(part: Part) -> Bool {
-  match part {
-    :processor(chip) => chip.has_graphics
-    :card(card) => card.job == :graphics
-    else => false
+  otherwise = match tone {
+    :off | :plain => "Even with enough power, it {condition(machine, one)}"
+    :slow | :good => "With enough power, it {worded(machine, one, :supposed)}"
   }
-}
 
-// What has yet to be seated before the computer will run.
-pub fn missing(machine: Machine) -> List<Text> {
-  claim result.is_empty() == is_complete(machine)
-
-  parts = machine.seated.map(one => one.item.part)
-  has_picture =
-    parts.any(part => part.is_graphics() or (part is :processor(it) and it.has_graphics))
-  needs = [
-    ("a processor", parts.any(part => part is :processor(_))),
-    ("a cooler", parts.any(part => part is :cooler(_))),
-    ("memory", parts.any(part => part is :memory(_))),
-    ("a drive", parts.any(part => part is :drive(_))),
-    ("graphics, from a card or the processor", has_picture),
-  ]
-  needs.filter(need => not need.1).map(need => "{need.0}")
+  Remark { tone: :off, text: warning + otherwise }
 }

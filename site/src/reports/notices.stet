@@ -5,7 +5,8 @@ import ../rules/build { Build }
 import ../rules/flags { flags_on, split_hides_no_share }
 import ../rules/machine { Item, Machine, Seated }
 import ../rules/power { demand, is_overloaded, watts_drawn }
-import ./findings { Finding, condition, findings, is_complete, missing, tone_of }
+import ./essentials { is_complete, missing }
+import ./findings { Finding, condition, findings, tone_of }
 import ./places { why_benched }
 import ./words { Tone, culprit, deed, listed }
 

@@ -2,9 +2,11 @@
 import ../catalog/parts { Part }
 import ../catalog/sockets { Kind, Socket, Spot }
 import ../rules/build { Build }
-import ../rules/machine { Item, Machine }
+import ../rules/flags { speed_of }
+import ../rules/machine { Item, Machine, Seated }
 import ../rules/seating { Obstacle, free_spots, obstacle_at, pick_hookups, spots_of }
 import ./effects { effects }
+import ./findings { Finding }
 import ./words { Remark, Tone, distinct, listed }
 
 pub type Outcome = current | blocked(reason: Text) | open(List<Remark>)
@@ -38,7 +40,20 @@ pub fn Place.tone(self) -> Tone {
   [Tone.off, :slow].first_where(tone => remarks.any(remark => remark.tone == tone)) else :good
 }
 
-pub fn explain(machine: Machine, part: Part, socket: Socket, obstacle: Obstacle) -> Text {
+// A slow socket is the board's doing, but another part may be why this one isn't in a faster one.
+// These are the parts that have such a socket, and that its flags don't already name.
+pub fn rivals(build: Build, finding: Finding) -> List<Seated> {
+  if finding.flags.all(flag => flag.cause != :wiring) { return [] }
+  here = speed_of(build.machine, finding.seated).total()
+  build.machine.seated.filter(other => {
+    if finding.flags.any(flag => flag.cause.item() == other.item) { return false }
+    swapped = build.after(:move(finding.item, other.seat.socket)) catch _ { return false }
+    swapped.machine.find(finding.item) is some(there)
+      and speed_of(swapped.machine, there).total() > here
+  })
+}
+
+fn explain(machine: Machine, part: Part, socket: Socket, obstacle: Obstacle) -> Text {
   (case, label) = (machine.chassis.case.title, socket.label)
   match obstacle {
     :misfit(:wrong_kind | :seat_too_small) => "{label} is too small for it."

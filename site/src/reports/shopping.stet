@@ -7,7 +7,8 @@ import ../rules/chassis { Chassis, board_plugs }
 import ../rules/flags { flags_on }
 import ../rules/machine { Item, Machine, Seated }
 import ../rules/power { demand, is_overloaded, watts_drawn }
-import ./findings { condition, missing }
+import ./essentials { missing }
+import ./findings { condition }
 import ./places { why_benched }
 import ./words { culprit, deed, dollars, listed }
 
