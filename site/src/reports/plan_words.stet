@@ -6,7 +6,7 @@ import ../rules/machine { Item, Seated }
 import ../rules/power { watts_drawn }
 import ./findings { is_uncooled }
 import ./plans { Answer, Plan }
-import ./shopping { price_with_cables }
+import ./prices { price_with_cables }
 import ./words { dollars, listed }
 
 pub fn titled_plans(answer: Answer) -> List<(Text, Plan)> {

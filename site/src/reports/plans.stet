@@ -6,7 +6,8 @@ import ../rules/flags { flags_on }
 import ../rules/kits { Kit, Piece, allowed_kits, is_allowed, kit_of, swap_count, with_kit }
 import ../rules/machine { Item, Machine }
 import ../rules/power { demand, is_overloaded, rated_watts }
-import ./shopping { price_of, shopping_list, total, total_with }
+import ./prices { price_of, total_with }
+import ./shopping { shopping_list, total }
 
 pub data Plan { kit: Kit, total: Int, build: Build }
 

@@ -3,18 +3,17 @@ import fields
 import ../catalog/parts { Part }
 import ../catalog/sockets { Socket }
 import ../rules/build { Build }
-import ../rules/chassis { Chassis, board_plugs }
+import ../rules/chassis { board_plugs }
 import ../rules/flags { flags_on }
 import ../rules/machine { Item, Machine, Seated }
 import ../rules/power { demand, is_overloaded, watts_drawn }
 import ./essentials { missing }
 import ./findings { condition }
 import ./places { why_benched }
+import ./prices { data_cable_price, part_price, price_of }
 import ./words { culprit, deed, dollars, listed }
 
 part proofs/shopping
-
-const data_cable_price = 4
 
 // `price` is the whole line's. A part on the bench has none, since it shouldn't be bought yet, and
 // so it never shares a line.
@@ -125,35 +124,6 @@ pub fn total(lines: [Line]) -> Int {
 
 spec fn sum_of(lines: [Line]) -> Int { lines.sum(line => line.price else 0) }
 
-// A computer costs what its case, board, supply and parts do, with $4 for each SATA drive's cable.
-pub spec fn price_of(chassis: Chassis, items: [Item]) -> Int {
-  chassis.case.price
-    + chassis.board.price
-    + chassis.supply.price
-    + items.sum(item => part_price(item.part))
-}
-
-spec fn part_price(part: Part) -> Int {
-  part.facts().price + if part is :drive(drive) and drive.shape != :stick { 4 } else { 0 }
-}
-
-// What a part adds to the total once it's seated.
-pub fn price_with_cables(part: Part) -> Int {
-  claim result == part_price(part)
-
-  part.facts().price + data_cable_price * part.hookup_kinds().count(kind => kind == :sata)
-}
-
-// What the total would be, with all of these seated.
-pub fn total_with(chassis: Chassis, items: [Item]) -> Int {
-  claim result == price_of(chassis, items)
-
-  chassis.case.price
-    + chassis.board.price
-    + chassis.supply.price
-    + items.sum(item => price_with_cables(item.part))
-}
-
 // Cards go in last, since they get in the way of everything else.
 table turn(part: Part) -> Int {
   :processor(_) => 1
@@ -207,32 +177,16 @@ fn seated_lines(machine: Machine) -> List<Line> {
   seated = in_order(machine)
   models = seated.group_by(one => one.item.part)
   lines = models.map((part, alike) => model_line(machine, part, alike))
-  prove every part, alike in models {
-    alike.sum(one => one.item.part.facts().price) == alike.size * part.facts().price
-  } by {
-    cost_the_same(part, alike)
-  }
-
-  proof sum_by_groups(seated, one => one.item.part, models, one => one.item.part.facts().price)
-  prove sum_of(lines) == seated.sum(one => one.item.part.facts().price)
-  prove every one in seated {
-    any line in lines { lists_model(line, machine, one.item.part) }
-  }
-
-  prove every part, alike in models { machine.seated.has(alike[0]) and alike[0].item.part == part }
-  prove every line in lines {
-    any part, _ in models { lists_model(line, machine, part) }
-  }
-
-  prove every line in lines {
-    any one in machine.seated { lists_model(line, machine, one.item.part) }
-  }
-
-  proof pay_for_their_cables(machine, seated)
 
   // The drives come just before the cards.
   after_drives = models.count((part, _) => part is not :card(_))
-  prove sum_of(lines[..after_drives]) + sum_of(lines[after_drives..]) == sum_of(lines)
+
+  proof {
+    lists_every_model(machine, seated, models, lines)
+    pay_for_their_cables(machine, seated)
+    adds_up_in_halves(lines, after_drives)
+  }
+
   lines[..after_drives] + data_cable_lines(seated) + lines[after_drives..]
 }
 

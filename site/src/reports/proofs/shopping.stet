@@ -25,6 +25,59 @@ proof fn listed_keeps(names: [Text]) {
   prove appears_at(last, last, 0)
 }
 
+spec fn are_lines_for(lines: [Line], machine: Machine, models: Map<Part, List<Seated>>) -> Bool {
+  (every part, alike in models {
+    any line in lines { lists_parts(line, machine, part, alike) }
+  })
+    and (every line in lines {
+      any part, alike in models { lists_parts(line, machine, part, alike) }
+    })
+    and sum_of(lines) == models.entry_list().sum(it => it.value.size * it.key.facts().price)
+}
+
+// With a line for each model, every seated part is listed, and is paid for once.
+proof fn lists_every_model(
+  machine: Machine,
+  seated: List<Seated>,
+  models: Map<Part, List<Seated>>,
+  lines: [Line],
+) {
+  require in_order(machine) returns _ and identical(seated, in_order(machine))
+  require every one in seated { models.has(one.item.part) }
+  require every part, alike in models {
+    alike.size > 0 and identical(alike, seated.filter(one => one.item.part == part))
+  }
+
+  require are_lines_for(lines, machine, models)
+
+  claim every one in seated {
+    any line in lines { lists_model(line, machine, one.item.part) }
+  }
+
+  claim every line in lines {
+    any one in machine.seated { lists_model(line, machine, one.item.part) }
+  }
+
+  claim sum_of(lines) == seated.sum(one => one.item.part.facts().price)
+
+  prove every part, alike in models {
+    alike.sum(one => one.item.part.facts().price) == alike.size * part.facts().price
+  } by {
+    cost_the_same(part, alike)
+  }
+
+  sum_by_groups(seated, one => one.item.part, models, one => one.item.part.facts().price)
+  prove every part, alike in models { machine.seated.has(alike[0]) and alike[0].item.part == part }
+  prove every line in lines {
+    any part, _ in models { lists_model(line, machine, part) }
+  }
+}
+
+proof fn adds_up_in_halves(lines: [Line], at: Int) {
+  require 0 <= at <= lines.size
+  claim sum_of(lines[..at]) + sum_of(lines[at..]) == sum_of(lines)
+}
+
 proof fn cost_the_same(part: Part, alike: [Seated]) {
   require every one in alike { one.item.part == part }
   claim alike.sum(one => one.item.part.facts().price) == alike.size * part.facts().price
