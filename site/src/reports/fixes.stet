@@ -26,19 +26,7 @@ pub fn fix_flags(build: Build, flags: [Limit]) -> Fix? {
   // An overload would switch them all off.
   claim if result is some(fix) and is_overloaded(fix.after.machine) { is_overloaded(build.machine) }
 
-  // Seating a part from the bench is no reason for a move.
-  judged = build.machine.seated.map(one => one.item)
-  now = build.trouble_of(judged)
-  var remedies = flags.flat_map(flag => {
-    movers = [some(flag.item), flag.cause.item()].filter_map(it => it)
-    moves(build, movers, judged).filter(fix => is_remedy(fix, flag, build, now))
-  })
-
-  if flags.any(flag => split_cap(build.machine, flag.socket) is not none) {
-    remedies = for_a_split(remedies, build.machine, now)
-  }
-
-  remedies.min_by(fix => fix.trouble)
+  remedies(build, flags).min_by(fix => fix.trouble)
 }
 
 // The move to offer for a part on the bench. The part itself takes a seat, and pushes others along.
@@ -49,12 +37,19 @@ pub fn fix_benched(build: Build, item: Item) -> Fix? {
     .min_by(fix => fix.trouble)
 }
 
-// Every move that these parts can make, good or bad.
-fn moves(build: Build, movers: [Item], judged: [Item]) -> List<Fix> {
-  movers.flat_map(item => destinations(build.machine, item).filter_map(spot => {
-    after = build.after(:move(item, spot.socket)) catch _ { return none }
-    Fix { item, to: spot.socket, trouble: after.trouble_of(judged), after }
-  }))
+fn remedies(build: Build, flags: [Limit]) -> List<Fix> {
+  claim every fix in result { is_safe(build.machine, fix.after.machine) }
+
+  // Seating a part from the bench is no reason for a move.
+  judged = build.machine.seated.map(one => one.item)
+  now = build.trouble_of(judged)
+  found = flags.flat_map(flag => {
+    movers = [some(flag.item), flag.cause.item()].filter_map(it => it)
+    moves(build, movers, judged).filter(fix => is_remedy(fix, flag, build, now))
+  })
+
+  is_split = flags.any(flag => split_cap(build.machine, flag.socket) is not none)
+  if is_split { for_a_split(found, build.machine, now) } else { found }
 }
 
 // All that's asked of a move for a flag, in a build whose trouble is `now`.
@@ -67,9 +62,19 @@ fn is_remedy(fix: Fix, flag: Limit, build: Build, now: Trouble) -> Bool {
 
 // Leaving an Ember's split sheds the processor's flag, even for a socket that's just as slow. So
 // there a move has to gain speed. Those to a free socket go first, and so win a tie.
-fn for_a_split(remedies: [Fix], before: Machine, now: Trouble) -> List<Fix> {
-  faster = remedies.filter(fix => fix.trouble.loss < now.loss)
+fn for_a_split(fixes: [Fix], before: Machine, now: Trouble) -> List<Fix> {
+  claim every fix in result { fixes.has(fix) }
+
+  faster = fixes.filter(fix => fix.trouble.loss < now.loss)
   faster.sorted_by(fix => not (before.spot(fix.to) is some(spot) and before.is_free(spot)))
+}
+
+// Every move that these parts can make, good or bad.
+fn moves(build: Build, movers: [Item], judged: [Item]) -> List<Fix> {
+  movers.flat_map(item => destinations(build.machine, item).filter_map(spot => {
+    after = build.after(:move(item, spot.socket)) catch _ { return none }
+    Fix { item, to: spot.socket, trouble: after.trouble_of(judged), after }
+  }))
 }
 
 // It leaves less trouble than there is `now`, and puts no part on the bench.
