@@ -3,7 +3,9 @@
 import ../catalog/geometry { Rect }
 import ../catalog/sockets { Kind, Socket, Spot }
 import ./chassis { Chassis, covers, misfit }
-import ./flags { flags_on, is_felt, lanes_for, split_hides_no_share, split_is_never_hidden }
+import ./flags {
+  flags_on, is_a_seat, is_felt, lanes_for, split_hides_no_share, split_is_never_hidden,
+}
 import ./machine { Item, Machine, Seated }
 import ./matching { Choice, cheapest, is_way, offers }
 import ./socket_set { SocketSet }

@@ -142,11 +142,19 @@ pub fn flags_on(machine: Machine, one: Seated) -> List<Limit> {
     + lane_limits(machine, one)
     + heat_limits(machine, one)
     + memory_limits(machine, one)
-  named_once(limits.filter(limit => is_felt(limit.item, limit.cap)))
+  felt = limits.filter(limit => is_felt(limit.item, limit.cap))
+  flags = named_once(felt)
+
+  proof {
+    only_sticks_give_way(machine, one, limits, felt, flags)
+    tells_every_share(machine, one, limits, flags)
+  }
+
+  flags
 }
 
 // A culprit is named once, for its tightest limit. So each cause gives all of its limits without a
-// thought for the others, and this is the only place where one gives way to another.
+// thought for the others, and they're only compared here.
 fn named_once(limits: [Limit]) -> List<Limit> {
   // No culprit is let off, and no loss of speed is hidden.
   claim every limit in limits {
@@ -155,6 +163,10 @@ fn named_once(limits: [Limit]) -> List<Limit> {
     }
   }
 
+  claim every flag in result { limits.has(flag) }
+  claim every limit in limits { result.has(limit) or is_outranked(limit, limits) }
+
+  proof each_has_a_tightest(limits)
   limits.filter(limit => not limits.any(other => other.outranks(limit)))
 }
 
@@ -182,20 +194,13 @@ fn wiring_limits(one: Seated) -> List<Limit> {
 
 // It's filling a socket that counts, even if the part in it has been switched off itself.
 fn share_limits(machine: Machine, one: Seated, shares: [Share]) -> List<Limit> {
+  proved require every share in shares { machine.chassis.board.shares().has(share) }
   claim every limit in result {
-    any share in shares { is_from_share(machine, one, limit, share) }
+    shares.any(share => share.affected == limit.socket)
+      and (is_fair(machine, one, limit) or split_leaves(machine, limit.socket) is not none)
   }
 
-  claim every share in shares {
-    if one.uses(share.affected) and machine.holder_of(share.filled) is some(other) {
-      result.has(Limit {
-        item: one.item,
-        socket: share.affected,
-        cap: share.cap,
-        cause: :sharing(other.item, share.filled),
-      })
-    }
-  }
+  claim has_limits_for(result, machine, one, shares)
 
   shares.filter_map(share => {
     if not one.uses(share.affected) { return none }

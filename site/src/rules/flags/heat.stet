@@ -2,7 +2,7 @@
 part of flags
 
 fn heat_limits(machine: Machine, one: Seated) -> List<Limit> {
-  claim every limit in result { is_fair(machine, one, limit) and limit.cause is :heat(_) }
+  claim every limit in result { is_fair(machine, one, limit) }
   claim every other in machine.seated {
     if (one.item.part, other.item.part) is (:processor(chip), :cooler(cooler))
         and cooler.cools < chip.watts {

@@ -3,6 +3,23 @@
 part of flags
 
 fn memory_limits(machine: Machine, one: Seated) -> List<Limit> {
+  claim every limit in result { is_fair(machine, one, limit) }
+  claim has_limits_for(result, machine, one, machine.chassis.board.channel_shares())
+
+  claim every other in machine.seated {
+    if take_turns(machine, one, other) {
+      any limit in result {
+        limit.cause == :one_channel(other.item)
+          and is_half_of_slower(limit.cap, one.item, other.item)
+          and is_felt(one.item, limit.cap)
+      }
+    }
+  }
+
+  claim every other in machine.seated {
+    if is_slower_stick(other.item, one.item) { result.any(it => holds_to_pace(it, other.item)) }
+  }
+
   channel_limits(machine, one) + turn_limits(machine, one) + pace_limits(machine, one)
 }
 
@@ -13,18 +30,6 @@ fn channel_limits(machine: Machine, one: Seated) -> List<Limit> {
 
 // While the other memory channel is empty, two sticks on one take turns, at the slower one's pace.
 fn turn_limits(machine: Machine, one: Seated) -> List<Limit> {
-  claim every limit in result {
-    is_fair(machine, one, limit) and is_felt(one.item, limit.cap)
-  }
-
-  claim every other in machine.seated {
-    if take_turns(machine, one, other) {
-      any limit in result {
-        limit.cause.item() == other.item and is_half_of_slower(limit.cap, one.item, other.item)
-      }
-    }
-  }
-
   machine.seated.filter_map(other => {
     if not share_only_channel(machine, one, other) { return none }
     slower = min(one.item.part.full_speed().rate, other.item.part.full_speed().rate)
@@ -48,11 +53,6 @@ fn share_only_channel(machine: Machine, one: Seated, other: Seated) -> Bool {
 
 // Every stick runs at the pace of the slowest.
 fn pace_limits(machine: Machine, one: Seated) -> List<Limit> {
-  claim every limit in result { is_fair(machine, one, limit) }
-  claim every other in machine.seated {
-    if is_slower_stick(other.item, one.item) { result.any(it => holds_to_pace(it, other.item)) }
-  }
-
   :memory(own) = one.item.part else return []
   machine.seated.filter_map(other => {
     :memory(theirs) = other.item.part else return none

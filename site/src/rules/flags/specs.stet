@@ -39,12 +39,20 @@ spec fn is_guilty(machine: Machine, one: Seated, flag: Limit) -> Bool {
   }
 }
 
-spec fn is_from_share(machine: Machine, one: Seated, limit: Limit, share: Share) -> Bool {
-  one.uses(share.affected)
-    and (limit.item, limit.socket, limit.cap) == (one.item, share.affected, share.cap)
-    and (any other in machine.seated {
-      other.uses(share.filled) and limit.cause == :sharing(other.item, share.filled)
-    })
+// Whether each of these shares that bears on the part has its limit, unless a split replaces it.
+spec fn has_limits_for(limits: [Limit], machine: Machine, one: Seated, shares: [Share]) -> Bool {
+  every share in shares {
+    if one.uses(share.affected)
+        and split_leaves(machine, share.affected) is none
+        and machine.holder_of(share.filled) is some(other) {
+      limits.has(Limit {
+        item: one.item,
+        socket: share.affected,
+        cap: share.cap,
+        cause: :sharing(other.item, share.filled),
+      })
+    }
+  }
 }
 
 // The most that a processor can give a part in a socket that it feeds. M.2 A has four lanes of its

@@ -198,11 +198,6 @@ proof fn loses_no_lanes(rival: Machine, one: Seated, socket: Socket) {
   }
 }
 
-proof fn is_a_seat(rival: Machine, one: Seated, socket: Socket) {
-  require rival.seated.has(one) and one.uses(socket) and socket.kind is :memory | :slot | :m2
-  claim one.seat.socket == socket and one.item.part.seat_kind() == socket.kind
-}
-
 proof fn takes_no_turns(rival: Machine, one: Seated, items: [Item], socket: Socket) {
   require is_arrangement(rival, rival.chassis, items)
     and is_unflagged(rival, one)

@@ -102,3 +102,160 @@ proof fn keeps_to_share(machine: Machine, one: Seated, share: Share) {
 spec fn is_filled(machine: Machine, socket: Socket) -> Bool {
   any one in machine.seated { one.uses(socket) }
 }
+
+spec fn is_outranked(limit: Limit, limits: [Limit]) -> Bool {
+  any other in limits { other.outranks(limit) }
+}
+
+spec fn stands_for(flag: Limit, limit: Limit) -> Bool {
+  flag.cause.item() == limit.cause.item() and is_within(flag.cap, limit.cap)
+}
+
+proof fn each_has_a_tightest(limits: [Limit]) {
+  claim every limit in limits {
+    any flag in limits { stands_for(flag, limit) and not is_outranked(flag, limits) }
+  } by {
+    has_a_tightest(limits, limit)
+  }
+}
+
+proof fn has_a_tightest(limits: [Limit], limit: Limit) {
+  require limits.has(limit)
+  decreases 2 * (limit.cap.width + limit.cap.rate)
+    + if limit.cause is :slower_stick(_) { 0 } else { 1 }
+  claim any flag in limits { stands_for(flag, limit) and not is_outranked(flag, limits) }
+
+  tighter = limits.first_where(other => other.outranks(limit)) else return
+  has_a_tightest(limits, tighter)
+}
+
+// A slower stick's limit may give way, and so may a share's, to turns or to a slower stick.
+spec fn may_give_way(machine: Machine, one: Seated, limit: Limit) -> Bool {
+  match limit.cause {
+    :slower_stick(_) => true
+    :sharing(by, filled) => split_leaves(machine, limit.socket) is none
+      and (every other in machine.seated {
+        other.item != by
+          or take_turns(machine, one, other)
+          or is_outweighed(Share { filled, affected: limit.socket, cap: limit.cap }, one.item, by)
+      })
+    else => false
+  }
+}
+
+spec fn tells_what_is_felt(flags: [Limit], machine: Machine, one: Seated, limits: [Limit]) -> Bool {
+  every limit in limits {
+    if is_felt(one.item, limit.cap) { flags.has(limit) or may_give_way(machine, one, limit) }
+  }
+}
+
+proof fn only_sticks_give_way(
+  machine: Machine,
+  one: Seated,
+  limits: [Limit],
+  felt: [Limit],
+  flags: [Limit],
+) {
+  require every limit in limits { is_fair(machine, one, limit) }
+  require identical(felt, limits.filter(limit => is_felt(limit.item, limit.cap)))
+  require every limit in felt { flags.has(limit) or is_outranked(limit, felt) }
+
+  claim tells_what_is_felt(flags, machine, one, limits)
+
+  prove every loser in felt, winner in felt {
+    if winner.outranks(loser) { may_give_way(machine, one, loser) }
+  } by {
+    gives_way_to(machine, one, loser, winner)
+  }
+}
+
+proof fn tells_every_share(machine: Machine, one: Seated, limits: [Limit], flags: [Limit]) {
+  spec board = machine.chassis.board
+
+  require has_limits_for(limits, machine, one, board.channel_shares())
+  require has_limits_for(limits, machine, one, board.lane_shares())
+  require tells_what_is_felt(flags, machine, one, limits)
+
+  claim every share in board.shares(), other in machine.seated {
+    if other.uses(share.filled) and one.uses(share.affected) and is_felt(one.item, share.cap) {
+      take_turns(machine, one, other)
+        or is_outweighed(share, one.item, other.item)
+        or split_leaves(machine, share.affected) is not none
+        or flags.has(Limit {
+          item: one.item,
+          socket: share.affected,
+          cap: share.cap,
+          cause: :sharing(other.item, share.filled),
+        })
+    }
+  }
+}
+
+proof fn gives_way_to(machine: Machine, one: Seated, loser: Limit, winner: Limit) {
+  require is_fair(machine, one, loser) and is_fair(machine, one, winner)
+  claim if winner.outranks(loser) { may_give_way(machine, one, loser) }
+
+  if not winner.outranks(loser) { return }
+  item = loser.cause.item() else return
+  culprit = machine.find(item) else return
+  is_placed_to_blame(machine, one, loser, culprit)
+  is_placed_to_blame(machine, one, winner, culprit)
+  if (loser.cause, winner.cause) is (:sharing(_, filled), :sharing(_, _))
+      and split_leaves(machine, loser.socket) is none {
+    has_one_cap(
+      machine.chassis.board,
+      Share { filled, affected: loser.socket, cap: loser.cap },
+      Share { filled, affected: loser.socket, cap: winner.cap },
+    )
+  }
+}
+
+// What kind of part a culprit is, and so which of the causes can name the same one.
+proof fn is_placed_to_blame(machine: Machine, one: Seated, limit: Limit, culprit: Seated) {
+  require is_fair(machine, one, limit)
+  require machine.seated.has(culprit) and limit.cause.item() == culprit.item
+
+  spec part = culprit.item.part
+  claim match limit.cause {
+    :wiring => false
+    :processor(_) => part is :processor(_)
+    :heat(_) => part is :cooler(_)
+    :one_channel(_) | :slower_stick(_) => part is :memory(_)
+    :sharing(_, filled) => culprit.seat.socket == filled
+      and part is :memory(_) | :card(_) | :drive(_)
+      and if part is :memory(_) {
+        limit.cap.rate >= 4800 and split_leaves(machine, limit.socket) is none
+      }
+  }
+
+  if limit.cause is :sharing(_, filled) {
+    prove culprit.uses(filled)
+    if split_leaves(machine, limit.socket) is none {
+      is_between_seats(machine.chassis.board, Share {
+        filled,
+        affected: limit.socket,
+        cap: limit.cap,
+      })
+    }
+
+    is_a_seat(machine, culprit, filled)
+  }
+}
+
+proof fn is_between_seats(board: Board, share: Share) {
+  require board.shares().has(share)
+  claim share.filled.kind is :memory | :slot | :m2
+  claim if share.filled.kind == :memory { share.cap.rate >= 4800 }
+}
+
+proof fn has_one_cap(board: Board, share: Share, other: Share) {
+  require board.shares().has(share) and board.shares().has(other)
+  claim if (share.filled, share.affected) == (other.filled, other.affected) {
+    share.cap == other.cap
+  }
+}
+
+internal proof fn is_a_seat(machine: Machine, one: Seated, socket: Socket) {
+  require machine.seated.has(one) and one.uses(socket) and socket.kind is :memory | :slot | :m2
+  claim one.seat.socket == socket and one.item.part.seat_kind() == socket.kind
+}
