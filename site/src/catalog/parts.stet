@@ -20,10 +20,10 @@ pub table Cooler | title: Str | price: Int | cools: Size | width: Int | depth: I
   torrent | "Torrent 360"  | 159 | 320 | 395 | 36  | 55 | true
 }
 
-pub table Memory | title: Str      | price: Int | gigabytes: Int | transfers: Size {
-  jotter         | "Jotter 8 GB"   | 22         | 8              | 4800
-  ledger         | "Ledger 16 GB"  | 49         | 16             | 6000
-  almanac        | "Almanac 32 GB" | 105        | 32             | 6400
+pub table Memory | title: Str      | price: Int | transfers: Size {
+  jotter         | "Jotter 8 GB"   | 22         | 4800
+  ledger         | "Ledger 16 GB"  | 49         | 6000
+  almanac        | "Almanac 32 GB" | 105        | 6400
 }
 
 pub table Job | noun: Str {
@@ -63,13 +63,12 @@ pub table DriveShape | noun: Str             | length: Int | thickness: Int {
   large              | "3.5-inch hard drive" | 102         | 26
 }
 
-pub table Drive | title: Str | shape: DriveShape | price: Int | watts: Int | terabytes: Int
-    | link: Speed {
-  hare    | "Hare 1 TB"     | :stick | 55  | 5  | 1  | pcie(:gen3, 4)
-  gazelle | "Gazelle 2 TB"  | :stick | 129 | 7  | 2  | pcie(:gen4, 4)
-  cheetah | "Cheetah 4 TB"  | :stick | 379 | 11 | 4  | pcie(:gen5, 4)
-  satchel | "Satchel 2 TB"  | :small | 99  | 4  | 2  | sata
-  granary | "Granary 12 TB" | :large | 209 | 9  | 12 | sata
+pub table Drive | title: Str      | shape: DriveShape | price: Int | watts: Int | link: Speed {
+  hare          | "Hare 1 TB"     | :stick            | 55         | 5          | pcie(:gen3, 4)
+  gazelle       | "Gazelle 2 TB"  | :stick            | 129        | 7          | pcie(:gen4, 4)
+  cheetah       | "Cheetah 4 TB"  | :stick            | 379        | 11         | pcie(:gen5, 4)
+  satchel       | "Satchel 2 TB"  | :small            | 99         | 4          | sata
+  granary       | "Granary 12 TB" | :large            | 209        | 9          | sata
 }
 
 pub type Part = processor(Processor) | cooler(Cooler) | memory(Memory) | card(Card) | drive(Drive)

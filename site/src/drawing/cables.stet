@@ -1,6 +1,6 @@
 // Lays out the cables like lines on a metro map. Power leaves the supply by a gutter under the
 // board, and everything runs up a channel beside the board, with a track for each cable.
-import ../catalog/geometry { Point, Rect }
+import ../catalog/geometry { Point }
 import ../catalog/sockets { Socket, Spot }
 import ../rules/chassis { Chassis, board_plugs }
 import ../rules/machine { Item, Machine, Seated }

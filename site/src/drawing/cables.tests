@@ -1,3 +1,4 @@
+import ../catalog/geometry { Rect }
 import ../rules/helpers { Step, crowded_then }
 
 fn touches(rect: Rect, point: Point) -> Bool { rect.encloses(Rect(point.x, point.y, 0, 0)) }

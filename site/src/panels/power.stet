@@ -1,5 +1,5 @@
 // How much of the supply is used, and which of its plugs remain.
-import ../catalog/sockets { Kind, Spot }
+import ../catalog/sockets { Kind }
 import ../rules/power { is_overloaded, watts_drawn }
 import ../rules/seating { free_spots, spots_of }
 import ../reports/words { distinct }

@@ -1,4 +1,4 @@
-import test_tabs { BrowserTab, css, open_tab }
+import test_tabs { BrowserTab }
 import ../page_helpers { open_build }
 import ../rules/build_code
 

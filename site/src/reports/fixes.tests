@@ -1,7 +1,5 @@
 import ../catalog/boards { Board }
-import ../rules/build { no_trouble }
-import ../rules/flags { speed_of }
-import ../rules/helpers { continent, memory_layouts, scattered, seat }
+import ../rules/helpers { continent, memory_layouts, no_trouble, scattered, seat }
 
 test "any two sticks on one channel are each offered a free slot that ends their turns" {
   board = each(Board.harbor, Board.mainland, Board.continent)

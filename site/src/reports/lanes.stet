@@ -1,6 +1,6 @@
-// Accounts for each data socket's lanes, including those of the sockets that are still empty. This
-// starts from each socket, and the flags from each part. Keep them apart, since each checks the
-// other.
+// Accounts for each data socket's lanes, including those of the sockets that are still empty. The
+// flags have their own account, which starts from each part. Keep the two apart, so that the tests
+// can check one against the other.
 import ../catalog/sockets { Socket, Spot }
 import ../catalog/speed { Speed }
 import ../rules/flags { speed_of }

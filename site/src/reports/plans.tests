@@ -10,7 +10,8 @@ import ../rules/machine { Item }
 import ../rules/slow_model { can_be_arranged, has_needless_move, has_no_flag }
 import ./shopping { shopping_list, total }
 
-// This model is from the ticket's words. It tries every swap, and every arrangement of each.
+// This model follows "Make it work" in README.md. It tries every swap, and every arrangement of
+// each. It has its own sums and rules, so that one slip can't change both it and the planner.
 data Rival { chassis: Chassis, items: List<Item>, swaps: Int, price: Int }
 
 fn every_plan(before: Chassis, items: [Item], kept: [Piece]) -> List<Rival> {

@@ -7,9 +7,9 @@ import ./flags {
   flags_on, is_a_seat, is_felt, lanes_for, split_hides_no_share, split_is_never_hidden,
 }
 import ./machine { Item, Machine, Seated }
-import ./matching { Choice, cheapest, is_way, offers }
+import ./matching { Choice, cheapest, is_way }
 import ./socket_set { SocketSet }
-import ./split { split, split_leaves, split_sockets, splits_lanes }
+import ./split { split, split_sockets, splits_lanes }
 
 part proofs/arranging
 

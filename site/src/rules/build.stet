@@ -52,8 +52,6 @@ pub data Trouble { benched: Int, loss: Int, flags: Int }
 // settles a tie in those before it.
 pub Trouble is Ordered
 
-pub const no_trouble = Trouble { benched: 0, loss: 0, flags: 0 }
-
 pub fn Build.trouble(self) -> Trouble { @trouble_of(@items()) }
 
 // The same, counting only these parts.
@@ -144,7 +142,7 @@ fn priority(part: Part, board: Board) -> (Bool, Bool, Int) {
   )
 }
 
-pub fn Build.take_out(edit self, item: Item) {
+fn Build.take_out(edit self, item: Item) {
   @machine.unseat(item)
   @bench.retain(other => other != item)
 }

@@ -1,8 +1,8 @@
 import ../catalog/cases { Case }
 import ../catalog/supplies { Supply }
 import ./helpers {
-  Step, build_from, built, continent, crowded_then, harbor, mainland, move, pick, scattered,
-  take_step,
+  Step, build_from, built, continent, crowded_then, harbor, mainland, move, no_trouble, pick,
+  scattered, take_step,
 }
 
 fn sockets(build: Build, part: Part) -> List<Socket> {

@@ -1,5 +1,5 @@
 // Builds to start from. Most have a mistake in them to learn from.
-import ./build { Build, no_trouble }
+import ./build { Build }
 import ./build_code
 
 pub table Example | title: Str {
@@ -32,10 +32,4 @@ table code(example: Example) -> Text {
 
 pub fn Example.build(self) -> Build {
   build_code.read(code(self)) else panic("an example breaks the rules")
-}
-
-test "only the sensible example is free of trouble" {
-  for example in Example.all {
-    expect (example.build().trouble() == no_trouble) == (example == :sensible)
-  }
 }

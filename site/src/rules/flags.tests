@@ -80,8 +80,7 @@ test "in every layout of a Continent Pro, a part has its lanes, and names each c
       } else if has_ember and filled[0] {
         expect named == [ember] + others
       } else {
-        // The board's own shares take from PCIe 1 for either of the others, and from PCIe 3 for M.2
-        // B.
+        // The board takes from PCIe 1 for either of the others, and from PCIe 3 for M.2 B.
         takers = holders[i + 1..].filter_map(it => it)
         expect named == if has_ember and full.width > 8 { [ember] + takers } else { takers }
       }

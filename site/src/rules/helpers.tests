@@ -5,7 +5,7 @@ import ../catalog/cases { Case }
 import ../catalog/parts { Memory, Part, all_parts }
 import ../catalog/sockets { Socket }
 import ../catalog/supplies { Supply }
-import ./build { Build, replaces }
+import ./build { Build, Trouble, replaces }
 import ./build_code
 import ./chassis { Chassis }
 import ./machine { Item, Machine, Seated }
@@ -14,6 +14,8 @@ import ./seating { free_spots, pick_hookups }
 pub const mainland = Chassis { case: :townhouse, board: :mainland, supply: :dynamo }
 pub const harbor = Chassis { case: :cottage, board: :harbor, supply: :dynamo }
 pub const continent = Chassis { case: :lighthouse, board: :continent, supply: :thunder }
+
+pub const no_trouble = Trouble { benched: 0, loss: 0, flags: 0 }
 
 // Tries to seat a part in the first of these sockets, hooked up to the rest.
 pub fn try_seat(edit machine: Machine, part: Part, sockets: [Socket]) -> Bool {

@@ -56,7 +56,7 @@ pub fn kit_of(build: Build) -> Kit {
   kit
 }
 
-pub spec fn is_in(piece: Piece, kit: Kit) -> Bool {
+spec fn is_in(piece: Piece, kit: Kit) -> Bool {
   match piece {
     :case(it) => kit.chassis.case == it
     :board(it) => kit.chassis.board == it

@@ -21,7 +21,7 @@ pub spec fn is_way(menus: [List<Choice>], way: [Socket]) -> Bool {
     and (every at in 0..way.size { offers(menus[at], way[at], way) })
 }
 
-pub spec fn offers(menu: [Choice], socket: Socket, way: [Socket]) -> Bool {
+spec fn offers(menu: [Choice], socket: Socket, way: [Socket]) -> Bool {
   any choice in menu {
     choice.socket == socket and (every it in way { not choice.bars.has(it) })
   }
