@@ -229,7 +229,6 @@ proof fn is_placed_to_blame(machine: Machine, one: Seated, limit: Limit, culprit
   }
 
   if limit.cause is :sharing(_, filled) {
-    prove culprit.uses(filled)
     if split_leaves(machine, limit.socket) is none {
       is_between_seats(machine.chassis.board, Share {
         filled,
