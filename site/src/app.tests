@@ -77,6 +77,27 @@ test "a whole computer can be built from an empty case" {
   expect total_shown(tab) == "$1,473"
 }
 
+test "the example in README.md runs as it's shown" {
+  tab = open_tab("/")
+  for label in ["Examples", "The vanishing hard drive"] { tab.click(label) }
+  expect tab.texts(css(".finding > :is(h3, p)"))
+    == ["Granary 12 TB is switched off", "Gazelle 2 TB is in M.2 B, which switches off SATA 1."]
+  tab.click("Move Granary 12 TB to SATA 4")
+  expect headlines(tab) == ["Ready to build"]
+  for label in ["List $2,584", "Copy"] { tab.click(label) }
+  text = tab.copied() else panic("nothing was copied")
+  expect text.ends_with("\nTotal: $2,584\n")
+  expect text.contains("""
+
+    Granary 12 TB (3.5-inch hard drive): $209
+      Where: Bay 3
+      Data from SATA 4
+      Power from Drive plug 1
+
+
+    """)
+}
+
 test "opening an example can be undone" {
   tab = open_tab("/")
   tab.click("Examples")
