@@ -52,7 +52,7 @@ fn remedies(build: Build, flags: [Limit]) -> List<Fix> {
   if is_split { for_a_split(found, build.machine, now) } else { found }
 }
 
-// All that's asked of a move for a flag, in a build whose trouble is `now`.
+// What any move for a flag has to do, in a build whose trouble is `now`.
 fn is_remedy(fix: Fix, flag: Limit, build: Build, now: Trouble) -> Bool {
   helps_build(fix, build, now)
     and ends_flag(fix, flag)

@@ -138,6 +138,7 @@ pub fn flags_on(machine: Machine, one: Seated) -> List<Limit> {
   claim every flag in result { flag.item == item and is_felt(item, flag.cap) }
   claim every flag in result { one.uses(flag.socket) and is_guilty(machine, one, flag) }
 
+  // A part's flags are told in this order.
   limits = wiring_limits(one)
     + lane_limits(machine, one)
     + heat_limits(machine, one)
